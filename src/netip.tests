@@ -1,0 +1,48 @@
+// These tests call the real Go code.
+
+test "an IPv4 address is placed in its block" {
+  expect Netip.parse("10.0.0.6/31") == Address {
+    text: "10.0.0.6/31",
+    subnet: "10.0.0.6/31",
+    family: :ipv4,
+    host_bits: 1,
+    block: "10.0.0.4",
+    offset: 2,
+  }
+}
+
+test "an IPv6 address comes back in one spelling" {
+  expect Netip.parse("2001:DB8:0:0::00FF/126") == Address {
+    text: "2001:db8::ff/126",
+    subnet: "2001:db8::fc/126",
+    family: :ipv6,
+    host_bits: 2,
+    block: "2001:db8::fc",
+    offset: 3,
+  }
+}
+
+test "the block and the offset don't depend on the mask" (last: u8, high: u8) {
+  length = each(0, 24, 30, 31, 32)
+  address = Netip.parse("10.0.{high}.{last}/{length}") else panic("that's an address")
+  expect address.block == "10.0.{high}.{last / 4 * 4}" and address.offset == last % 4
+  expect address.host_bits == 32 - length
+}
+
+test "an IPv4 address that's written as IPv6 is in another block" {
+  expect Netip.parse("::ffff:10.0.0.1/126")?.block == "::ffff:10.0.0.0"
+}
+
+test "anything else is refused" {
+  text = each(
+    "",
+    "10.0.0.1",
+    "10.0.0.1/33",
+    "10.0.0.256/30",
+    "10.0.0.01/30",
+    "10.0.0.1 255.255.255.252",
+    "fe80::1%eth0/127",
+    "10.0.0.1/30\0",
+  )
+  expect Netip.parse(text) is none
+}
