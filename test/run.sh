@@ -2,4 +2,5 @@
 # Runs the built program, $PROGRAM, in an empty folder.
 set -eu
 
-test "$("$PROGRAM" 10.0.0.6/30)" = 10.0.0.4/30
+printf 'island,device,interface,address\nNevis,nev,e0,10.0.0.1/30\n' > interfaces.csv
+test "$("$PROGRAM" interfaces.csv)" = 'nev e0'

@@ -1,0 +1,16 @@
+test "columns are found by name, and cells are trimmed" {
+  found = rows("\u{feff}Note, B ,a\r\nx, 2 ,\"1,5\"\r\n,,\r\n\r\ny,,3\r\n", ["a", "b"])
+  expect found.map(row => "{row.line}:{row.cell("a")}|{row.cell("b")}") == ["2:1,5|2", "5:3|"]
+  expect found[1].required("b") fails Invalid { line: 5, message: "the b cell is empty" }
+}
+
+test "a missing column is refused, even with no rows" {
+  expect rows("a\n", ["a", "b"]) fails Invalid { line: 1, message: "there's no column named b" }
+  expect rows("", ["a"]) fails Invalid { line: 1, message: "there's no column named a" }
+}
+
+test "broken CSV is refused with its line" {
+  expect rows("a,b\n1,2\n3\n", ["a"]) fails Invalid { line: 3, .. }
+  expect rows("a,b\n1,\"2\n", ["a"]) fails Invalid { line: 2, .. }
+  expect rows("a,A\n", ["a"]) fails Invalid { line: 1, .. }
+}
