@@ -1,0 +1,137 @@
+import ./inventory { Inventory }
+
+// Each argument has the addresses of an interface, which is on a device of its own.
+fn outcome(interfaces: [Str]) -> List<Text> {
+  var text = "island,device,interface,address\n"
+  for at, addresses in interfaces {
+    for address in addresses.words() { text.add("Nevis,r{at},e0,{address}\n") }
+  }
+
+  found = pair(Inventory.parse(text).interfaces)
+  found.links.map(link => "{link.a}-{link.b} on {link.subnets.size}")
+    + found.faults.map(fault => "{fault.interfaces} {fault.problems.map(p => show(p)).join(" ")}")
+}
+
+fn show(problem: Problem) -> Text {
+  match problem {
+    :unreadable(text) => "unreadable:{text}"
+    :flawed(flaw, _) => flaw.name
+    :not_point_to_point => "not_point_to_point"
+    :several_far_ends => "several_far_ends"
+  }
+}
+
+test "links and faults, in the order of the file" {
+  expect outcome([]) == []
+  expect outcome(["10.0.0.5/30", "10.0.0.9/30", "10.0.0.0/31", "10.0.0.1/31", "10.0.0.6/30", "x"])
+    == ["0-4 on 1", "2-3 on 1", "[1] orphan", "[5] unreadable:x"]
+}
+
+test "three ends are one fault" {
+  expect outcome(["10.0.0.1/30", "10.0.0.2/30", "10.0.0.2/30"]) == ["[0, 1, 2] crowded"]
+}
+
+test "two ends on a wide subnet aren't paired" {
+  expect outcome(["10.0.0.1/29", "10.0.0.2/29"])
+    == ["[0] not_point_to_point", "[1] not_point_to_point"]
+}
+
+test "IPv4 and IPv6 between the same interfaces are one link" {
+  expect outcome(["10.0.0.0/31 fd00::/127 fe80::1/64", "fe80::1/64 fd00::1/127 10.0.0.1/31"])
+    == ["0-1 on 2"]
+}
+
+test "a problem with one address spoils the link" {
+  expect outcome(["10.0.0.0/31 fd00::/127", "10.0.0.1/31"]) == ["[0, 1] orphan"]
+  expect outcome(["10.0.0.0/31 x", "10.0.0.1/31"]) == ["[0, 1] unreadable:x"]
+}
+
+test "addresses that lead to different interfaces aren't guessed between" {
+  expect outcome(["10.0.0.0/31 fd00::/127", "10.0.0.1/31", "fd00::1/127"])
+    == ["[0, 1, 2] several_far_ends"]
+}
+
+test "an interface isn't linked to itself" {
+  expect outcome(["10.0.0.0/31 10.0.0.1/31"]) == ["[0] same_device"]
+}
+
+// The model works on plain numbers: the address 10.0.0.host/length, on one of a few interfaces.
+type Few = Int where 0 <= it <= 4
+type Host = Int where 0 <= it <= 7
+type Length = Int where 29 <= it <= 32
+data Setting { interface: Few, host: Host, length: Length }
+type Settings = List<Setting> where it.size <= 6
+
+fn Setting.size(self) -> Int { 1 << (32 - @length) }
+fn Setting.covers(self, other: Setting) -> Bool { @host / @size() == other.host / @size() }
+
+// Interfaces 3 and 4 are on one device.
+fn device_of(interface: Int) -> Int { min(interface, 3) }
+
+// Two interfaces are linked if some small subnet touches them, and each one that does has just two
+// addresses: one of each interface, different, usable and with that subnet's mask.
+fn model_links(settings: [Setting], a: Int, b: Int) -> Bool {
+  touching = settings.filter(subnet => {
+    subnet.length is 30 | 31
+      and settings.any(each => subnet.covers(each) and (each.interface == a or each.interface == b))
+  })
+
+  device_of(a) != device_of(b) and not touching.is_empty() and touching.all(subnet => {
+    inside = settings.filter(each => subnet.covers(each))
+    inside.map(each => Int(each.interface)).sorted() == [a, b]
+      and inside[0].host != inside[1].host
+      and inside.all(each => each.length == subnet.length)
+      and inside.all(each => each.length == 31 or each.host % 4 is 1 | 2)
+  })
+}
+
+fn expect_model(generated: [Setting]) {
+  var settings = List<Setting>(), text = "island,device,interface,address\n"
+  for each in generated.sorted_by(each => each.interface) {
+    settings.push_unique(each)
+    text.add(
+      "Nevis,r{device_of(each.interface)},{each.interface},10.0.0.{each.host}/{each.length}\n"
+    )
+  }
+
+  var expected = List<Text>()
+  for a in 0..5 {
+    for b in a + 1..5 {
+      if model_links(settings, a, b) { expected.push("{a}-{b}") }
+    }
+  }
+
+  interfaces = Inventory.parse(text).interfaces
+  found = pair(interfaces).links
+  expect found.map(link => "{interfaces[link.a].name}-{interfaces[link.b].name}") == expected
+}
+
+// Random settings seldom make a link, so a good pair is put among them too.
+test "the links match a plain model" (settings: Settings) {
+  expect_model(settings)
+  (host, length) = each((0, 31), (5, 30))
+  expect_model(
+    settings
+      + [Setting { interface: 0, host, length }, Setting { interface: 1, host: host + 1, length }]
+  )
+}
+
+test "every way to set three ends in one block matches the model" {
+  var choices = List<(Host, Length)>()
+  for host in 0..4 {
+    for length in 29..=32 { choices.push((host, length)) }
+  }
+
+  for a in choices {
+    for b in choices {
+      two: List<Setting> = [
+        Setting { interface: 0, host: a.0, length: a.1 },
+        Setting { interface: 1, host: b.0, length: b.1 },
+      ]
+      expect_model(two)
+      for c in choices {
+        expect_model(two + [Setting { interface: 2, host: c.0, length: c.1 }])
+      }
+    }
+  }
+}
