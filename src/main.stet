@@ -1,10 +1,13 @@
 // cablelinks INTERFACES
 //
-// Lists the interfaces in a file.
+// Prints the links and the faults that a file's addresses make. It exits with 0 if there's nothing
+// to mend, 1 if there is, 2 for input that it can't use and 3 if output was lost.
 import cli
 import io
 import system
 import ./inventory { Inventory }
+import ./pairing
+import ./report
 import ./sheet
 
 // Rebuilds a network's links from the addresses on its equipment.
@@ -33,6 +36,10 @@ fn main() -> u8 {
     return complain(2, e.message)
   }
 
-  for interface in equipment.interfaces { Console.print(interface.label()) }
-  0
+  found = pairing.pair(equipment.interfaces)
+  io.with_stdout(add => add(report.text(equipment.interfaces, found))) catch e {
+    return complain(3, "the report is incomplete: {e}")
+  }
+
+  if found.faults.is_empty() { 0 } else { 1 }
 }
