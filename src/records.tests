@@ -1,0 +1,33 @@
+fn parse_rows(rows: [Str]) -> List<Record> {
+  parse("link,a_device,a_interface,b_device,b_interface,segments,protects\n{rows.join("\n")}")
+}
+
+test "a record has its segments, in one spelling, and the links that it protects" {
+  found = parse_rows([
+    "spare,a,e1,b,e1, North 1 ;S2;s2; ,MAIN; other",
+    "main,a,e0,b,e0,\"north  1, S3\ns2\",",
+    "other,a,e0,c,e0,,",
+  ])
+  expect found[0] == Record {
+    name: "spare",
+    a: Terminal { device: "a", interface: "e1" },
+    b: Terminal { device: "b", interface: "e1" },
+    segments: ["North 1", "S2"],
+    protects: [1, 2],
+  }
+
+  expect found[1].segments == ["North 1", "S3", "S2"] and found[1].protects == []
+  expect found[2].segments == []
+}
+
+test "records that contradict each other are refused" {
+  (row, message) = each(
+    ("MAIN,a,e1,b,e1,S2,", "line 2 is also named MAIN"),
+    ("spare,B,e0,a,E0,S2,", "line 2 has the same two ends"),
+    ("spare,a,e1,b,e1,S2,mane", "no link is named mane"),
+    ("spare,a,e1,b,e1,S2,spare", "spare can't protect itself"),
+    (",a,e1,b,e1,S2,", "the link cell is empty"),
+    ("spare,a,e1,b,,S2,", "the b_interface cell is empty"),
+  )
+  expect parse_rows(["main,a,e0,b,e0,S1,", row]) fails sheet.Invalid { line: 3, message }
+}
