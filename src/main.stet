@@ -1,21 +1,25 @@
-// cablelinks INTERFACES
+// cablelinks INTERFACES RECORDS
 //
-// Prints the links and the faults that a file's addresses make. It exits with 0 if there's nothing
-// to mend, 1 if there is, 2 for input that it can't use and 3 if output was lost.
+// Rebuilds a network's links from its addresses, and compares them with its records. It exits with
+// 0 if there's nothing to mend, 1 if there is, 2 for input that it can't use and 3 if output was
+// lost.
 import cli
 import io
 import system
+import ./audit { Audit }
 import ./inventory { Inventory }
-import ./pairing
+import ./records
 import ./report
 import ./sheet
 
 // Rebuilds a network's links from the addresses on its equipment.
 data Options {
   interfaces: cli.File,  // CSV with the columns island, device, interface and address
+  // CSV with link, a_device, a_interface, b_device, b_interface, segments and protects
+  records: cli.File,
 }
 
-Options is cli.Cli { interfaces as "INTERFACES" }
+Options is cli.Cli { interfaces as "INTERFACES", records as "RECORDS" }
 
 data BadInput { message: Text }
 
@@ -26,20 +30,21 @@ fn load<T: Owned>(file: cli.File, parse: fn(Str) -> T fails sheet.Invalid) -> T 
   }
 }
 
+fn examine(options: Options) -> Audit {
+  equipment = load(options.interfaces, text => Inventory.parse(text))
+  Audit.of(equipment, load(options.records, text => records.parse(text)))
+}
+
 fn complain(exit_code: u8, message: Str) -> u8 {
   io.report(exit_code, "cablelinks: {system.unquoted_line(message)}")
 }
 
 fn main() -> u8 {
   options = cli.read<Options>("cablelinks") catch e { return cli.report(e) }
-  equipment = load(options.interfaces, text => Inventory.parse(text)) catch e {
-    return complain(2, e.message)
-  }
-
-  found = pairing.pair(equipment.interfaces)
-  io.with_stdout(add => add(report.text(equipment.interfaces, found))) catch e {
+  found = examine(options) catch e { return complain(2, e.message) }
+  io.with_stdout(add => add(report.text(found))) catch e {
     return complain(3, "the report is incomplete: {e}")
   }
 
-  if found.faults.is_empty() { 0 } else { 1 }
+  if found.is_clean() { 0 } else { 1 }
 }

@@ -11,17 +11,75 @@ fn write_interfaces(rows: [Str]) {
   write_file("in", "island,device,interface,address\n{rows.join("\n")}")
 }
 
+fn write_records(rows: [Str]) {
+  header = "link,a_device,a_interface,b_device,b_interface,segments,protects"
+  write_file("records", "{header}\n{rows.join("\n")}")
+}
+
+// Two links from Nevis to Saba, on the interfaces e0 and e1.
+fn write_two_links() {
+  write_interfaces([
+    "Nevis,nev,e0,10.0.0.0/31",
+    "Saba,sab,e0,10.0.0.1/31",
+    "Nevis,nev,e1,10.0.0.5/30",
+    "Saba,sab,e1,10.0.0.6/30",
+  ])
+}
+
+fn expect_finding(expected: Str) {
+  result = run_command("in records")
+  expect result.exit_code == 1 and result.stdout.contains(expected)
+}
+
 test "a network with nothing to mend exits with 0" with scenarios {
   with_tool(() => {
-    write_interfaces(["Nevis,nev,e0,10.0.0.0/31", "Saba,sab,e0,10.0.0.1/31"])
+    write_two_links()
+    write_records(["main,nev,e0,sab,e0,S1;S2,", "spare,nev,e1,sab,e1,S3,main"])
     expected = """
-      Links: 1
-        nev e0 (Nevis) - sab e0 (Saba) on 10.0.0.0/31
+      Documented links: 2
+        main over S1, S2
+          nev e0 (Nevis) - sab e0 (Saba) on 10.0.0.0/31
+        spare over S3
+          nev e1 (Nevis) - sab e1 (Saba) on 10.0.0.4/30
+
+      Undocumented links: none
 
       Faults: none
 
+      Stale records: none
+
       """
-    expect run_command("in") == CommandResult { stdout: expected }
+    expect run_command("in records") == CommandResult { stdout: expected }
+  })
+}
+
+test "a link is undocumented if it has no record, or no segments" with scenarios {
+  with_tool(() => {
+    write_two_links()
+    write_records(["spare,nev,e1,sab,e1,,"])
+    expected = """
+      Undocumented links: 2
+        nev e0 (Nevis) - sab e0 (Saba) on 10.0.0.0/31
+        nev e1 (Nevis) - sab e1 (Saba) on 10.0.0.4/30
+          its record, spare, has no segments
+
+      """
+    expect_finding(expected)
+  })
+}
+
+test "a stale record says what became of its ends" with scenarios {
+  with_tool(() => {
+    write_two_links()
+    write_records(["main,nev,e0,sab,e0,S1,", "spare,nev,e1,sab,e1,S2,", "old,nev,e0,sab,e7,S1,"])
+    expected = """
+      Stale records: 1
+        old
+          nev e0 is linked to sab e0
+          sab e7 isn't on the equipment
+
+      """
+    expect_finding(expected)
   })
 }
 
@@ -45,15 +103,18 @@ test "a fault lists its problems and its interfaces" with scenarios {
           sab lo\u{fffd}0 (Saba) 10.9.9.9/32
 
       """
-    result = run_command("in")
-    expect result.exit_code == 1 and result.stdout.contains(expected)
+    write_records([])
+    expect_finding(expected)
   })
 }
 
 test "a file that can't be understood is refused, with its name" with scenarios {
   with_tool(() => {
-    expect run_command("in") == refusal("in: no such file or folder")
+    expect run_command("in records") == refusal("in: no such file or folder")
     write_file("in", "island,device,interface\n")
-    expect run_command("in") == refusal("in: line 1: there's no column named address")
+    expect run_command("in records") == refusal("in: line 1: there's no column named address")
+    write_two_links()
+    write_records(["spare,nev,e1,sab,e1,S2,main"])
+    expect run_command("in records") == refusal("records: line 2: no link is named main")
   })
 }

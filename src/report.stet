@@ -1,15 +1,20 @@
 // Puts the findings into words.
 import printf
+import ./audit { Audit }
 import ./inventory { Interface }
-import ./pairing { Fault, Link, Pairing, Problem }
+import ./pairing { Fault, Link, Problem }
+import ./records { Terminal }
+import ./routes { Use }
 
 // An entry's details are printed below it.
 data Entry { summary: Text, details: List<Text> = [] }
 
-pub fn text(interfaces: [Interface], found: Pairing) -> Text {
+pub fn text(found: Audit) -> Text {
   sections = [
-    section("Links", found.links.map(link => link_entry(link, interfaces))),
-    section("Faults", found.faults.map(fault => fault_entry(fault, interfaces))),
+    section("Documented links", documented_links(found)),
+    section("Undocumented links", undocumented_links(found)),
+    section("Faults", found.faults.map(fault => fault_entry(fault, found.interfaces))),
+    section("Stale records", stale_records(found)),
   ]
   sections.join("\n")
 }
@@ -27,9 +32,29 @@ fn section(title: Str, entries: [Entry]) -> Text {
 
 fn place(interface: Interface) -> Text { "{interface.label()} ({interface.island})" }
 
-fn link_entry(link: Link, interfaces: [Interface]) -> Entry {
+fn link_ends(link: Link, interfaces: [Interface]) -> Text {
   subnets = link.subnets.map(subnet => subnet.prefix.subnet).join(", ")
-  Entry { summary: "{place(interfaces[link.a])} - {place(interfaces[link.b])} on {subnets}" }
+  "{place(interfaces[link.a])} - {place(interfaces[link.b])} on {subnets}"
+}
+
+fn documented_links(found: Audit) -> List<Entry> {
+  found.links.filter_map(routed => {
+    :over(segments) = routed.route else return none
+    name = routed.record_name else panic("a route comes from a record")
+    carriers = if segments.is_empty() { "land" } else { segments.join(", ") }
+    Entry { summary: "{name} over {carriers}", details: [link_ends(routed.link, found.interfaces)] }
+  })
+}
+
+fn undocumented_links(found: Audit) -> List<Entry> {
+  found.links.filter(routed => routed.route is :unknown).map(routed => {
+    var entry = Entry { summary: link_ends(routed.link, found.interfaces) }
+    if routed.record_name is some(name) {
+      entry.details.push("its record, {name}, has no segments")
+    }
+
+    entry
+  })
 }
 
 fn fault_entry(fault: Fault, interfaces: [Interface]) -> Entry {
@@ -49,5 +74,27 @@ fn describe(problem: Problem) -> Text {
     :flawed(flaw, subnet) => "{flaw.title} on {subnet}"
     :not_point_to_point => "not on a point-to-point subnet"
     :several_far_ends => "one interface's addresses lead to different far ends"
+  }
+}
+
+fn stale_records(found: Audit) -> List<Entry> {
+  var entries = List<Entry>()
+  for at, record in found.records {
+    :stale(a, b) = found.standings[at] else continue
+    details = [
+      describe_use(record.a, a, found.interfaces),
+      describe_use(record.b, b, found.interfaces),
+    ]
+    entries.push(Entry { summary: record.name, details })
+  }
+
+  entries
+}
+
+fn describe_use(terminal: Terminal, use: Use, interfaces: [Interface]) -> Text {
+  match use {
+    :missing => "{terminal.label()} isn't on the equipment"
+    :in_fault => "{terminal.label()} is in a fault"
+    :linked_to(at) => "{terminal.label()} is linked to {interfaces[at].label()}"
   }
 }

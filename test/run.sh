@@ -3,5 +3,8 @@
 set -eu
 
 printf 'island,device,interface,address\nNevis,nev,e0,10.0.0.0/31\nSaba,sab,e0,10.0.0.1/31\n' > in
-"$PROGRAM" in > out
-grep -qx 'Links: 1' out
+echo link,a_device,a_interface,b_device,b_interface,segments,protects > records
+code=0
+"$PROGRAM" in records > out || code=$?
+test "$code" = 1
+grep -qx 'Undocumented links: 1' out

@@ -1,0 +1,41 @@
+import ./pairing
+
+const interfaces = """
+  island,device,interface,address
+  Nevis,nev,e0,10.0.0.0/31
+  Saba,sab,e0,10.0.0.1/31
+  Saba,sab,e1,10.0.0.2/31
+  Saba,sab2,e0,10.0.0.3/31
+  Nevis,nev,e1,10.0.0.4/31
+  """
+
+fn compare_with(rows: [Str]) -> Comparison {
+  equipment = Inventory.parse(interfaces)
+  header = "link,a_device,a_interface,b_device,b_interface,segments,protects"
+  all_records = records.parse("{header}\n{rows.join("\n")}")
+  compare(equipment, pairing.pair(equipment.interfaces).links, all_records)
+}
+
+test "a record matches its link from either end, in any case" {
+  ends = each("nev,e0,sab,e0", "SAB,E0,Nev,e0")
+  found = compare_with(["main,{ends},S1;S2,"])
+  expect found.standings == [:live(:over(["S1", "S2"]))]
+  expect found.links[0].record_name == "main" and found.links[0].route == :over(["S1", "S2"])
+  expect found.links[1].record_name is none and found.links[1].route == :unknown
+}
+
+test "a record with no segments documents only a link within an island" {
+  found = compare_with(["sea,nev,e0,sab,e0,,", "land,sab,e1,sab2,e0,,"])
+  expect found.links.map(link => link.route) == [:unknown, :over([])]
+}
+
+test "a stale record says what became of its ends, and gives no link its route" {
+  found =
+    compare_with(["moved,nev,e0,sab,e1,S1,", "gone,nev,e1,sab,e9,S1,", "loop,nev,e0,nev,e0,S1,"])
+  expect found.standings == [
+    :stale(:linked_to(1), :linked_to(3)),
+    :stale(:in_fault, :missing),
+    :stale(:linked_to(1), :linked_to(1)),
+  ]
+  expect found.links.all(link => link.route == :unknown)
+}
