@@ -1,4 +1,5 @@
 // Everything that's found out about a network.
+import ./backups { Backup }
 import ./inventory { Interface, Inventory }
 import ./pairing { Fault }
 import ./records { Record }
@@ -10,6 +11,7 @@ pub data Audit {
   links: List<RoutedLink>,
   faults: List<Fault>,
   standings: List<Standing>,  // one for each record
+  backups: List<Backup>,
 }
 
 pub fn Audit.of(equipment: Inventory, records: [Record]) -> Audit {
@@ -21,6 +23,7 @@ pub fn Audit.of(equipment: Inventory, records: [Record]) -> Audit {
     links: compared.links,
     faults: paired.faults,
     standings: compared.standings,
+    backups: backups.judge_all(records, compared.standings),
   }
 }
 
@@ -29,4 +32,5 @@ pub fn Audit.is_clean(self) -> Bool {
   @faults.is_empty()
     and @links.all(link => link.route is :over(_))
     and @standings.all(standing => standing is :live(_))
+    and @backups.all(backup => backup.verdict is :separate)
 }

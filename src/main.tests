@@ -48,6 +48,8 @@ test "a network with nothing to mend exits with 0" with scenarios {
 
       Stale records: none
 
+      Backups that can't be relied on: none
+
       """
     expect run_command("in records") == CommandResult { stdout: expected }
   })
@@ -80,6 +82,19 @@ test "a stale record says what became of its ends" with scenarios {
 
       """
     expect_finding(expected)
+  })
+}
+
+test "a backup that can't be relied on is reported with the reason" with scenarios {
+  (spare, reason) = each(
+    ("spare,nev,e1,sab,e1,S3;s2,main", "both run over S2"),
+    ("spare,nev,e1,sab,e7,S3,main", "the equipment has no link spare"),
+    ("spare,nev,e1,sab,e1,,main", "the route of spare is unknown"),
+  )
+  with_tool(() => {
+    write_two_links()
+    write_records(["main,nev,e0,sab,e0,S1;S2,", spare])
+    expect_finding("Backups that can't be relied on: 1\n  spare, for main: {reason}\n")
   })
 }
 

@@ -1,6 +1,7 @@
 // Puts the findings into words.
 import printf
 import ./audit { Audit }
+import ./backups { Backup }
 import ./inventory { Interface }
 import ./pairing { Fault, Link, Problem }
 import ./records { Terminal }
@@ -15,6 +16,10 @@ pub fn text(found: Audit) -> Text {
     section("Undocumented links", undocumented_links(found)),
     section("Faults", found.faults.map(fault => fault_entry(fault, found.interfaces))),
     section("Stale records", stale_records(found)),
+    section(
+      "Backups that can't be relied on",
+      found.backups.filter_map(backup => backup_entry(backup)),
+    ),
   ]
   sections.join("\n")
 }
@@ -97,4 +102,15 @@ fn describe_use(terminal: Terminal, use: Use, interfaces: [Interface]) -> Text {
     :in_fault => "{terminal.label()} is in a fault"
     :linked_to(at) => "{terminal.label()} is linked to {interfaces[at].label()}"
   }
+}
+
+fn backup_entry(backup: Backup) -> Entry? {
+  reason = match backup.verdict {
+    :separate => return none
+    :shared(segments) => "both run over {segments.join(", ")}"
+    :stale(name) => "the equipment has no link {name}"
+    :no_route(name) => "the route of {name} is unknown"
+  }
+
+  Entry { summary: "{backup.name}, for {backup.protects}: {reason}" }
 }

@@ -1,0 +1,63 @@
+// Judges each link that the records call a backup against the link that it's meant to protect.
+import ./records { Record }
+import ./routes { Standing }
+
+pub type Verdict =
+  | separate  // Both links are on the equipment, and no one break takes both.
+  | shared(segments: List<Text>)
+  | stale(name: Text)
+  | no_route(name: Text)
+
+pub data Backup { name: Text, protects: Text, verdict: Verdict }
+
+// `standings` has an item for each record.
+pub fn judge_all(all_records: [Record], standings: [Standing]) -> List<Backup> {
+  require standings.size == all_records.size
+
+  var backups = List<Backup>()
+  for at, backup in all_records {
+    for protected in backup.protects {
+      primary = all_records[protected]
+      verdict = judge(backup, standings[at], primary, standings[protected])
+      backups.push(Backup { name: backup.name, protects: primary.name, verdict })
+    }
+  }
+
+  backups
+}
+
+// A shared segment is reported even if a link is down, since mending the link wouldn't cure it.
+fn judge(
+  backup: Record,
+  its_standing: Standing,
+  primary: Record,
+  primary_standing: Standing,
+) -> Verdict {
+  // Every segment that carries both links is exposed, and no other.
+  claim every segment in backup.segments {
+    if primary.segments.has(segment) { result is :shared(segments) and segments.has(segment) }
+  }
+
+  claim if result is :shared(segments) {
+    segments.size > 0 and every segment in segments {
+      backup.segments.has(segment) and primary.segments.has(segment)
+    }
+  }
+
+  // Nobody is told to rely on a link that isn't there, or whose route is unknown.
+  claim if result is :separate {
+    its_standing is :live(:over(_)) and primary_standing is :live(:over(_))
+  }
+
+  shared = backup.segments.filter(segment => primary.segments.has(segment))
+  if not shared.is_empty() { return :shared(shared) }
+  doubt(backup, its_standing) else doubt(primary, primary_standing) else :separate
+}
+
+fn doubt(record: Record, standing: Standing) -> Verdict? {
+  match standing {
+    :live(:over(_)) => none
+    :live(:unknown) => :no_route(record.name)
+    :stale(_, _) => :stale(record.name)
+  }
+}

@@ -1,0 +1,29 @@
+fn verdict(spare: Str, main: Str, standings: [Standing]) -> Verdict {
+  text = """
+    link,a_device,a_interface,b_device,b_interface,segments,protects
+    spare,a,e1,b,e1,{spare},main
+    main,a,e0,b,e0,{main},
+    """
+  [backup] = judge_all(records.parse(text), standings) else panic("there's one backup")
+  expect backup.name == "spare" and backup.protects == "main"
+  backup.verdict
+}
+
+const live: Standing = :live(:over([]))
+const gone: Standing = :stale(:missing, :in_fault)
+
+test "links on different segments are separate" {
+  expect verdict("S1;S2", "S3;S12", [live, live]) == :separate
+}
+
+test "a shared segment is found anywhere in the routes, however it's spelled" {
+  standings = [each(live, gone), each(live, gone)]
+  expect verdict("S1;S2;S3", "s3;S4; s2", standings) == :shared(["S2", "S3"])
+}
+
+test "a backup isn't trusted unless both links are there and have routes" {
+  expect verdict("S1", "S2", [gone, live]) == :stale("spare")
+  expect verdict("S1", "S2", [live, gone]) == :stale("main")
+  expect verdict("", "S2", [:live(:unknown), live]) == :no_route("spare")
+  expect verdict("S1", "", [live, :live(:unknown)]) == :no_route("main")
+}
