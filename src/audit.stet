@@ -1,5 +1,6 @@
 // Everything that's found out about a network.
 import ./backups { Backup }
+import ./breaks { Exposure }
 import ./inventory { Interface, Inventory }
 import ./pairing { Fault }
 import ./records { Record }
@@ -12,9 +13,10 @@ pub data Audit {
   faults: List<Fault>,
   standings: List<Standing>,  // one for each record
   backups: List<Backup>,
+  exposure: Exposure,
 }
 
-pub fn Audit.of(equipment: Inventory, records: [Record]) -> Audit {
+pub fn Audit.of(equipment: Inventory, records: [Record], hub_name: Text?) -> Audit {
   paired = pairing.pair(equipment.interfaces)
   compared = routes.compare(equipment, paired.links, records)
   Audit {
@@ -24,6 +26,7 @@ pub fn Audit.of(equipment: Inventory, records: [Record]) -> Audit {
     faults: paired.faults,
     standings: compared.standings,
     backups: backups.judge_all(records, compared.standings),
+    exposure: breaks.assess(equipment.interfaces, compared.links, hub_name),
   }
 }
 
@@ -33,4 +36,5 @@ pub fn Audit.is_clean(self) -> Bool {
     and @links.all(link => link.route is :over(_))
     and @standings.all(standing => standing is :live(_))
     and @backups.all(backup => backup.verdict is :separate)
+    and @exposure.is_none()
 }

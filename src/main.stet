@@ -1,4 +1,4 @@
-// cablelinks INTERFACES RECORDS
+// cablelinks [--hub ISLAND] INTERFACES RECORDS
 //
 // Rebuilds a network's links from its addresses, and compares them with its records. It exits with
 // 0 if there's nothing to mend, 1 if there is, 2 for input that it can't use and 3 if output was
@@ -16,10 +16,14 @@ import ./sheet
 data Options {
   interfaces: cli.File,  // CSV with the columns island, device, interface and address
   // CSV with link, a_device, a_interface, b_device, b_interface, segments and protects
+  // the island that the others need to reach (default: the one linked to the most others)
+  hub: Text?,
   records: cli.File,
 }
 
-Options is cli.Cli { interfaces as "INTERFACES", records as "RECORDS" }
+Options is cli.Cli {
+  interfaces as "INTERFACES", records as "RECORDS", hub as "--hub ISLAND"
+}
 
 data BadInput { message: Text }
 
@@ -32,7 +36,15 @@ fn load<T: Owned>(file: cli.File, parse: fn(Str) -> T fails sheet.Invalid) -> T 
 
 fn examine(options: Options) -> Audit {
   equipment = load(options.interfaces, text => Inventory.parse(text))
-  Audit.of(equipment, load(options.records, text => records.parse(text)))
+  all_records = load(options.records, text => records.parse(text))
+  Audit.of(equipment, all_records, options.hub) catch e {
+    fail BadInput {
+      message: match e {
+        :no_islands => "{options.interfaces} has no interfaces"
+        :unknown_island(name) => "--hub: no interface is on {name}"
+      },
+    }
+  }
 }
 
 fn complain(exit_code: u8, message: Str) -> u8 {

@@ -50,6 +50,10 @@ test "a network with nothing to mend exits with 0" with scenarios {
 
       Backups that can't be relied on: none
 
+      Islands with no documented way to Nevis: none
+
+      Breaks that cut islands off from Nevis: none
+
       """
     expect run_command("in records") == CommandResult { stdout: expected }
   })
@@ -95,6 +99,43 @@ test "a backup that can't be relied on is reported with the reason" with scenari
     write_two_links()
     write_records(["main,nev,e0,sab,e0,S1;S2,", spare])
     expect_finding("Backups that can't be relied on: 1\n  spare, for main: {reason}\n")
+  })
+}
+
+test "a break is reported from the hub's side, with no backup declared" with scenarios {
+  with_tool(() => {
+    write_two_links()
+    write_records(["main,nev,e0,sab,e0,S1;S2,", "other,nev,e1,sab,e1,S2;S3,"])
+    expect_finding("Breaks that cut islands off from Nevis: 1\n  S2\n    cuts off Saba\n")
+    expect run_command("--hub saba in records").stdout
+      .ends_with("Saba: 1\n  S2\n    cuts off Nevis\n")
+    expect run_command("--hub Cuba in records") == refusal("--hub: no interface is on Cuba")
+  })
+}
+
+test "an undocumented link isn't trusted to survive a break" with scenarios {
+  with_tool(() => {
+    write_two_links()
+    write_records(["main,nev,e0,sab,e0,S1,"])
+    expect_finding("  S1\n    may cut off Saba, leaving only undocumented ways\n")
+    write_records([])
+    expect_finding("  Saba depends on undocumented links, so any break may cut it off\n")
+  })
+}
+
+test "a record doesn't connect an island that the equipment doesn't" with scenarios {
+  with_tool(() => {
+    write_interfaces(["Nevis,nev,e0,10.0.0.1/30", "Saba,sab,e0,10.0.0.5/30"])
+    write_records(["main,nev,e0,sab,e0,S1,"])
+    expect_finding("Islands with no documented way to Nevis: 1\n  Saba is cut off already\n")
+  })
+}
+
+test "an empty export isn't called a healthy network" with scenarios {
+  with_tool(() => {
+    write_interfaces([])
+    write_records([])
+    expect run_command("in records") == refusal("in has no interfaces")
   })
 }
 

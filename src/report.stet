@@ -2,6 +2,7 @@
 import printf
 import ./audit { Audit }
 import ./backups { Backup }
+import ./breaks { Break, Exposure }
 import ./inventory { Interface }
 import ./pairing { Fault, Link, Problem }
 import ./records { Terminal }
@@ -11,6 +12,7 @@ import ./routes { Use }
 data Entry { summary: Text, details: List<Text> = [] }
 
 pub fn text(found: Audit) -> Text {
+  hub = printf.replace_control_chars(found.exposure.hub)
   sections = [
     section("Documented links", documented_links(found)),
     section("Undocumented links", undocumented_links(found)),
@@ -19,6 +21,11 @@ pub fn text(found: Audit) -> Text {
     section(
       "Backups that can't be relied on",
       found.backups.filter_map(backup => backup_entry(backup)),
+    ),
+    section("Islands with no documented way to {hub}", stranded_islands(found.exposure)),
+    section(
+      "Breaks that cut islands off from {hub}",
+      found.exposure.breaks.map(each => break_entry(each)),
     ),
   ]
   sections.join("\n")
@@ -113,4 +120,21 @@ fn backup_entry(backup: Backup) -> Entry? {
   }
 
   Entry { summary: "{backup.name}, for {backup.protects}: {reason}" }
+}
+
+fn stranded_islands(exposure: Exposure) -> List<Entry> {
+  exposure.unreachable.map(island => Entry { summary: "{island} is cut off already" })
+    + exposure.unsure.map(island => Entry {
+      summary: "{island} depends on undocumented links, so any break may cut it off",
+    })
+}
+
+fn break_entry(loss: Break) -> Entry {
+  var entry = Entry { summary: loss.segment }
+  if not loss.cut_off.is_empty() { entry.details.push("cuts off {loss.cut_off.join(", ")}") }
+  if not loss.at_risk.is_empty() {
+    entry.details.push("may cut off {loss.at_risk.join(", ")}, leaving only undocumented ways")
+  }
+
+  entry
 }
