@@ -12,13 +12,11 @@ import ./records
 import ./report
 import ./sheet
 
-// Rebuilds a network's links from the addresses on its equipment.
+// Rebuilds an undersea network's links from its addresses, and finds what one break would cut off.
 data Options {
-  interfaces: cli.File,  // CSV with the columns island, device, interface and address
-  // CSV with link, a_device, a_interface, b_device, b_interface, segments and protects
-  // the island that the others need to reach (default: the one linked to the most others)
-  hub: Text?,
-  records: cli.File,
+  interfaces: cli.File,  // CSV: island,device,interface,address
+  records: cli.File,     // CSV: link,a_device,a_interface,b_device,b_interface,segments,protects
+  hub: Text?,            // the island that the others must reach (default: the best connected)
 }
 
 Options is cli.Cli {

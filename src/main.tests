@@ -174,3 +174,11 @@ test "a file that can't be understood is refused, with its name" with scenarios 
     expect run_command("in records") == refusal("records: line 2: no link is named main")
   })
 }
+
+test "the help names each file's columns" with scenarios {
+  with_tool(() => {
+    lines = run_command("--help").stdout.lines()
+    expect lines.any(line => line.contains("INTERFACES") and line.contains("island,device"))
+    expect lines.any(line => line.contains("RECORDS") and line.contains("segments,protects"))
+  })
+}
