@@ -1,10 +1,26 @@
 #!/bin/sh
-# Runs the built program, $PROGRAM, in an empty folder.
+# Runs the built program, $PROGRAM, on the example network. It starts in an empty folder.
 set -eu
+example=$(dirname "$0")/../example
 
-printf 'island,device,interface,address\nNevis,nev,e0,10.0.0.0/31\nSaba,sab,e0,10.0.0.1/31\n' > in
-echo link,a_device,a_interface,b_device,b_interface,segments,protects > records
-code=0
-"$PROGRAM" in records > out || code=$?
-test "$code" = 1
-grep -qx 'Undocumented links: 1' out
+# Runs the program with standard error in the file err, and checks its exit code.
+expect_exit() {
+  expected=$1
+  shift
+  code=0
+  "$PROGRAM" "$@" 2> err || code=$?
+  if [ "$code" != "$expected" ]; then
+    echo "$*: expected exit code $expected, but got $code: $(cat err)" >&2
+    exit 1
+  fi
+}
+
+expect_exit 1 "$example/interfaces.csv" "$example/records.csv" > out
+diff "$example/report.txt" out
+
+expect_exit 2 "$example/records.csv" "$example/interfaces.csv"
+grep -q "line 1: there's no column named island" err
+
+if [ -e /dev/full ]; then
+  expect_exit 3 "$example/interfaces.csv" "$example/records.csv" > /dev/full
+fi

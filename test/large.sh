@@ -1,0 +1,35 @@
+#!/bin/sh
+# Runs the built program, $PROGRAM, on far more than any real network has.
+set -eu
+
+# A ring of 1,000 islands with 50 links on each side, and a spur that has 50 links on one segment.
+awk 'BEGIN {
+  print "island,device,interface,address" > "interfaces"
+  print "link,a_device,a_interface,b_device,b_interface,segments,protects" > "records"
+  for (link = 0; link < 50050; link++) {
+    side = link % 1001
+    a = side % 1000
+    b = side == 1000 ? "spur" : (side + 1) % 1000
+    printf "I%s,r%s,a%d,fd00::%x:0/127\n", a, a, link, link > "interfaces"
+    printf "I%s,r%s,b%d,fd00::%x:1/127\n", b, b, link, link > "interfaces"
+    printf "L%d,r%s,a%d,r%s,b%d,S%d,\n", link, a, link, b, link, side > "records"
+  }
+}'
+code=0
+"$PROGRAM" interfaces records > out || code=$?
+test "$code" = 1
+grep -qx 'Documented links: 50050' out
+printf 'Breaks that cut islands off from I0: 1\n  S1000\n    cuts off Ispur\n' > expected
+tail -n 3 out | diff expected -
+
+# 100,000 ends on one subnet are one fault.
+awk 'BEGIN {
+  print "island,device,interface,address"
+  for (end = 0; end < 100000; end++) printf "Nevis,r%d,e0,10.0.0.1/30\n", end
+}' > crowded
+head -n 1 records > no_records
+code=0
+"$PROGRAM" crowded no_records > out || code=$?
+test "$code" = 1
+grep -qx 'Faults: 1' out
+test "$(grep -c ' e0 (Nevis) 10.0.0.1/30$' out)" = 100000
