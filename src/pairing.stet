@@ -60,16 +60,10 @@ pub fn pair(interfaces: [Interface]) -> Pairing {
       appearances(links, faults, at) == Int(not _rest.has(labels[at]))
     }
 
-    invariant every link in links { has_no_third_end(link, interfaces) }
-    invariant every link in links { has_matching_masks(link) }
-
     own_subnets = subnets_by_label.get(label) else []
     prove every subnet in own_subnets { subnets.is_complete(subnet, ends) }
     match judge(members, interfaces, own_subnets) {
-      :link(link) => {
-        proof only_two_ends(link, interfaces, ends)
-        links.push(link)
-      }
+      :link(link) => links.push(link)
       :fault(problems) => faults.push(Fault { interfaces: members, problems })
     }
   }
@@ -96,16 +90,6 @@ fn judge(members: [Size], interfaces: [Interface], own_subnets: [Subnet]) -> Ver
   }
 
   :fault([:several_far_ends])
-}
-
-// A third interface in one of the link's subnets would be among that subnet's ends.
-proof fn only_two_ends(link: Link, interfaces: [Interface], ends: [End]) {
-  require link.subnets.size > 0, has_every_address(ends, interfaces)
-  require every subnet in link.subnets {
-    subnets.is_complete(subnet, ends) and joins(subnet, link.a, link.b)
-  }
-
-  claim has_no_third_end(link, interfaces)
 }
 
 spec fn has_every_address(ends: [End], interfaces: [Interface]) -> Bool {

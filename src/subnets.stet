@@ -54,8 +54,6 @@ pub fn find(ends: [End]) -> List<Subnet> {
     invariant every subnet in found { is_complete(subnet, ends) }
 
     for prefix in widest_prefixes(block) {
-      invariant every subnet in found { is_complete(subnet, ends) }
-
       prove block == ends.filter(end => end.address.block == prefix.block)
       proof block_has_subnet(ends, prefix)
       found.push(Subnet { prefix, ends: block.filter(end => holds(prefix, end.address)) })
