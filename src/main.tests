@@ -139,6 +139,15 @@ test "an empty export isn't called a healthy network" with scenarios {
   })
 }
 
+test "a link within an island needs no segment" with scenarios {
+  with_tool(() => {
+    write_interfaces(["Nevis,nev,e0,10.0.0.0/31", "Nevis,nev2,e0,10.0.0.1/31"])
+    write_records(["patch,nev,e0,nev2,e0,,"])
+    result = run_command("in records")
+    expect result.exit_code == 0 and result.stdout.contains("  patch over land\n")
+  })
+}
+
 test "a fault lists its problems and its interfaces" with scenarios {
   with_tool(() => {
     write_interfaces([

@@ -21,6 +21,13 @@ pub fn is_point_to_point(address: Address) -> Bool { 1 <= address.host_bits <= 2
 // Whether the address is in a point-to-point prefix's subnet. Its own mask doesn't matter, so an
 // end with the wrong mask is still found.
 pub fn holds(prefix: Address, address: Address) -> Bool {
+  // The other claims rely on this function, so it's checked against what a mask means.
+  claim if is_point_to_point(prefix) {
+    result
+      == (prefix.block == address.block
+        and (prefix.offset >> prefix.host_bits) == (address.offset >> prefix.host_bits))
+  }
+
   prefix.block == address.block
     and (prefix.host_bits == 2 or prefix.offset / 2 == address.offset / 2)
 }
