@@ -16,3 +16,37 @@
 4. Two links that share a segment never count as protection for each other against its loss.
 5. No island that one break would cut off is left out of the report, and a link whose route nobody
    recorded is never trusted to survive a break.
+
+## Other rules
+Pairing:
+- An address belongs to any small subnet that it lies in, whatever its own mask. So a /24 or a /32
+  opposite a /30 is a mismatch, and beside a good pair it's a third end.
+- A wide mask claims no other addresses, so one mistyped /24 spoils only its own link.
+- A /30 that overlaps a /31 takes in its ends. The same goes for a /126 and a /127.
+- A /30's first and last addresses are faults, and so is a /126's first. A /31 or a /127 has none.
+- The same address at both ends is a fault, and so are two ends on one device.
+- There's one address space: a subnet that's reused elsewhere, as in another VRF, has too many ends.
+- An interface with several addresses is in a link only if all of its small subnets pair it with the
+  same far end. Otherwise it's in one fault with every interface that those subnets tie it to. Its
+  addresses outside any small subnet, such as fe80::1/64, are ignored.
+- A missing or unreadable address is a fault of its interface, and doesn't stop the run.
+- A repeated row counts once.
+
+Records:
+- A record matches the link between its two interfaces, in either order. Otherwise it's stale, and
+  connects no islands.
+- A link is undocumented if it has no record, or joins two islands and its record has no segments.
+  One within an island whose record has no segments runs over land, and survives every break.
+- Commas and line breaks in a quoted cell separate names, as semicolons do. Spaces don't.
+- A backup that shares a segment is reported even if either record is stale. It needn't join the same
+  two islands as the link that it protects.
+
+Breaks:
+- A break is listed only with the islands that it makes worse off. Those that are cut off already, or
+  depend on undocumented links already, have a list of their own.
+- If several islands are linked to the most others, the hub is the first of them in the file.
+
+Refused, with exit code 2:
+- A missing column, an empty name, a device on two islands, or a file with no interfaces.
+- Two records with the same name or the same two ends.
+- A `protects` that names no record, or its own. A `--hub` that no interface is on.
