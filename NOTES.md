@@ -32,12 +32,20 @@ Pairing:
 - A missing or unreadable address is a fault of its interface, and doesn't stop the run.
 - A repeated row counts once.
 
+Names:
+- Two names are the same if they differ only in case, in the kind or number of spaces between their
+  words, in invisible characters, or in typography: the kind of dash or quote, a ligature, a
+  full-width or raised character, or how an accent is encoded. Any other difference makes another
+  name, so "East1" isn't "East 1", and nor is one with a look-alike letter from another alphabet.
+- A cell or a name that has only spaces and invisible characters is empty.
+
 Records:
 - A record matches the link between its two interfaces, in either order. Otherwise it's stale, and
   connects no islands.
 - A link is undocumented if it has no record, or joins two islands and its record has no segments.
   One within an island whose record has no segments runs over land, and survives every break.
-- Commas and line breaks in a quoted cell separate names, as semicolons do. Spaces don't.
+- Commas and line breaks of every kind in a quoted cell separate names, as semicolons do. Spaces and
+  tabs don't.
 - A backup that shares a segment is reported even if either record is stale. It needn't join the same
   two islands as the link that it protects.
 

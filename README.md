@@ -31,7 +31,7 @@ and 3 if the report couldn't be written.
 
 ## The two files
 Both are CSV in UTF-8, with a header. Columns may be in any order, and others are ignored. Names are
-compared without regard to case.
+compared without regard to case, typography or invisible characters.
 
 **Interfaces** has a row for each address, so an interface that runs IPv4 and IPv6 has two. Ends are
 paired on a /30, /31, /126 or /127.

@@ -102,6 +102,25 @@ test "a backup that can't be relied on is reported with the reason" with scenari
   })
 }
 
+test "a shared segment isn't hidden by characters that can't be seen" with scenarios {
+  route = each("East\u{a0}1", "East 1\u{200b}", "\"West\rEast 1\"")
+  with_tool(() => {
+    write_two_links()
+    write_records(["main,nev,e0,sab,e0,East 1,", "spare,nev,e1,sab,e1,{route},main"])
+    expect_finding("  spare, for main: both run over East 1\n")
+    expect_finding("  East 1\n    cuts off Saba\n")
+  })
+}
+
+test "a route that only looks empty is unknown too" with scenarios {
+  with_tool(() => {
+    write_two_links()
+    write_records(["main,nev,e0,sab,e0,S1,", "spare,nev,e1,sab,e1,\u{200b},main"])
+    expect_finding("  spare, for main: the route of spare is unknown\n")
+    expect_finding("  S1\n    may cut off Saba, leaving only undocumented ways\n")
+  })
+}
+
 test "a break is reported from the hub's side, with no backup declared" with scenarios {
   with_tool(() => {
     write_two_links()

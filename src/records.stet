@@ -25,8 +25,6 @@ const columns: [Str] = [
   "protects",
 ]
 
-const separators = ascii_set(";,\n")
-
 pub fn Terminal.label(self) -> Text { "{@device} {@interface}" }
 
 // No two of the records have the same name, or the same two ends.
@@ -73,10 +71,15 @@ fn positions_by_name(rows: [Row]) -> Map<Text, Size> {
 // The names in a cell such as "S1; S2".
 fn listed(cell: Str) -> List<Text> {
   var found = List<Text>()
-  for part in cell.split_in(separators) {
-    name = unicode.trim(part)
+  for part in unicode.split_where(cell, is_separator) {
+    name = names.trim(part)
     if not name.is_empty() { found.push(name) }
   }
 
   found
+}
+
+// Every kind of line break counts, or two segments would be read as one that no other link uses.
+fn is_separator(c: Char) -> Bool {
+  c is ';' | ',' | '\n' | '\u{b}' | '\u{c}' | '\r' | '\u{85}' | '\u{2028}' | '\u{2029}'
 }

@@ -31,3 +31,13 @@ test "records that contradict each other are refused" {
   )
   expect parse_rows(["main,a,e0,b,e0,S1,", row]) fails sheet.Invalid { line: 3, message }
 }
+
+test "every kind of line break separates names" {
+  gap = each("\n", "\r", "\r\n", "\u{b}", "\u{c}", "\u{85}", "\u{2028}", "\u{2029}")
+  found = parse_rows([
+    "spare,a,e1,b,e1,\"S1{gap}\u{200b}{gap}S2\",\"main{gap}other\"",
+    "main,a,e0,b,e0,,",
+    "other,a,e2,b,e2,,",
+  ])
+  expect found[0].segments == ["S1", "S2"] and found[0].protects == [1, 2]
+}

@@ -1,6 +1,5 @@
 // Reads a CSV file whose first row names its columns.
 import csv
-import unicode
 import ./names
 
 // The failure for a file that can't be understood.
@@ -8,7 +7,7 @@ pub data Invalid { line: Int, message: Text }
 
 pub type Row { pub readonly line: Int, cells: Map<Text, Text> }
 
-// Returns the cell without the spaces around it. It may be empty.
+// Returns the cell without the spaces and invisible characters around it. It may be empty.
 pub fn Row.cell(self, column: Str) -> Str {
   @cells.get(column) else panic("only the columns that `rows` was given are asked for")
 }
@@ -39,10 +38,10 @@ fn read_rows(text: Str, columns: [Str]) -> List<Row> {
   var found = List<Row>()
   while reader.next() {
     // A spreadsheet saves a blank row as a line of commas.
-    if reader.row.all(cell => cell.is_blank()) { continue }
+    if reader.row.all(cell => names.trim(cell).is_empty()) { continue }
     var cells = Map<Text, Text>()
     for column in columns {
-      cells[column] = unicode.trim(reader.get(column) else panic("the header was checked"))
+      cells[column] = names.trim(reader.get(column) else panic("the header was checked"))
     }
 
     found.push(Row { line: reader.line, cells })

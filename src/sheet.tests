@@ -14,3 +14,9 @@ test "broken CSV is refused with its line" {
   expect rows("a,b\n1,\"2\n", ["a"]) fails Invalid { line: 2, .. }
   expect rows("a,A\n", ["a"]) fails Invalid { line: 1, .. }
 }
+
+test "a cell or a row that only looks empty is empty" {
+  found = rows("a\u{200b},b\n\u{a0},\u{200b}\n\u{200e}1\u{a0},\u{200b} \u{feff}\n", ["a", "b"])
+  expect found.size == 1 and found[0].cell("a") == "1"
+  expect found[0].required("b") fails Invalid { line: 3, message: "the b cell is empty" }
+}
