@@ -10,9 +10,40 @@ pub type Verdict =
 
 pub data Backup { name: Text, protects: Text, verdict: Verdict }
 
+// Whether one of the backups says that the segment carries both of these links.
+pub spec fn exposes(backups: [Backup], spare: Record, primary: Record, segment: Text) -> Bool {
+  any backup in backups {
+    backup.name == spare.name
+      and backup.protects == primary.name
+      and backup.verdict is :shared(segments)
+      and segments.has(segment)
+  }
+}
+
 // `standings` has an item for each record.
 pub fn judge_all(all_records: [Record], standings: [Standing]) -> List<Backup> {
   require standings.size == all_records.size
+  claim result.size == all_records.sum(record => record.protects.size)
+
+  // Every segment that a backup shares with any link that it protects is exposed.
+  claim every backup in all_records {
+    every protected in backup.protects {
+      protected < all_records.size and every segment in backup.segments {
+        if all_records[protected].segments.has(segment) {
+          exposes(result, backup, all_records[protected], segment)
+        }
+      }
+    }
+  }
+
+  // If they all pass, every backup and all that it protects are there, with known routes.
+  claim if result.all(backup => backup.verdict is :separate) {
+    every at, backup in all_records {
+      every protected in backup.protects {
+        standings[at] is :live(:over(_)) and standings.get(protected) is some(:live(:over(_)))
+      }
+    }
+  }
 
   var backups = List<Backup>()
   for at, backup in all_records {
@@ -47,6 +78,11 @@ fn judge(
   // Nobody is told to rely on a link that isn't there, or whose route is unknown.
   claim if result is :separate {
     its_standing is :live(:over(_)) and primary_standing is :live(:over(_))
+  }
+
+  // There are no false alarms.
+  claim if its_standing is :live(:over(_)) and primary_standing is :live(:over(_)) {
+    result is :separate | :shared(_)
   }
 
   shared = backup.segments.filter(segment => primary.segments.has(segment))

@@ -27,3 +27,19 @@ test "a backup isn't trusted unless both links are there and have routes" {
   expect verdict("", "S2", [:live(:unknown), live]) == :no_route("spare")
   expect verdict("S1", "", [live, :live(:unknown)]) == :no_route("main")
 }
+
+test "every backup is judged against every link that it protects" {
+  text = """
+    link,a_device,a_interface,b_device,b_interface,segments,protects
+    north,a,e0,b,e0,S1,spare
+    spare,a,e1,b,e1,S2;S3,north;south;old
+    south,a,e2,b,e2,S3,
+    old,a,e3,b,e3,S4,
+    """
+  expect judge_all(records.parse(text), [live, live, live, gone]) == [
+    Backup { name: "north", protects: "spare", verdict: :separate },
+    Backup { name: "spare", protects: "north", verdict: :separate },
+    Backup { name: "spare", protects: "south", verdict: :shared(["S3"]) },
+    Backup { name: "spare", protects: "old", verdict: :stale("old") },
+  ]
+}
