@@ -49,6 +49,25 @@ pub spec fn is_complete(subnet: Subnet, ends: [End]) -> Bool {
   subnet.ends == ends.filter(end => holds(subnet.prefix, end.address))
 }
 
+// Whether every address in the inner prefix's subnet is in the outer one's too.
+pub spec fn contains(outer: Address, inner: Address) -> Bool {
+  holds(outer, inner) and outer.host_bits >= inner.host_bits
+}
+
+// Whether a host may have the address. This is worded apart from `is_reserved`, to check it.
+spec fn is_usable(address: Address) -> Bool {
+  address.host_bits != 2 or 1 <= address.offset <= if address.family is :ipv4 { 2 } else { 3 }
+}
+
+// Whether two ends in one subnet are set as the ends of a link should be.
+pub spec fn are_well_set(a: End, b: End) -> Bool {
+  a.device != b.device
+    and a.address.host_bits == b.address.host_bits
+    and a.address.offset != b.address.offset
+    and is_usable(a.address)
+    and is_usable(b.address)
+}
+
 // Returns the subnets that the ends' masks define. They don't overlap: if a /31 lies inside a /30,
 // there's only the /30. A wide mask defines none, so one mistyped /24 spoils only its own link.
 pub fn find(ends: [End]) -> List<Subnet> {
@@ -56,9 +75,30 @@ pub fn find(ends: [End]) -> List<Subnet> {
 
   claim every subnet in result { is_point_to_point(subnet.prefix) }
 
+  // No subnet is made up, and none is missed.
+  claim every subnet in result {
+    any end in ends { end.address == subnet.prefix }
+  }
+
+  claim every end in ends {
+    if is_point_to_point(end.address) {
+      any subnet in result { contains(subnet.prefix, end.address) }
+    }
+  }
+
   var found = List<Subnet>()
-  for _, block in ends.group_by(end => end.address.block) {
+  blocks = ends.group_by(end => end.address.block)
+  for _, block in blocks {
     invariant every subnet in found { is_complete(subnet, ends) }
+    invariant every subnet in found {
+      any end in ends { end.address == subnet.prefix }
+    }
+
+    invariant every end in ends {
+      if is_point_to_point(end.address) and not _rest.has(end.address.block) {
+        any subnet in found { contains(subnet.prefix, end.address) }
+      }
+    }
 
     for prefix in widest_prefixes(block) {
       prove block == ends.filter(end => end.address.block == prefix.block)
@@ -85,6 +125,13 @@ fn widest_prefixes(block: [End]) -> List<Address> {
     is_point_to_point(prefix) and any end in block { end.address == prefix }
   }
 
+  claim every end in block {
+    if is_point_to_point(end.address)
+        and every other in block { other.address.block == end.address.block } {
+      any prefix in result { contains(prefix, end.address) }
+    }
+  }
+
   if block.first_where(end => end.address.host_bits == 2) is some(end) { return [end.address] }
   var prefixes = List<Address>()
   for half in 0..2 {
@@ -97,6 +144,7 @@ fn widest_prefixes(block: [End]) -> List<Address> {
 
 // Returns why the subnet's ends aren't a pair, or none if they are.
 pub fn Subnet.flaw(self) -> Flaw? {
+  claim (result is none) == (@ends is [a, b] and are_well_set(a, b))
   claim if result is none {
     @ends.size == 2 and @ends[0].address.host_bits == @ends[1].address.host_bits
   }
