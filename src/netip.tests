@@ -29,6 +29,16 @@ test "the block and the offset don't depend on the mask" (last: u8, high: u8) {
   expect address.host_bits == 32 - length
 }
 
+test "an IPv6 address's block keeps all but its last two bits" (groups: [u16; 8]) {
+  length = each(0, 64, 125, 126, 127, 128)
+  high = groups[..7].map(group => group.hex(4)).join(":")
+  last = groups[7]
+  address = Netip.parse("{high}:{last.hex(4)}/{length}") else panic("that's an address")
+  first = Netip.parse("{high}:{(last / 4 * 4).hex(4)}/128") else panic("that's an address")
+  expect "{address.block}/128" == first.text and address.offset == last % 4
+  expect address.family == :ipv6 and address.host_bits == 128 - length
+}
+
 test "an IPv4 address that's written as IPv6 is in another block" {
   expect Netip.parse("::ffff:10.0.0.1/126")?.block == "::ffff:10.0.0.0"
 }

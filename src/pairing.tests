@@ -1,4 +1,5 @@
 import ./inventory { Inventory }
+import ./netip { Family }
 
 // Each argument has the addresses of an interface, which is on a device of its own.
 fn outcome(interfaces: [Str]) -> List<Text> {
@@ -55,15 +56,30 @@ test "an interface isn't linked to itself" {
   expect outcome(["10.0.0.0/31 10.0.0.1/31"]) == ["[0] same_device"]
 }
 
-// The model works on plain numbers: the address 10.0.0.host/length, on one of a few interfaces.
+// The model works on plain numbers: the address 10.0.0.host/length, on one of a few interfaces. In
+// IPv6, it's the address that has the same last 32 bits, and a mask that's 96 bits longer.
 type Few = Int where 0 <= it <= 4
 type Host = Int where 0 <= it <= 7
 type Length = Int where 29 <= it <= 32
-data Setting { interface: Few, host: Host, length: Length }
+data Setting { interface: Few, family: Family, host: Host, length: Length }
 type Settings = List<Setting> where it.size <= 6
 
 fn Setting.size(self) -> Int { 1 << (32 - @length) }
-fn Setting.covers(self, other: Setting) -> Bool { @host / @size() == other.host / @size() }
+
+fn Setting.covers(self, other: Setting) -> Bool {
+  @family == other.family and @host / @size() == other.host / @size()
+}
+
+fn Setting.is_usable(self) -> Bool {
+  @length == 31 or @host % 4 is 1 | 2 or (@host % 4 == 3 and @family is :ipv6)
+}
+
+fn Setting.written(self) -> Text {
+  match @family {
+    :ipv4 => "10.0.0.{@host}/{@length}"
+    :ipv6 => "::a00:{@host}/{@length + 96}"
+  }
+}
 
 // Interfaces 3 and 4 are on one device.
 fn device_of(interface: Int) -> Int { min(interface, 3) }
@@ -81,7 +97,7 @@ fn model_links(settings: [Setting], a: Int, b: Int) -> Bool {
     inside.map(each => Int(each.interface)).sorted() == [a, b]
       and inside[0].host != inside[1].host
       and inside.all(each => each.length == subnet.length)
-      and inside.all(each => each.length == 31 or each.host % 4 is 1 | 2)
+      and inside.all(each => each.is_usable())
   })
 }
 
@@ -89,9 +105,7 @@ fn expect_model(generated: [Setting]) {
   var settings = List<Setting>(), text = "island,device,interface,address\n"
   for each in generated.sorted_by(each => each.interface) {
     settings.push_unique(each)
-    text.add(
-      "Nevis,r{device_of(each.interface)},{each.interface},10.0.0.{each.host}/{each.length}\n"
-    )
+    text.add("Nevis,r{device_of(each.interface)},{each.interface},{each.written()}\n")
   }
 
   var expected = List<Text>()
@@ -106,17 +120,31 @@ fn expect_model(generated: [Setting]) {
   expect found.map(link => "{interfaces[link.a].name}-{interfaces[link.b].name}") == expected
 }
 
+fn good_pair(family: Family, host: Host, length: Length) -> List<Setting> {
+  [
+    Setting { interface: 0, family, host, length },
+    Setting { interface: 1, family, host: host + 1, length },
+  ]
+}
+
 // Random settings seldom make a link, so a good pair is put among them too.
 test "the links match a plain model" (settings: Settings) {
   expect_model(settings)
   (host, length) = each((0, 31), (5, 30))
-  expect_model(
-    settings
-      + [Setting { interface: 0, host, length }, Setting { interface: 1, host: host + 1, length }]
-  )
+  ipv4 = good_pair(:ipv4, host, length)
+  ipv6 = good_pair(:ipv6, host, length)
+  for good in [ipv4, ipv6, ipv4 + ipv6] { expect_model(settings + good) }
+
+  // Addresses meet more often when they're all of one family.
+  for family in Family.all {
+    alike = settings.map(each => Setting { ..each, family })
+    expect_model(alike)
+    expect_model(alike + good_pair(family, host, length))
+  }
 }
 
 test "every way to set three ends in one block matches the model" {
+  family = each(Family.all)
   var choices = List<(Host, Length)>()
   for host in 0..4 {
     for length in 29..=32 { choices.push((host, length)) }
@@ -125,12 +153,12 @@ test "every way to set three ends in one block matches the model" {
   for a in choices {
     for b in choices {
       two: List<Setting> = [
-        Setting { interface: 0, host: a.0, length: a.1 },
-        Setting { interface: 1, host: b.0, length: b.1 },
+        Setting { interface: 0, family, host: a.0, length: a.1 },
+        Setting { interface: 1, family, host: b.0, length: b.1 },
       ]
       expect_model(two)
       for c in choices {
-        expect_model(two + [Setting { interface: 2, host: c.0, length: c.1 }])
+        expect_model(two + [Setting { interface: 2, family, host: c.0, length: c.1 }])
       }
     }
   }
