@@ -28,6 +28,14 @@ spec fn appearances(links: [Link], faults: [Fault], at: Int) -> Int {
     + faults.sum(fault => fault.interfaces.count(each => each == at))
 }
 
+pub spec fn share_no_interface(links: [Link]) -> Bool {
+  every i, one in links {
+    every j, other in links {
+      i == j or (one.a != other.a and one.a != other.b and one.b != other.b)
+    }
+  }
+}
+
 // Whether the link has a subnet, and no other interface has an address in any that it has.
 spec fn has_no_third_end(link: Link, interfaces: [Interface]) -> Bool {
   link.subnets.size > 0 and every subnet in link.subnets {
@@ -109,6 +117,7 @@ spec fn should_be_linked(interfaces: [Interface], a: Int, b: Int) -> Bool {
 // Links and faults come in the order of their first interfaces.
 pub fn pair(interfaces: [Interface]) -> Pairing {
   claim every at in 0..interfaces.size { appearances(result.links, result.faults, at) == 1 }
+  claim share_no_interface(result.links)
   claim every link in result.links { has_no_third_end(link, interfaces) }
   claim every link in result.links { has_matching_masks(link) }
   claim every link in result.links { is_on_its_interfaces(link, interfaces) }
@@ -133,6 +142,13 @@ pub fn pair(interfaces: [Interface]) -> Pairing {
   for label, members in members_by_label {
     invariant every at in 0..interfaces.size {
       appearances(links, faults, at) == Int(not _rest.has(labels[at]))
+    }
+
+    invariant share_no_interface(links)
+    invariant every link in links {
+      link.a < link.b < labels.size
+        and not _rest.has(labels[link.a])
+        and labels[link.a] == labels[link.b]
     }
 
     invariant every link in links { is_on_its_interfaces(link, interfaces) }

@@ -18,16 +18,76 @@ pub type Standing = live(Route) | stale(a: Use, b: Use)
 // `standings` has an item for each record, in order.
 pub data Comparison { links: List<RoutedLink>, standings: List<Standing> }
 
+// Whether the record names both of the link's interfaces, in either order.
+pub spec fn describes(record: Record, link: Link, equipment: Inventory) -> Bool {
+  a = equipment.find(record.a.device, record.a.interface)
+  b = equipment.find(record.b.device, record.b.interface)
+  (a == link.a and b == link.b) or (a == link.b and b == link.a)
+}
+
+// Whether this is the route that the record gives the link.
+pub spec fn is_recorded(route: Route, record: Record, link: Link, equipment: Inventory) -> Bool {
+  interfaces = equipment.interfaces
+  is_on_land = link.a < interfaces.size
+    and link.b < interfaces.size
+    and interfaces[link.a].island == interfaces[link.b].island
+  match route {
+    :over(segments) => segments == record.segments and (segments.size > 0 or is_on_land)
+    :unknown => record.segments.size == 0 and not is_on_land
+  }
+}
+
+// A link gets its name and its route from a record of both of its ends, or else has neither.
+pub spec fn is_routed_by(routed: RoutedLink, all_records: [Record], equipment: Inventory) -> Bool {
+  match routed.record_name {
+    some(name) => any record in all_records {
+      record.name == name
+        and describes(record, routed.link, equipment)
+        and is_recorded(routed.route, record, routed.link, equipment)
+    }
+    none => routed.route is :unknown
+      and every record in all_records { not describes(record, routed.link, equipment) }
+  }
+}
+
+// A record is stale exactly when the equipment has no such link.
+pub spec fn is_standing_of(
+  standing: Standing,
+  record: Record,
+  links: [Link],
+  equipment: Inventory,
+) -> Bool {
+  match standing {
+    :live(route) => any link in links {
+      describes(record, link, equipment) and is_recorded(route, record, link, equipment)
+    }
+    :stale(_, _) => every link in links { not describes(record, link, equipment) }
+  }
+}
+
 pub fn compare(equipment: Inventory, links: [Link], all_records: [Record]) -> Comparison {
-  var routed = links.map(link => RoutedLink { link, record_name: none, route: :unknown })
-  var link_at = Map<Size, Size>()
-  for at, link in links {
-    link_at[link.a] = at
-    link_at[link.b] = at
+  proved require pairing.share_no_interface(links)
+
+  // No link is lost, and a record never adds one.
+  claim result.links.size == links.size and result.standings.size == all_records.size
+  claim every at, routed in result.links { routed.link == links[at] }
+
+  claim every routed in result.links { is_routed_by(routed, all_records, equipment) }
+  claim every at, record in all_records {
+    is_standing_of(result.standings[at], record, links, equipment)
   }
 
+  var routed = links.map(link => RoutedLink { link, record_name: none, route: :unknown })
+  link_at = positions_by_interface(links)
   var standings = List<Standing>()
-  for record in all_records {
+  for next, record in all_records {
+    invariant routed.size == links.size and standings.size == next
+    invariant every at, each in routed { each.link == links[at] }
+    invariant every each in routed { is_routed_by(each, all_records[..next], equipment) }
+    invariant every at in 0..next {
+      is_standing_of(standings[at], all_records[at], links, equipment)
+    }
+
     a = use_of(record.a, equipment, links, link_at)
     b = use_of(record.b, equipment, links, link_at)
     if a is :linked_to(far_end) and equipment.find(record.b.device, record.b.interface) == far_end {
@@ -43,6 +103,26 @@ pub fn compare(equipment: Inventory, links: [Link], all_records: [Record]) -> Co
   }
 
   Comparison { links: routed, standings }
+}
+
+fn positions_by_interface(links: [Link]) -> Map<Size, Size> {
+  proved require pairing.share_no_interface(links)
+  claim every at, link in links { result.get(link.a) == at and result.get(link.b) == at }
+  claim every end, at in result {
+    at < links.size and (links[at].a == end or links[at].b == end)
+  }
+
+  var link_at = Map<Size, Size>()
+  for at, link in links {
+    invariant every done in 0..at {
+      link_at.get(links[done].a) == done and link_at.get(links[done].b) == done
+    }
+
+    link_at[link.a] = at
+    link_at[link.b] = at
+  }
+
+  link_at
 }
 
 fn use_of(
