@@ -10,51 +10,63 @@ pub type Reach =
   | unsure  // Every way to the hub has a link whose route is unknown.
   | cut_off
 
-// Whether the records rule out the loss of the link.
-spec fn is_spared(span: Span, broken: Text?) -> Bool {
-  span.route is :over(segments) and every segment in segments { broken != segment }
+// Whether the records rule out the loss of a link that has this route.
+pub spec fn is_spared(route: Route, broken: Text?) -> Bool {
+  route is :over(segments) and every segment in segments { broken != segment }
 }
 
-// Whether the records say that the link is lost.
-spec fn is_lost(span: Span, broken: Text?) -> Bool {
-  span.route is :over(segments) and any segment in segments { broken == segment }
+// Whether the records say that a link that has this route is lost.
+pub spec fn is_lost(route: Route, broken: Text?) -> Bool {
+  route is :over(segments) and any segment in segments { broken == segment }
 }
 
 // Whether the link has just one end among these islands.
-spec fn leaves(span: Span, islands: Set<Int>) -> Bool { islands.has(span.a) != islands.has(span.b) }
+pub spec fn leaves(span: Span, islands: [Int]) -> Bool {
+  islands.has(span.a) != islands.has(span.b)
+}
+
+// However many links leave a group of islands, it's cut off if the segment carries them all.
+pub spec fn finds_every_cut(reaches: [Reach], spans: [Span], hub: Size, broken: Text?) -> Bool {
+  every group: List<Int> {
+    if not group.has(hub)
+        and every span in spans { is_lost(span.route, broken) or not leaves(span, group) } {
+      every island in 0..reaches.size {
+        if group.has(island) { reaches[island] == :cut_off }
+      }
+    }
+  }
+}
+
+// A group is never safe unless one of the links that leave it is known to avoid the segment.
+pub spec fn trusts_only_records(reaches: [Reach], spans: [Span], hub: Size, broken: Text?) -> Bool {
+  every group: List<Int> {
+    if not group.has(hub)
+        and every span in spans { not (is_spared(span.route, broken) and leaves(span, group)) } {
+      every island in 0..reaches.size {
+        if group.has(island) { reaches[island] != :safe }
+      }
+    }
+  }
+}
+
+// A link that works joins its islands.
+pub spec fn has_no_false_alarm(reaches: [Reach], spans: [Span], hub: Size, broken: Text?) -> Bool {
+  hub < reaches.size and reaches[hub] == :safe and every span in spans {
+    span.a < reaches.size
+      and span.b < reaches.size
+      and (not is_spared(span.route, broken)
+        or (reaches[span.a] == :safe) == (reaches[span.b] == :safe))
+      and (is_lost(span.route, broken)
+        or (reaches[span.a] == :cut_off) == (reaches[span.b] == :cut_off))
+  }
+}
 
 pub fn of_islands(island_count: Size, spans: [Span], hub: Size, broken: Text?) -> List<Reach> {
   require hub < island_count, spans.all(span => span.a < island_count and span.b < island_count)
-  claim result.size == island_count and result[hub] == :safe
-
-  // However many links leave a group of islands, it's cut off if the segment carries them all.
-  claim every group: Set<Int> {
-    if not group.has(hub)
-        and every span in spans { is_lost(span, broken) or not leaves(span, group) } {
-      every island in 0..island_count {
-        if group.has(island) { result[island] == :cut_off }
-      }
-    }
-  }
-
-  // It's never safe unless one of them is known to avoid the segment.
-  claim every group: Set<Int> {
-    if not group.has(hub)
-        and every span in spans { not (is_spared(span, broken) and leaves(span, group)) } {
-      every island in 0..island_count {
-        if group.has(island) { result[island] != :safe }
-      }
-    }
-  }
-
-  // There are no false alarms: a link that works joins its islands.
-  claim every span in spans {
-    if is_spared(span, broken) { (result[span.a] == :safe) == (result[span.b] == :safe) }
-  }
-
-  claim every span in spans {
-    if not is_lost(span, broken) { (result[span.a] == :cut_off) == (result[span.b] == :cut_off) }
-  }
+  claim result.size == island_count
+  claim finds_every_cut(result, spans, hub, broken)
+  claim trusts_only_records(result, spans, hub, broken)
+  claim has_no_false_alarm(result, spans, hub, broken)
 
   at_worst = labels(island_count, spans, broken, unknown_works: false)
   at_best = labels(island_count, spans, broken, unknown_works: true)
@@ -70,7 +82,8 @@ pub fn of_islands(island_count: Size, spans: [Span], hub: Size, broken: Text?) -
 }
 
 fn works(span: Span, broken: Text?, unknown_works: Bool) -> Bool {
-  claim result == if unknown_works { not is_lost(span, broken) } else { is_spared(span, broken) }
+  claim result
+    == if unknown_works { not is_lost(span.route, broken) } else { is_spared(span.route, broken) }
 
   :over(segments) = span.route else return unknown_works
   not (broken is some(segment) and segments.has(segment))
@@ -84,7 +97,7 @@ fn labels(island_count: Size, spans: [Span], broken: Text?, unknown_works: Bool)
     if works(span, broken, unknown_works) { result[span.a] == result[span.b] }
   }
 
-  claim every group: Set<Int> {
+  claim every group: List<Int> {
     if every span in spans {
       not (works(span, broken, unknown_works) and leaves(span, group))
     } {
@@ -100,7 +113,7 @@ fn labels(island_count: Size, spans: [Span], broken: Text?, unknown_works: Bool)
       }
     }
 
-    invariant every group: Set<Int> {
+    invariant every group: List<Int> {
       if every each in spans {
         not (works(each, broken, unknown_works) and leaves(each, group))
       } {
