@@ -3,6 +3,7 @@ import ./backups { Backup }
 import ./breaks { Exposure }
 import ./inventory { Interface, Inventory }
 import ./pairing { Fault }
+import ./reach
 import ./records { Record }
 import ./routes { RoutedLink, Standing }
 
@@ -16,7 +17,56 @@ pub data Audit {
   exposure: Exposure,
 }
 
+// Whether the equipment has the link, and a record of it gives a route that avoids the segment.
+spec fn is_known_to_survive(
+  routed: RoutedLink,
+  segment: Text,
+  equipment: Inventory,
+  records: [Record],
+) -> Bool {
+  pairing.should_be_linked(equipment.interfaces, routed.link.a, routed.link.b)
+    and routes.is_routed_by(routed, records, equipment)
+    and reach.is_spared(routed.route, segment)
+}
+
 pub fn Audit.of(equipment: Inventory, records: [Record], hub_name: Text?) -> Audit {
+  // Nobody is told that all is well while one break could take a link and its backup.
+  claim if succeeds and result.is_clean() {
+    every backup in records {
+      every protected in backup.protects {
+        protected < records.size
+          and every segment in backup.segments { not records[protected].segments.has(segment) }
+      }
+    }
+  }
+
+  // Nor while one break could part any group of islands from the hub.
+  claim if succeeds and result.is_clean() {
+    every segment: Text {
+      every group: Set<Text> {
+        if not group.has(result.exposure.hub)
+            and any each in equipment.interfaces { group.has(each.island) } {
+          any routed in result.links {
+            breaks.leaves(routed, group, equipment.interfaces)
+              and is_known_to_survive(routed, segment, equipment, records)
+          }
+        }
+      }
+    }
+  }
+
+  // Nor while the drawings and the equipment differ.
+  claim if succeeds and result.is_clean() {
+    result.faults.is_empty()
+      and (every routed in result.links {
+        routed.route is :over(_)
+          and any record in records { routes.describes(record, routed.link, equipment) }
+      })
+      and every record in records {
+        any routed in result.links { routes.describes(record, routed.link, equipment) }
+      }
+  }
+
   paired = pairing.pair(equipment.interfaces)
   compared = routes.compare(equipment, paired.links, records)
   Audit {

@@ -83,3 +83,16 @@ test "there has to be a hub" {
   expect assess_wires([], "Atlantis") fails :unknown_island("Atlantis")
   expect assess([], [], none) fails :no_islands
 }
+
+// An island that's unsure always comes with an undocumented link, so no exit code can show this.
+test "any island that's named is an exposure" {
+  nothing = Exposure { hub: "Nevis", unreachable: [], unsure: [], breaks: [] }
+  expect nothing.is_none()
+  expect not Exposure { ..nothing, unreachable: ["Saba"] }.is_none()
+  expect not Exposure { ..nothing, unsure: ["Saba"] }.is_none()
+  loss = each(
+    Break { segment: "S1", cut_off: ["Saba"], at_risk: [] },
+    Break { segment: "S1", cut_off: [], at_risk: ["Saba"] },
+  )
+  expect not Exposure { ..nothing, breaks: [loss] }.is_none()
+}

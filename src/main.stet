@@ -50,6 +50,11 @@ fn complain(exit_code: u8, message: Str) -> u8 {
 }
 
 fn main() -> u8 {
+  // A script can trust exit code 0, which otherwise only comes from asking for help.
+  claim if result == 0 and examine called {
+    any examine(_) returned findings { findings.is_clean() }
+  }
+
   options = cli.read<Options>("cablelinks") catch e { return cli.report(e) }
   found = examine(options) catch e { return complain(2, e.message) }
   io.with_stdout(add => add(report.text(found))) catch e {

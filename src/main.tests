@@ -17,18 +17,30 @@ fn write_records(rows: [Str]) {
 }
 
 // Two links from Nevis to Saba, on the interfaces e0 and e1.
-fn write_two_links() {
-  write_interfaces([
-    "Nevis,nev,e0,10.0.0.0/31",
-    "Saba,sab,e0,10.0.0.1/31",
-    "Nevis,nev,e1,10.0.0.5/30",
-    "Saba,sab,e1,10.0.0.6/30",
-  ])
+const two_links: [Str] = [
+  "Nevis,nev,e0,10.0.0.0/31",
+  "Saba,sab,e0,10.0.0.1/31",
+  "Nevis,nev,e1,10.0.0.5/30",
+  "Saba,sab,e1,10.0.0.6/30",
+]
+
+fn write_two_links() { write_interfaces(two_links) }
+
+fn write_three_links() {
+  write_interfaces(two_links + ["Nevis,nev,e2,fd00::/127", "Saba,sab,e2,fd00::1/127"])
 }
 
 fn expect_finding(expected: Str) {
   result = run_command("in records")
   expect result.exit_code == 1 and result.stdout.contains(expected)
+}
+
+// The report has six sections for findings, and the other five have to be empty.
+fn expect_only_finding(expected: Str) {
+  expect_finding(expected)
+  report = run_command("in records").stdout
+  (_documented, findings) = report.cut_text("\n\n")
+  expect findings?.count(": none\n") == 5
 }
 
 test "a network with nothing to mend exits with 0" with scenarios {
@@ -139,6 +151,51 @@ test "an undocumented link isn't trusted to survive a break" with scenarios {
     expect_finding("  S1\n    may cut off Saba, leaving only undocumented ways\n")
     write_records([])
     expect_finding("  Saba depends on undocumented links, so any break may cut it off\n")
+  })
+}
+
+test "a backup that shares a segment isn't all well, even if no island is at risk" with scenarios {
+  with_tool(() => {
+    write_three_links()
+    write_records([
+      "main,nev,e0,sab,e0,S1,", "other,nev,e1,sab,e1,S2,", "spare,nev,e2,sab,e2,S2,main",
+    ])
+    expect run_command("in records").exit_code == 0
+    write_records([
+      "main,nev,e0,sab,e0,S1,", "other,nev,e1,sab,e1,S2,", "spare,nev,e2,sab,e2,S2,main;other",
+    ])
+    expect_only_finding("  spare, for other: both run over S2\n")
+  })
+}
+
+test "an undocumented link isn't all well, even if no island needs it" with scenarios {
+  third = each("", "third,nev,e2,sab,e2,,")
+  with_tool(() => {
+    write_three_links()
+    write_records(["main,nev,e0,sab,e0,S1,", "spare,nev,e1,sab,e1,S2,", third])
+    expect_only_finding("Undocumented links: 1\n")
+  })
+}
+
+test "an island that's cut off already isn't all well, even if its records are right"
+    with scenarios {
+  with_tool(() => {
+    write_interfaces([
+      "Nevis,nev,e0,10.0.0.0/31",
+      "Nevis,nev2,e0,10.0.0.1/31",
+      "Saba,sab,e0,10.0.0.2/31",
+      "Saba,sab2,e0,10.0.0.3/31",
+    ])
+    write_records(["one,nev,e0,nev2,e0,,", "two,sab,e0,sab2,e0,,"])
+    expect_only_finding("  Saba is cut off already\n")
+  })
+}
+
+test "a fault isn't all well, even on the only island" with scenarios {
+  with_tool(() => {
+    write_interfaces(["Nevis,nev,e0,10.0.0.0/31"])
+    write_records([])
+    expect_only_finding("Faults: 1\n")
   })
 }
 

@@ -106,7 +106,7 @@ spec fn is_readable(interfaces: [Interface], at: Int) -> Bool {
 }
 
 // Whether two interfaces are correctly set to be a link.
-spec fn should_be_linked(interfaces: [Interface], a: Int, b: Int) -> Bool {
+pub spec fn should_be_linked(interfaces: [Interface], a: Int, b: Int) -> Bool {
   opaque
   a < b
     and is_readable(interfaces, a)
