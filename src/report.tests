@@ -1,0 +1,179 @@
+// These tests draw the two files, and read the printed report as a user would.
+import ./inventory { Inventory }
+
+type Few = Int where 0 <= it <= 3
+type Spelling = plain | capitals | no_break | zero_width
+
+table spelled(spelling: Spelling, name: Str) -> Text {
+  :plain      | _ => name
+  :capitals   | _ => name.upper_ascii()
+  :no_break   | _ => name.replace(" ", "\u{a0}")
+  :zero_width | _ => name.replace(" ", "\u{200b} ")
+}
+
+// The lines below each of the report's headings, in the plain spelling.
+data Printed {
+  links: List<Text>,
+  faults: List<Text>,
+  backups: List<Text>,
+  stranded: List<Text>,
+  breaks: List<Text>,
+}
+
+fn print_report(settings: [Text], drawings: [Text], hub: Text?) -> Printed {
+  equipment = Inventory.parse("island,device,interface,address\n{settings.join("\n")}")
+  header = "link,a_device,a_interface,b_device,b_interface,segments,protects"
+  found = Audit.of(equipment, records.parse("{header}\n{drawings.join("\n")}"), hub)
+  plain = text(found).lower_ascii().replace("\u{a0}", " ").replace("\u{200b}", "")
+  sections = plain.split_text("\n\n").map(each => each.lines()[1..].map(line => "{line}"))
+  [documented, undocumented, faults, _stale, backups, stranded, breaks] =
+    sections else panic("a report has seven sections")
+
+  // The exit code agrees with what's printed.
+  expect found.is_clean() == sections[1..].all(lines => lines.is_empty())
+  Printed { links: documented + undocumented, faults, backups, stranded, breaks }
+}
+
+data Port { device: Few, number: Few, spelling: Spelling }
+type Cell = ipv4(host: Few, host_bits: Few) | ipv6(host: Few, host_bits: Few) | empty | junk
+type Drawing = missing | no_segments | complete
+
+// Stray addresses seldom make a link, so there are also pairs, each on a subnet of its own.
+type Setting = stray(Port, Cell) | pair(Port, Port, Drawing)
+type Settings = List<Setting> where 1 <= it.size <= 8
+
+fn Port.cells(self) -> Text { spelled(@spelling, "router {@device},port {@number}") }
+fn Port.place(self) -> Text { "router {@device} port {@number} (isle {@device / 2})" }
+
+fn Port.row(self, address: Str) -> Text {
+  island = spelled(@spelling, "isle {@device / 2}")
+  "{island},{@cells()},{address}"
+}
+
+fn Cell.written(self) -> Text {
+  match self {
+    :ipv4(host, host_bits) => "10.0.0.{host}/{32 - host_bits}"
+    :ipv6(host, host_bits) => "fd00::{host}/{128 - host_bits}"
+    :empty => ""
+    :junk => "dhcp"
+  }
+}
+
+test "each interface in the file is printed in exactly one link or fault" (settings: Settings) {
+  var rows = List<Text>(), places = Set<Text>(), drawings = Map<List<Text>, Text>()
+  for at, setting in settings {
+    match setting {
+      :stray(port, cell) => {
+        rows.push(port.row(cell.written()))
+        places.add(port.place())
+      }
+      :pair(a, b, drawing) => {
+        rows += [a.row("10.1.{at}.0/31"), b.row("10.1.{at}.1/31")]
+        ends = [a.place(), b.place()].sorted()
+        places.extend(ends)
+        route = if drawing is :complete { "east" } else { "" }
+        if drawing is not :missing {
+          drawings[ends] = "link {at},{a.cells()},{b.cells()},{route},"
+        }
+      }
+    }
+  }
+
+  printed = print_report(rows, drawings.values(), none)
+  listed = (printed.links + printed.faults).join("\n")
+  for each in places { expect listed.count(each) == 1 }
+  expect listed.count("router") == places.size
+}
+
+type Segments = List<Few> where it.size <= 3
+
+table Separator   | written: Str {
+  semicolon       | "; "
+  comma           | ","
+  line_feed       | "\n"
+  carriage_return | "\r"
+}
+
+// A link and its record. It protects each other link whose position is true in `protects`.
+data Cable {
+  a: Few,
+  b: Few,
+  segments: Segments,
+  protects: [Bool; 7],
+  spelling: Spelling,
+  separator: Separator,
+}
+
+type Cables = List<Cable> where 1 <= it.size <= 7
+
+fn Cable.cell(self, word: Str, numbers: [Int]) -> Text {
+  listed = numbers.map(number => spelled(@spelling, "{word} {number}"))
+  "\"{listed.join(@separator.written)}\""
+}
+
+fn protected_by(at: Size, cables: [Cable]) -> List<Int> {
+  List
+    .filled_by(cables.size, other => Int(other))
+    .filter(other => other != at and cables[at].protects[other])
+}
+
+// The hub is where the first cable starts.
+fn print_cables(cables: [Cable]) -> Printed {
+  var rows = List<Text>(), drawings = List<Text>()
+  for at, cable in cables {
+    rows.push(spelled(cable.spelling, "isle {cable.a},a{at},e0,10.0.{at}.0/31"))
+    rows.push(spelled(cable.spelling, "isle {cable.b},b{at},e0,10.0.{at}.1/31"))
+    route = cable.cell("east", cable.segments.map(segment => Int(segment)))
+    protects = cable.cell("link", protected_by(at, cables))
+    drawings.push("link {at},a{at},e0,b{at},e0,{route},{protects}")
+  }
+
+  print_report(rows, drawings, "isle {cables[0].a}")
+}
+
+test "each segment that a backup shares with a link it protects is printed" (cables: Cables) {
+  var expected = List<Text>()
+  for at, cable in cables {
+    for other in protected_by(at, cables) {
+      shared = Set.of(cable.segments).keys().filter(each => cables[other].segments.has(each))
+      listed = shared.map(each => "east {each}").join(", ")
+      if shared.size > 0 {
+        expected.push("  link {at}, for link {other}: both run over {listed}")
+      }
+    }
+  }
+
+  expect print_cables(cables).backups.filter(line => line.contains("both run over")) == expected
+}
+
+// The islands that are joined to the hub by links whose recorded routes avoid the segment.
+fn survivors(cables: [Cable], segment: Few) -> Set<Few> {
+  var joined = Set.of([cables[0].a])
+  for _ in cables {
+    for cable in cables.filter(each => each.segments.size > 0 and not each.segments.has(segment)) {
+      if joined.has(cable.a) or joined.has(cable.b) { joined.extend([cable.a, cable.b]) }
+    }
+  }
+
+  joined
+}
+
+// The lines below one entry's summary.
+fn details_of(summary: Str, lines: [Text]) -> List<Text> {
+  at = lines.find("  {summary}") else return []
+  below = lines[at + 1..]
+  copy below[..below.find_where(line => not line.starts_with("    ")) else below.size]
+}
+
+test "each island that may not survive a break is printed, and no other" (cables: Cables) {
+  printed = print_cables(cables)
+  for segment in 0..4 {
+    warnings = (printed.stranded + details_of("east {segment}", printed.breaks)).join("\n")
+    safe = survivors(cables, segment)
+    for cable in cables {
+      for island in [cable.a, cable.b] {
+        expect warnings.contains("isle {island}") != safe.has(island)
+      }
+    }
+  }
+}
