@@ -156,24 +156,24 @@ fn number_islands(interfaces: [Interface], links: [RoutedLink]) -> (List<Text>, 
 }
 
 fn break_each_segment(islands: [Text], spans: [Span], hub: Size) -> Exposure {
-  proved require are_distinct(islands), islands.size < 1 << 32
+  proved require are_distinct(islands)
   claim hub < islands.size and result.hub == islands[hub]
   claim every segment: Text {
     is_right(result.as_reaches(segment, islands), spans, hub, segment)
   }
 
   intact = reach.of_islands(islands.size, spans, hub, none)
-  prove is_right(intact, spans, hub, none)
   var breaks = List<Break>()
   segments = segments_of(spans)
   for segment in segments {
     invariant every loss in breaks { segments.has(loss.segment) and not _rest.has(loss.segment) }
+
+    // For each segment that's done, the list tells a reader each island's true reach.
     invariant every done in segments {
       _rest.has(done) or is_right(after(breaks, done, intact, islands), spans, hub, done)
     }
 
     broken = reach.of_islands(islands.size, spans, hub, segment)
-    prove is_right(broken, spans, hub, segment)
     loss = worsening(segment, intact, broken, islands)
     proof break_never_helps(intact, broken, spans, hub, segment)
     proof break_is_listed(breaks, loss, intact, broken, islands)
@@ -252,10 +252,6 @@ fn islands_where(islands: [Text], is_wanted: fn(Size) -> Bool) -> List<Text> {
 
   var found = List<Text>()
   for at, island in islands {
-    invariant every other in 0..islands.size {
-      found.has(islands[other]) == (other < at and is_wanted(other))
-    }
-
     if is_wanted(at) { found.push(island) }
   }
 

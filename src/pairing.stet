@@ -233,9 +233,7 @@ fn group_labels(interface_count: Size, all_subnets: [Subnet]) -> List<Size> {
     invariant every done in all_subnets[..next] { is_united(sets, done.ends) }
     invariant keeps_pairs_apart(sets, all_subnets, interface_count)
 
-    for at, end in subnet.ends {
-      invariant every done in all_subnets[..next] { is_united(sets, done.ends) }
-      invariant is_united(sets, subnet.ends[..at])
+    for end in subnet.ends {
       invariant keeps_pairs_apart(sets, all_subnets, interface_count)
 
       _ = sets.union(subnet.ends[0].interface, end.interface)

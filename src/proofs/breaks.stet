@@ -14,8 +14,7 @@ spec fn is_numbering(
   interfaces: [Interface],
   links: [RoutedLink],
 ) -> Bool {
-  islands.size < 1 << 32
-    and spans.size == links.size
+  spans.size == links.size
     and (every each in interfaces { islands.has(each.island) })
     and every at, span in spans {
       span.route == links[at].route
@@ -89,13 +88,12 @@ proof fn break_never_helps(
   hub: Size,
   segment: Text,
 ) {
-  require intact.size == broken.size, intact.size < 1 << 32
+  require intact.size == broken.size
   require is_right(intact, spans, hub, none), is_right(broken, spans, hub, segment)
   claim is_no_better(broken, intact)
 
   spec lost = range_list(0, intact.size).filter(at => intact.get(at) == :cut_off)
   prove every at in 0..intact.size { lost.has(at) == (intact[at] is :cut_off) }
-  prove every span in spans { not reach.leaves(span, lost) }
   prove every at in 0..intact.size {
     if lost.has(at) { broken[at] is :cut_off }
   }
@@ -123,19 +121,11 @@ proof fn break_is_listed(
   require every each in before { each.segment != loss.segment }
 
   spec breaks = if loss.cut_off.size + loss.at_risk.size > 0 { before + [loss] } else { before }
-  claim after(breaks, loss.segment, intact, islands) == broken by {
-    prove every at, island in islands {
-      one_after(breaks, loss.segment, intact[at], island) == broken[at]
-    }
-  }
+  claim after(breaks, loss.segment, intact, islands) == broken
 
   claim every other: Text {
     if other != loss.segment {
       after(breaks, other, intact, islands) == after(before, other, intact, islands)
-    }
-  } by {
-    prove every at, island in islands {
-      one_after(breaks, other, intact[at], island) == one_after(before, other, intact[at], island)
     }
   }
 }
@@ -153,9 +143,6 @@ proof fn unused_segment(
   require every loss in breaks { loss.segment != segment }
   require every span in spans { not reach.is_lost(span.route, segment) }
   claim is_right(after(breaks, segment, intact, islands), spans, hub, segment)
-
-  prove after(breaks, segment, intact, islands) == intact
-  prove is_right(intact, spans, hub, segment)
 }
 
 proof fn reads_back(exposure: Exposure, segment: Text, intact: [Reach], islands: [Text]) {

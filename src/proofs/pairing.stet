@@ -22,16 +22,6 @@ proof fn pair_has_subnets(ends: [End], all_subnets: [Subnet], a: Int, b: Int) {
   require are_subnets_of(all_subnets, ends), face_each_other(ends, a, b)
   claim keep_to_themselves(all_subnets, a, b)
   claim any subnet in all_subnets { are_just_the_pair(subnet.ends, a, b) }
-
-  prove keep_to_themselves(all_subnets, a, b)
-
-  if ends.first_where(end => end.interface == a and subnets.is_point_to_point(end.address))
-      is some(own) {
-    if all_subnets.first_where(subnet => subnets.contains(subnet.prefix, own.address))
-        is some(found) {
-      prove found.ends.has(own)
-    }
-  }
 }
 
 // A label that only `a` and `b` have makes a group of just those two.
@@ -147,8 +137,6 @@ proof fn pair_is_group(
   claim every subnet in own_subnets { are_just_the_pair(subnet.ends, a, b) }
 
   pair_has_subnets(ends, all_subnets, a, b)
-  prove labels[a] == labels[b]
-  prove every at in 0..labels.size { (labels[at] == labels[a]) == (at == a or at == b) }
   group_of_two(labels, a, b, labels.size)
 }
 
@@ -157,10 +145,6 @@ proof fn pair_has_one_mask(ends: [End], subnet: Subnet, a: Int, b: Int) {
   require is_subnet_of(subnet, ends), are_just_the_pair(subnet.ends, a, b)
   claim every end in subnet.ends { ends.has(end) and subnets.holds(subnet.prefix, end.address) }
   claim every end in subnet.ends { end.address.host_bits == subnet.prefix.host_bits }
-
-  if ends.first_where(end => end.address == subnet.prefix) is some(definer) {
-    prove subnet.ends.has(definer)
-  }
 }
 
 proof fn same_subnet(ends: [End], first: Address, second: Address) {
@@ -203,9 +187,7 @@ proof fn group_is_pair(
       prove is_subnet_of(found, ends)
       prove found.ends.has(own) and found.ends.has(definer)
       prove ends.has(found.ends[0])
-      prove has_label(found, labels[a], labels)
       prove own_subnets.has(found)
-      pair_has_one_mask(ends, found, a, b)
       same_subnet(ends, found.prefix, definer.address)
     }
   }
@@ -230,7 +212,6 @@ proof fn group_decides(
     members[0] < members[1] < interfaces.size
       and should_be_linked(interfaces, members[0], members[1])
   } by {
-    prove members[0] < members[1]
     group_is_pair(ends, all_subnets, labels, own_subnets, members[0], members[1])
   }
 
@@ -241,7 +222,6 @@ proof fn group_decides(
     }
   } by {
     pair_has_one_mask(ends, subnet, members[0], members[1])
-    prove ends.has(subnet.ends[0]) and ends.has(subnet.ends[1])
   }
 
   claim every a in 0..interfaces.size {
