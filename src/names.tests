@@ -29,7 +29,7 @@ test "no space and no invisible character in Unicode makes another name" {
     c = Char.of(u32(code)) else continue
     if c.is_space() {
       expect key("{c}East{c}1{c}") == "east 1" and trim("{c}a{c}") == "a"
-    } else if unicode.is_default_ignorable(c) or code < 0x20 {
+    } else if unicode.is_default_ignorable(c) or unicode.category(c) is :control {
       expect key("{c}Ea{c}st {c} 1{c}") == "east 1" and trim("{c} {c}a{c}") == "a"
     }
   }
