@@ -49,20 +49,41 @@ isn't known, leave `segments` empty: any word there, even "unknown", is taken as
     PTP-MNI,ptp-r1,xe-2,mni-r1,xe-1,East 2; Montserrat spur,ANU-MNI
 
 ## What's proved
-These take the addresses as Go has read them, and the names as they've been matched.
+The proofs start from the two files as they've been read, with the addresses as Go gives them and the
+names as they've been matched. They stop at the findings, before those are put into words. They
+cover runs that finish, and don't rule out a crash: indexes are checked as the program runs.
+
 - Every interface is in exactly one link or one fault.
-- No third interface has an address in a subnet that a link is reported on, and the link's two
-  addresses in it have the same mask.
-- When a backup is compared with a link that it protects, exactly the segments that they share are
-  found. It passes only if both links were found on the equipment, with known routes.
-- For a given break, a group of islands away from the hub is cut off if the broken segment carries
-  every link that leaves the group, however many there are. The group is never safe unless one of
-  those links is recorded as avoiding the segment. An island that such links join to the hub is safe.
+- Two interfaces are a link exactly when they're correctly set. That means that they're on different
+  devices, all their addresses could be read, they share a small subnet, and every small subnet that
+  either is in has just one address of each: different, not reserved, and with the same mask. So
+  three ends are never a pair, and good ends are never a fault.
+- Both of a link's interfaces really have an address in each subnet that it's reported on, with that
+  subnet's mask, and no third interface has one.
+- A link gets its route only from a record that names both of its ends. The route is unknown exactly
+  when there's no such record, or the link joins two islands and its record has no segments. A
+  record is stale exactly when no link has its two ends.
+- Every backup is compared with every link that it protects, and each segment that they share is
+  found. A comparison names no other segment. If they share none, it passes exactly when both links
+  were found on the equipment, with known routes.
+- For any segment, each island in a group away from the hub is named as cut off, by that break or
+  already, if the segment carries every link that leaves the group. It's named as cut off or in doubt
+  unless one of those links is recorded as avoiding the segment. An island that such links join to
+  the hub isn't named for that break, and one that may still reach it isn't called cut off.
+- A run that reads the files exits with 0 only if there's no fault, undocumented link or stale
+  record, no backup shares a segment with a link that it protects, and after any one break every
+  island still reaches the hub, over links that the equipment has and whose routes are recorded.
 
 ## What's only tested
-- That good ends are paired, and that the islands named for each segment are the right ones. Both are
-  compared with plain models on generated networks.
-- The Go code, reading the files, matching names, which fault is named, matching records to links,
-  going through every backup, choosing the hub, the report's words and the exit codes.
+- Reading the files, the Go code, and matching names, which includes looking up the interfaces that a
+  record names. Every space and invisible character in Unicode is tried in a name. There's no list of
+  the real segments, so one that's misspelled is taken for another, and can hide a shared cable.
+- That the small subnets are the /30, /31, /126 and /127, which the proofs take as a definition.
+  Pairing is compared with a plain model, on generated IPv4 and IPv6 addresses.
+- That the findings all reach the report. On generated files, the printed text is checked for each
+  interface appearing once, each shared segment, and each island that a break may cut off.
+- Which fault is named, what became of a stale record's ends, which island is the hub, that a break
+  lists only the islands that it makes worse off, that a sound network does exit with 0, and the
+  other exit codes.
 - Size: test/large.sh runs 100,000 interfaces on 1,000 segments in a few seconds. The time for breaks
   grows with the number of segments times the number of links.
