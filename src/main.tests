@@ -249,6 +249,17 @@ test "a fault lists its problems and its interfaces" with scenarios {
   })
 }
 
+test "a third end spoils a pair even if its mask can't be read" with scenarios {
+  third = each("10.0.0.6", "10.0.0.6 255.255.255.252")
+  with_tool(() => {
+    write_interfaces(two_links + ["Saba,sab2,e0,{third}"])
+    write_records(["main,nev,e0,sab,e0,S1,", "spare,nev,e1,sab,e1,S2,main"])
+    expect_finding("Documented links: 1\n")
+    expect_finding("more than two ends on 10.0.0.4/30\n")
+    expect_finding("  S1\n    cuts off Saba\n")
+  })
+}
+
 test "a file that can't be understood is refused, with its name" with scenarios {
   with_tool(() => {
     expect run_command("in records") == refusal("in: no such file or folder")
