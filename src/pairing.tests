@@ -163,3 +163,35 @@ test "every way to set three ends in one block matches the model" {
     }
   }
 }
+
+// Ways to write an address that the program doesn't take as an address and a mask length.
+type Botch = no_mask | dotted_mask | long_mask | zone | command | labeled | second_in_cell
+
+table botched(botch: Botch, host: Str) -> Text {
+  :no_mask        | _ => host
+  :dotted_mask    | _ => "{host} 255.255.255.252"
+  :long_mask      | _ => "{host}/300"
+  :zone           | _ => "{host}%e0/30"
+  :command        | _ => "ip address {host}/30 secondary"
+  :labeled        | _ => "(address={host})"
+  :second_in_cell | _ => "192.0.2.1/32;{host}/30"
+}
+
+test "a pair is a link exactly when no other cell has an address in its subnet" (
+  family: Family,
+  host: Host,
+  botch: Botch,
+) {
+  (first, length) = each((0, 31), (2, 31), (5, 30))
+  [a, b] = good_pair(family, first, length) else panic("a pair has two ends")
+  third = Setting { interface: 2, family, host, length }
+  text = """
+    island,device,interface,address
+    Nevis,r0,e0,{a.written()}
+    Nevis,r1,e0,{b.written()}
+    Nevis,r2,e0,{botched(botch, third.written().cut('/').0)}
+    """
+  faults = pair(Inventory.parse(text).interfaces).faults
+  expect faults.map(fault => "{fault.interfaces}")
+    == [if a.covers(third) { "[0, 1, 2]" } else { "[2]" }]
+}
