@@ -29,7 +29,9 @@ Pairing:
 - An interface with several addresses is in a link only if all of its small subnets pair it with the
   same far end. Otherwise it's in one fault with every interface that those subnets tie it to. Its
   addresses outside any small subnet, such as fe80::1/64, are ignored.
-- A missing or unreadable address is a fault of its interface, and doesn't stop the run.
+- A missing or unreadable address is a fault of its interface, and doesn't stop the run. An address
+  that's a word of an unreadable cell, such as one with no mask or a dotted one, is still an end of
+  the small subnet that it lies in.
 - A repeated row counts once.
 
 Names:

@@ -9,7 +9,7 @@ pub data Interface {
   device: Text,
   name: Text,
   addresses: List<Address> = [],
-  unreadable: List<Text> = [],  // the cells that should have held an address
+  unreadable: List<Text> = [],  // the cells that aren't an address and a mask length
 }
 
 // Other modules refer to an interface by its position in `interfaces`, which is the file's order.
@@ -42,7 +42,12 @@ pub fn Inventory.parse(text: Str) -> Inventory {
     written = row.cell("address")
     match Netip.parse(written) {
       some(address) => if seen.add((at, address.text)) { interfaces[at].addresses.push(address) }
-      none => if seen.add((at, written)) { interfaces[at].unreadable.push(written) }
+      none => if seen.add((at, written)) {
+        interfaces[at].unreadable.push(written)
+
+        // An address is an end of the subnet that it's in, even if the rest of its cell is wrong.
+        interfaces[at].addresses += Netip.find_all(written)
+      }
     }
   }
 

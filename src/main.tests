@@ -236,7 +236,7 @@ test "a fault lists its problems and its interfaces" with scenarios {
     expected = """
       Faults: 3
         "fd00::1" isn't an address and a mask length; mismatched masks on 10.0.0.0/30
-          nev e0 (Nevis) 10.0.0.1/30
+          nev e0 (Nevis) 10.0.0.1/30 fd00::1
           sab e0 (Saba) 10.0.0.2/24
         no address
           sab e1 (Saba)

@@ -1,7 +1,11 @@
 // The Go side of netip.stet. stet adds its types and a main function to this package.
 package main
 
-import "net/netip"
+import (
+	"net/netip"
+	"strings"
+	"unicode"
+)
 
 // A block is the four addresses that differ only in their last two bits.
 const blockBits = 2
@@ -13,6 +17,29 @@ func Parse(text string) *Address {
 		return nil
 	}
 
+	address := describe(prefix)
+	return &address
+}
+
+// FindAll returns each address that's a word of the text, without any mask that follows it.
+func FindAll(text string) []Address {
+	var found []Address
+	for _, word := range strings.FieldsFunc(text, endsWord) {
+		if addr, err := netip.ParseAddr(word); err == nil {
+			address := describe(netip.PrefixFrom(addr, addr.BitLen()))
+			address.Text, address.HasMask = addr.String(), false
+			found = append(found, address)
+		}
+	}
+
+	return found
+}
+
+func endsWord(c rune) bool {
+	return !unicode.IsLetter(c) && !unicode.IsDigit(c) && c != '.' && c != ':'
+}
+
+func describe(prefix netip.Prefix) Address {
 	addr := prefix.Addr()
 	family := FamilyIpv6
 	if addr.Is4() {
@@ -21,12 +48,13 @@ func Parse(text string) *Address {
 
 	block := netip.PrefixFrom(addr, addr.BitLen()-blockBits).Masked()
 	lastByte := addr.As16()[15]
-	return &Address{
+	return Address{
 		Text:     prefix.String(),
 		Subnet:   prefix.Masked().String(),
 		Family:   family,
 		HostBits: addr.BitLen() - prefix.Bits(),
 		Block:    block.Addr().String(),
 		Offset:   Int(lastByte) % (1 << blockBits),
+		HasMask:  true,
 	}
 }

@@ -15,9 +15,13 @@ pub data Address {
   host_bits: HostBits,  // 1, the bits that the mask leaves over
   block: Text,          // 10.0.0.4
   offset: Offset,       // 2
+  has_mask: Bool,       // If not, it's taken as a subnet of one address, so it defines no link.
 }
 
 pub port Netip {
   // Returns none unless the text is an address and a mask length, such as 10.0.0.1/30.
   parse(text: Str) readonly -> Address?
+
+  // Returns each address that's a word of the text, without any mask that follows it.
+  find_all(text: Str) readonly -> List<Address>
 }

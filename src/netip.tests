@@ -8,6 +8,7 @@ test "an IPv4 address is placed in its block" {
     host_bits: 1,
     block: "10.0.0.4",
     offset: 2,
+    has_mask: true,
   }
 }
 
@@ -19,6 +20,7 @@ test "an IPv6 address comes back in one spelling" {
     host_bits: 2,
     block: "2001:db8::fc",
     offset: 3,
+    has_mask: true,
   }
 }
 
@@ -55,4 +57,11 @@ test "anything else is refused" {
     "10.0.0.1/30\0",
   )
   expect Netip.parse(text) is none
+}
+
+test "addresses are found among other words, and have no masks" {
+  found = Netip.find_all("inet 10.0.0.6/30,FE80::1%eth0 x10.0.0.1 10.0.0.256 10.0.0.1.2")
+  expect found.map(each => "{each.text} {each.block}") == ["10.0.0.6 10.0.0.4", "fe80::1 fe80::"]
+  expect found.all(each => not each.has_mask and each.host_bits == 0)
+  expect Netip.find_all(each("", "dhcp")) == []
 }

@@ -47,6 +47,12 @@ test "a problem with one address spoils the link" {
   expect outcome(["10.0.0.0/31 x", "10.0.0.1/31"]) == ["[0, 1] unreadable:x"]
 }
 
+test "a far end whose mask can't be read is neither an orphan nor a mismatch" {
+  expect outcome(["10.0.0.1/30", "10.0.0.2 10.0.0.2"])
+    == ["[0, 1] unreadable:10.0.0.2 unknown_mask"]
+  expect outcome(["10.0.0.2", "10.0.0.1/30"]) == ["[0, 1] unreadable:10.0.0.2 unknown_mask"]
+}
+
 test "addresses that lead to different interfaces aren't guessed between" {
   expect outcome(["10.0.0.0/31 fd00::/127", "10.0.0.1/31", "fd00::1/127"])
     == ["[0, 1, 2] several_far_ends"]

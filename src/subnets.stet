@@ -12,6 +12,7 @@ pub table Flaw     | title: Str {
   crowded          | "more than two ends"
   same_address     | "same address at both ends"
   mismatched_masks | "mismatched masks"
+  unknown_mask     | "an end with an unknown mask"
   reserved_address | "reserved address"
   same_device      | "both ends on one device"
 }
@@ -161,7 +162,10 @@ pub fn Subnet.flaw(self) -> Flaw? {
   if @ends.size > 2 { return :crowded }
   [a, b] = @ends else return :orphan
   if a.address.offset == b.address.offset { return :same_address }
-  if a.address.host_bits != b.address.host_bits { return :mismatched_masks }
+  if a.address.host_bits != b.address.host_bits {
+    return if a.address.has_mask and b.address.has_mask { :mismatched_masks } else { :unknown_mask }
+  }
+
   if a.is_reserved() or b.is_reserved() { return :reserved_address }
   if a.device == b.device { return :same_device }
   none
