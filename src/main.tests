@@ -133,6 +133,17 @@ test "a route that only looks empty is unknown too" with scenarios {
   })
 }
 
+test "a word that stands in for a route isn't taken for a segment" with scenarios {
+  word = each("TBD", "unknown", "?")
+  with_tool(() => {
+    write_two_links()
+    write_records(["main,nev,e0,sab,e0,S1,", "spare,nev,e1,sab,e1,{word},main"])
+    advice = "If a route isn't fully known, leave its cell empty"
+    expect run_command("in records")
+      == refusal("records: line 3: \"{word}\" isn't a segment. {advice}")
+  })
+}
+
 test "a break is reported from the hub's side, with no backup declared" with scenarios {
   with_tool(() => {
     write_two_links()
