@@ -41,3 +41,46 @@ test "every kind of line break separates names" {
   ])
   expect found[0].segments == ["S1", "S2"] and found[0].protects == [1, 2]
 }
+
+type Dress = plain | capitals | full_stop | round | square | invisible
+
+table dressed(dress: Dress, name: Str) -> Text {
+  :plain     | _ => name
+  :capitals  | _ => name.upper_ascii()
+  :full_stop | _ => "{name}."
+  :round     | _ => "({name})"
+  :square    | _ => "[ {name} ]"
+  :invisible | _ => "{name[..1]}\u{200b}{name[1..]}"
+}
+
+// What people and their spreadsheets write when they don't know a segment, or aren't sure of it.
+const stand_ins: [Str] = [
+  "?", "???", "-", "--", "...", "*", "East 1?", "unknown", "not known", "unsure", "tbd", "t.b.d.",
+  "tba", "tbc", "todo", "pending", "none", "n/a", "n.a.", "null", "NaN", "#N/A", "#REF!", "#VALUE!",
+  "inconnu", "desconocido", "onbekend",
+]
+
+// Some of these look like stand-ins.
+const real_names: [Str] = ["7", "X", "#4", "N-A", "TBD-2", "Nonesuch Bay", "Nassau", "s海"]
+
+type Route = List<(Bool, u8, Dress)> where 1 <= it.size <= 4
+
+test "a route is read only if all that it lists are segments" (route: Route) {
+  written = route.map(((is_real, pick, dress)) => {
+    choices = if is_real { real_names } else { stand_ins }
+    dressed(dress, choices[Int(pick) % choices.size])
+  })
+
+  row = "main,a,e0,b,e0,{written.join("; ")},"
+  if route.all(each => each.0) {
+    expect parse_rows([row])[0].segments.map(name => names.key(name))
+      == Set.of(written.map(name => names.key(name))).keys()
+  } else {
+    expect parse_rows([row]) fails sheet.Invalid { line: 2, .. }
+  }
+}
+
+test "each stand-in is refused, even beside a real segment" {
+  name = dressed(each(Dress.all), stand_ins[each(0..stand_ins.size)])
+  expect parse_rows(["main,a,e0,b,e0,S1; {name},"]) fails sheet.Invalid { line: 2, .. }
+}
