@@ -59,4 +59,6 @@ Breaks:
 Refused, with exit code 2:
 - A missing column, an empty name, a device on two islands, or a file with no interfaces.
 - Two records with the same name or the same two ends.
+- A stand-in for a segment: a name with a question mark, one with no letter or digit, or a word such
+  as "TBD", "unknown", "none" or "NA". src/records.stet lists the words.
 - A `protects` that names no record, or its own. A `--hub` that no interface is on.

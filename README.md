@@ -42,7 +42,8 @@ paired on a /30, /31, /126 or /127.
 
 **Records** has a row for each link on the drawings. `segments` lists all that carry it, and
 `protects` lists the links that it's a backup for, each with semicolons between the names. If a route
-isn't known, leave `segments` empty: any word there, even "unknown", is taken as a segment's name.
+isn't fully known, leave `segments` empty. The usual stand-ins, such as "TBD", "unknown" and "?", are
+refused, but any other word there is taken as a segment's name.
 
     link,a_device,a_interface,b_device,b_interface,segments,protects
     ANU-MNI,anu-r1,xe-2,mni-r1,xe-0,East 1; Montserrat spur,

@@ -41,7 +41,15 @@ pub fn parse(text: Str) -> List<Record> {
     if first_line != row.line { fail row.invalid("line {first_line} has the same two ends") }
 
     var segments = Set<Text>(), protects = Set<Size>()
-    for name in listed(row.cell("segments")) { segments.add(segment_names.spelling(name)) }
+    for name in listed(row.cell("segments")) {
+      if is_stand_in(name) {
+        advice = "If a route isn't fully known, leave its cell empty"
+        fail row.invalid("\"{name}\" isn't a segment. {advice}")
+      }
+
+      segments.add(segment_names.spelling(name))
+    }
+
     for name in listed(row.cell("protects")) {
       protected = positions.get(names.key(name)) else fail row.invalid("no link is named {name}")
       if protected == at { fail row.invalid("{name} can't protect itself") }
@@ -66,6 +74,21 @@ fn positions_by_name(rows: [Row]) -> Map<Text, Size> {
   }
 
   positions
+}
+
+// These are written as keys, with no full stops and no punctuation at either end.
+const stand_in_words: [Str] = [
+  "unknown", "not known", "unsure", "tbd", "tba", "tbc", "todo", "pending", "none", "n/a", "na",
+  "inconnu", "desconocido", "onbekend",
+  "null", "nan", "ref", "value",  // from a database, or a spreadsheet's #REF! and #VALUE!
+]
+
+// Whether the name only says that a segment isn't known. If it were taken for a segment, its link
+// would seem to survive the break of every real one.
+fn is_stand_in(name: Str) -> Bool {
+  key = names.key(name).replace(".", "")
+  word = unicode.trim_where(key, c => not unicode.is_letter(c) and not unicode.is_digit(c))
+  word.is_empty() or key.has('?') or stand_in_words.has(word)
 }
 
 // The names in a cell such as "S1; S2".
