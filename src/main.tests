@@ -124,6 +124,21 @@ test "a shared segment isn't hidden by characters that can't be seen" with scena
   })
 }
 
+test "a shared segment isn't hidden by typography" with scenarios {
+  (route, retyped) = each(
+    ("St John's spur", "St John´s spur"),
+    ("Spur 'B'", "Spur «\u{a0}B\u{a0}»"),
+    ("Sacré-Coeur", "Sacré-Cœur"),
+    ("East 1", "West\u{ff1b}East 1"),
+  )
+  with_tool(() => {
+    write_two_links()
+    write_records(["main,nev,e0,sab,e0,{route},", "spare,nev,e1,sab,e1,{retyped},main"])
+    expect_finding("  spare, for main: both run over {route}\n")
+    expect_finding("  {route}\n    cuts off Saba\n")
+  })
+}
+
 test "a route that only looks empty is unknown too" with scenarios {
   with_tool(() => {
     write_two_links()
