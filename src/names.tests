@@ -34,3 +34,36 @@ test "no space and no invisible character in Unicode makes another name" {
     }
   }
 }
+
+fn chars_with(property: Str) -> List<Char> {
+  ranges = unicode.property_ranges(property) else panic("Unicode has that property")
+  var found = List<Char>()
+  for at in 0..ranges.size by 2 {
+    for code in ranges[at]..=ranges[at + 1] {
+      found.push(Char.of(u32(code)) else panic("that's a character"))
+    }
+  }
+
+  found
+}
+
+test "no kind of dash makes another name" {
+  for c in chars_with("Dash") + "\u{2043}\u{2d7}".char_list() {
+    expect key("East{c}1") == key("East-1")
+  }
+}
+
+// Accents and primes are often typed for quotes, and French puts spaces inside its own.
+test "no kind of quote makes another name" {
+  for c in chars_with("Quotation_Mark") + "`´ʻʼ′\u{2033}".char_list() {
+    expect key("John{c}s") == key("John's") and key("John{c}s") != key("Johns")
+    expect key("Spur {c}B{c} 1") == key("Spur \"B\" 1")
+    expect key("Spur {c}\u{a0}B\u{a0}{c} 1") == key("Spur \"B\" 1")
+  }
+}
+
+test "no ligature makes another name" {
+  for c in "æÆœŒĳĲﬀﬁﬂﬃﬄﬅﬆ".chars {
+    expect ["ae", "oe", "ij", "ff", "fi", "fl", "ffi", "ffl", "st"].has(key("{c}"))
+  }
+}

@@ -42,6 +42,13 @@ test "every kind of line break separates names" {
   expect found[0].segments == ["S1", "S2"] and found[0].protects == [1, 2]
 }
 
+test "every form of a comma or a semicolon in Unicode separates names" {
+  for code in 0..=0x10ffff {
+    c = Char.of(u32(code)) else continue
+    if unicode.nfkd("{c}")[..] is "," | ";" { expect listed("S1{c}S2") == ["S1", "S2"] }
+  }
+}
+
 type Dress = plain | capitals | full_stop | round | square | invisible
 
 table dressed(dress: Dress, name: Str) -> Text {
