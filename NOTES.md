@@ -36,9 +36,10 @@ Pairing:
 
 Names:
 - Two names are the same if they differ only in case, in the kind or number of spaces between their
-  words, in invisible characters, or in typography: the kind of dash or quote, a ligature, a
-  full-width or raised character, or how an accent is encoded. Any other difference makes another
-  name, so "East1" isn't "East 1", and nor is one with a look-alike letter from another alphabet.
+  words, in invisible characters, or in typography: the kind of dash or quote, the spaces beside a
+  quote, a ligature, a full-width or raised character, or how an accent is encoded. Any other
+  difference makes another name, so "East1" isn't "East 1", and nor is one with a look-alike letter
+  from another alphabet.
 - A cell or a name that has only spaces and invisible characters is empty.
 
 Records:
@@ -46,8 +47,8 @@ Records:
   connects no islands.
 - A link is undocumented if it has no record, or joins two islands and its record has no segments.
   One within an island whose record has no segments runs over land, and survives every break.
-- Commas and line breaks of every kind in a quoted cell separate names, as semicolons do. Spaces and
-  tabs don't.
+- Semicolons, commas and line breaks in a cell separate names, even full-width ones. Spaces, tabs and
+  slashes don't.
 - A backup that shares a segment is reported even if either record is stale. It needn't join the same
   two islands as the link that it protects.
 

@@ -46,7 +46,7 @@ pub fn Inventory.parse(text: Str) -> Inventory {
         interfaces[at].unreadable.push(written)
 
         // An address is an end of the subnet that it's in, even if the rest of its cell is wrong.
-        interfaces[at].addresses += Netip.find_all(written)
+        interfaces[at].addresses += Netip.find_all(names.key(written))
       }
     }
   }

@@ -11,7 +11,7 @@ test key {
   "East \u{200b} 1"                    => "east 1"
   "Ea\u{ad}st\0 1"                     => "east 1"
   "East\u{2011}1 \u{2013} spur"        => "east-1 - spur"
-  "St John\u{2019}s \u{201c}B\u{201d}" => "st john's \"b\""
+  "St John\u{2019}s \u{201c}B\u{201d}" => "st john's'b'"
   "Paci\u{fb01}c \u{ff11}"             => "pacific 1"
 }
 

@@ -171,7 +171,7 @@ test "every way to set three ends in one block matches the model" {
 }
 
 // Ways to write an address that the program doesn't take as an address and a mask length.
-type Botch = no_mask | dotted_mask | long_mask | zone | command | labeled | second_in_cell
+type Botch = no_mask | dotted_mask | long_mask | zone | command | labeled | second_in_cell | pasted
 
 table botched(botch: Botch, host: Str) -> Text {
   :no_mask        | _ => host
@@ -181,6 +181,7 @@ table botched(botch: Botch, host: Str) -> Text {
   :command        | _ => "ip address {host}/30 secondary"
   :labeled        | _ => "(address={host})"
   :second_in_cell | _ => "192.0.2.1/32;{host}/30"
+  :pasted         | _ => "{host[..1]}\u{200b}{host[1..]}/30"
 }
 
 test "a pair is a link exactly when no other cell has an address in its subnet" (

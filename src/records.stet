@@ -102,7 +102,10 @@ fn listed(cell: Str) -> List<Text> {
   found
 }
 
-// Every kind of line break counts, or two segments would be read as one that no other link uses.
+// Every kind counts, or two segments would be read as one that no other link uses.
 fn is_separator(c: Char) -> Bool {
-  c is ';' | ',' | '\n' | '\u{b}' | '\u{c}' | '\r' | '\u{85}' | '\u{2028}' | '\u{2029}'
+  is_semicolon = c is ';' | '\u{37e}' | '\u{fe14}' | '\u{fe54}' | '\u{ff1b}'
+  is_comma = c is ',' | '\u{fe10}' | '\u{fe50}' | '\u{ff0c}'
+  is_line_break = c is '\n' | '\u{b}' | '\u{c}' | '\r' | '\u{85}' | '\u{2028}' | '\u{2029}'
+  is_semicolon or is_comma or is_line_break
 }
