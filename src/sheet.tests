@@ -20,3 +20,8 @@ test "a cell or a row that only looks empty is empty" {
   expect found.size == 1 and found[0].cell("a") == "1"
   expect found[0].required("b") fails Invalid { line: 3, message: "the b cell is empty" }
 }
+
+test "a column that's ignored may have the same heading as another" {
+  found = rows("Notes,a,Notes\nx,1,y\n", ["a"])
+  expect found.map(row => "{row.cell("a")}") == ["1"]
+}
