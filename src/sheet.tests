@@ -25,3 +25,29 @@ test "a column that's ignored may have the same heading as another" {
   found = rows("Notes,a,Notes\nx,1,y\n", ["a"])
   expect found.map(row => "{row.cell("a")}") == ["1"]
 }
+
+type Heading = wanted | wanted_in_capitals | notes | notes_in_capitals | empty | blank
+type Headings = List<Heading> where 1 <= it.size <= 5
+
+table written(heading: Heading) -> Str {
+  :wanted             => "a"
+  :wanted_in_capitals => " A"
+  :notes              => "notes"
+  :notes_in_capitals  => "NOTES"
+  :empty              => "\"\""
+  :blank              => " "
+}
+
+test "a column is read exactly when it's there once, whatever the others are" (headings: Headings) {
+  header = headings.map(heading => written(heading)).join(",")
+  numbers = List.filled_by(headings.size, at => at)
+  text = "{header}\n{numbers.map(at => "{at}").join(",")}\n"
+  if numbers.filter(at => headings[at] is :wanted | :wanted_in_capitals) is [at] {
+    expect rows(text, ["a"]).map(row => "{row.cell("a")}") == ["{at}"]
+
+    // A stray comma would move the cells after it into the wrong columns.
+    expect rows("{text.trim_end()},x\n", ["a"]) fails Invalid { line: 2, .. }
+  } else {
+    expect rows(text, ["a"]) fails Invalid { line: 1, .. }
+  }
+}
