@@ -58,7 +58,9 @@ Breaks:
 - If several islands are linked to the most others, the hub is the first of them in the file.
 
 Refused, with exit code 2:
-- A missing column, an empty name, a device on two islands, or a file with no interfaces.
+- A needed column that's missing or repeated, or a row that isn't blank and has too many or too few
+  cells.
+- An empty name, a device on two islands, or a file with no interfaces.
 - Two records with the same name or the same two ends.
 - A stand-in for a segment: a name with a question mark, one with no letter or digit, or a word such
   as "TBD", "unknown", "none" or "NA". src/records.stet lists the words.

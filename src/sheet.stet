@@ -19,33 +19,40 @@ pub fn Row.required(self, column: Str) -> Str {
 
 pub fn Row.invalid(self, message: Str) -> Invalid { Invalid { line: @line, message } }
 
-// The file must have all of `columns`, in any order. Its other columns are ignored.
+// The file must have each of `columns` once, in any order. Its other columns are ignored.
 pub fn rows(text: Str, columns: [Str]) -> List<Row> {
   read_rows(text, columns) catch csv.ParseError(e) {
     fail Invalid { line: e.line, message: "{e.kind.message()}" }
   }
 }
 
+// A `csv.named_reader` would refuse a repeated heading, even on a column that isn't wanted.
 fn read_rows(text: Str, columns: [Str]) -> List<Row> {
-  var reader = csv.named_reader(text, ',')
-  reader.rename_columns(heading => names.key(heading))
-  for column in columns {
-    if not reader.names.any(name => name == column) {
-      fail Invalid { line: reader.line, message: "there's no column named {column}" }
-    }
-  }
+  var reader = csv.reader(text, ',')
+  headings: List<Text> = if reader.next() { reader.row.map(cell => names.key(cell)) } else { [] }
+  positions = columns.map(column => position_of(column, headings, reader.line))
 
   var found = List<Row>()
   while reader.next() {
     // A spreadsheet saves a blank row as a line of commas.
     if reader.row.all(cell => names.trim(cell).is_empty()) { continue }
-    var cells = Map<Text, Text>()
-    for column in columns {
-      cells[column] = names.trim(reader.get(column) else panic("the header was checked"))
+    if reader.row.size != headings.size {
+      fail csv.ParseError { line: reader.line, kind: :wrong_cell_count }
     }
 
+    var cells = Map<Text, Text>()
+    for at, column in columns { cells[column] = names.trim(reader.row[positions[at]]) }
     found.push(Row { line: reader.line, cells })
   }
 
   found
+}
+
+fn position_of(column: Str, headings: [Text], line: Int) -> Size {
+  if headings.count(heading => heading == column) > 1 {
+    fail Invalid { line, message: "two columns are named {column}" }
+  }
+
+  headings.find_where(heading => heading == column)
+    else fail Invalid { line, message: "there's no column named {column}" }
 }

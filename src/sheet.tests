@@ -21,6 +21,10 @@ test "a cell or a row that only looks empty is empty" {
   expect found[0].required("b") fails Invalid { line: 3, message: "the b cell is empty" }
 }
 
+test "a blank line is skipped, however many cells it has" {
+  expect rows("a,b\n \n,,,\n1,2\n", ["a"]).map(row => row.line) == [4]
+}
+
 test "a column that's ignored may have the same heading as another" {
   found = rows("Notes,a,Notes\nx,1,y\n", ["a"])
   expect found.map(row => "{row.cell("a")}") == ["1"]
