@@ -30,6 +30,43 @@ spec fn is_known_to_survive(
 }
 
 pub fn Audit.of(equipment: Inventory, records: [Record], hub_name: Text?) -> Audit {
+  // The findings leave out no interface and no link, so none can be hidden from `is_clean`.
+  claim if succeeds {
+    every at in 0..equipment.interfaces.size {
+      pairing.appearances(result.links.map(routed => routed.link), result.faults, at) == 1
+    }
+  }
+
+  claim if succeeds {
+    every a in 0..equipment.interfaces.size {
+      every b in 0..equipment.interfaces.size {
+        pairing.should_be_linked(equipment.interfaces, a, b)
+          == any routed in result.links { routed.link.a == a and routed.link.b == b }
+      }
+    }
+  }
+
+  // One finding never hides another: every shared segment and every island at risk is among them.
+  claim if succeeds {
+    every backup in records {
+      every protected in backup.protects {
+        protected < records.size and every segment in backup.segments {
+          if records[protected].segments.has(segment) {
+            backups.exposes(result.backups, backup, records[protected], segment)
+          }
+        }
+      }
+    }
+  }
+
+  claim if succeeds {
+    (every routed in result.links { routes.is_routed_by(routed, records, equipment) })
+      and every segment: Text {
+        result.exposure.names_every_cut(segment, equipment.interfaces, result.links)
+          and result.exposure.names_every_doubt(segment, equipment.interfaces, result.links)
+      }
+  }
+
   // Nobody is told that all is well while one break could take a link and its backup.
   claim if succeeds and result.is_clean() {
     every backup in records {
@@ -69,6 +106,7 @@ pub fn Audit.of(equipment: Inventory, records: [Record], hub_name: Text?) -> Aud
 
   paired = pairing.pair(equipment.interfaces)
   compared = routes.compare(equipment, paired.links, records)
+  prove compared.links.map(routed => routed.link) == paired.links
   Audit {
     interfaces: equipment.interfaces,
     records,

@@ -42,7 +42,7 @@ pub spec fn leaves(routed: RoutedLink, group: Set<Text>, interfaces: [Interface]
 }
 
 // If the segment carries every link that leaves a group of islands, they're all named as cut off.
-spec fn Exposure.names_every_cut(
+pub spec fn Exposure.names_every_cut(
   self,
   segment: Text,
   interfaces: [Interface],
@@ -60,7 +60,7 @@ spec fn Exposure.names_every_cut(
 }
 
 // They're all named unless a link that leaves the group is recorded as avoiding the segment.
-spec fn Exposure.names_every_doubt(
+pub spec fn Exposure.names_every_doubt(
   self,
   segment: Text,
   interfaces: [Interface],

@@ -22,7 +22,7 @@ pub data Fault { interfaces: List<Size>, problems: List<Problem> }
 pub data Pairing { links: List<Link>, faults: List<Fault> }
 
 // How many times the links and the faults mention an interface.
-spec fn appearances(links: [Link], faults: [Fault], at: Int) -> Int {
+pub spec fn appearances(links: [Link], faults: [Fault], at: Int) -> Int {
   links.count(link => link.a == at)
     + links.count(link => link.b == at)
     + faults.sum(fault => fault.interfaces.count(each => each == at))
