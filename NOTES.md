@@ -1,6 +1,14 @@
 # Notes
 
 ## Open questions
+- **Is there a list of the real segments?** Taken as no, so any name is believed. A backup over
+  "East1", "East-1", "West / East 1" or "ask Marie" passes as protection for a link over "East 1", and
+  the run can exit with 0. With a list, every other name could be refused.
+- **Must a backup join the same islands as the link that it protects?** Taken as no, since it may be
+  one hop of a longer way. So even a patch within one island passes as an undersea link's backup. The
+  islands that a break cuts off are still reported.
+- **Should a link's wide addresses be compared?** Taken as no. A good /31 pair whose ends also have
+  fd00::1/64 and fd00::2/112 is a link, and that mismatch isn't reported.
 - **How small is a small subnet?** Taken as at most four addresses: /30 and /31, or /126 and /127.
   Two ends on a /29 or a /64 may be part of a LAN, so they aren't paired.
 - **Cut off from what?** Taken as from one island, the hub, which the user may name.
@@ -49,8 +57,7 @@ Records:
   One within an island whose record has no segments runs over land, and survives every break.
 - Semicolons, commas and line breaks in a cell separate names, even full-width ones. Spaces, tabs and
   slashes don't.
-- A backup that shares a segment is reported even if either record is stale. It needn't join the same
-  two islands as the link that it protects.
+- A backup that shares a segment is reported even if either record is stale.
 
 Breaks:
 - A break is listed only with the islands that it makes worse off. Those that are cut off already, or

@@ -79,6 +79,8 @@ cover runs that finish, and don't rule out a crash: indexes are checked as the p
 - Reading the files, the Go code, and matching names, which includes looking up the interfaces that a
   record names. Every space and invisible character in Unicode is tried in a name. There's no list of
   the real segments, so one that's misspelled is taken for another, and can hide a shared cable.
+- Refusing stand-ins such as "TBD", and finding the addresses in a cell that can't be read whole. An
+  address that's itself mistyped, such as 10.0.0.06, is a fault, but isn't seen as a third end.
 - That the small subnets are the /30, /31, /126 and /127, which the proofs take as a definition.
   Pairing is compared with a plain model, on generated IPv4 and IPv6 addresses.
 - That the findings all reach the report. On generated files, the printed text is checked for each
