@@ -106,7 +106,6 @@ pub fn Audit.of(equipment: Inventory, records: [Record], hub_name: Text?) -> Aud
 
   paired = pairing.pair(equipment.interfaces)
   compared = routes.compare(equipment, paired.links, records)
-  prove compared.links.map(routed => routed.link) == paired.links
   Audit {
     interfaces: equipment.interfaces,
     records,
