@@ -286,6 +286,53 @@ test "a third end spoils a pair even if its mask can't be read" with scenarios {
   })
 }
 
+test "a third end spoils a pair even if it's padded with zeros" with scenarios {
+  with_tool(() => {
+    write_interfaces([
+      "Antigua,anu,e0,10.0.0.0/31",
+      "Nevis,nev,e0,10.0.0.1/31",
+      "Antigua,anu,e1,10.0.0.5/30",
+      "Nevis,nev,e1,10.0.0.6/30",
+      "Saba,sab,e0,10.0.0.06/30",
+      "Antigua,anu,e2,10.0.0.11/31",
+      "Saba,sab,e1,010.000.000.010/31",
+    ])
+    write_records(["Main,anu,e0,nev,e0,East,", "Other,anu,e1,nev,e1,West,"])
+    expected = """
+      Documented links: 1
+        Main over East
+          anu e0 (Antigua) - nev e0 (Nevis) on 10.0.0.0/31
+
+      Undocumented links: none
+
+      Faults: 2
+        "10.0.0.06/30" isn't an address and a mask length; more than two ends on 10.0.0.4/30
+          anu e1 (Antigua) 10.0.0.5/30
+          nev e1 (Nevis) 10.0.0.6/30
+          sab e0 (Saba) 10.0.0.6
+        "010.000.000.010/31" isn't an address and a mask length; an end with an unknown mask on 10.0.0.10/31
+          anu e2 (Antigua) 10.0.0.11/31
+          sab e1 (Saba) 10.0.0.10
+
+      Stale records: 1
+        Other
+          anu e1 is in a fault
+          nev e1 is in a fault
+
+      Backups that can't be relied on: none
+
+      Islands with no documented way to Antigua: 1
+        Saba is cut off already
+
+      Breaks that cut islands off from Antigua: 1
+        East
+          cuts off Nevis
+
+      """
+    expect run_command("in records") == CommandResult { exit_code: 1, stdout: expected }
+  })
+}
+
 test "a file that can't be understood is refused, with its name" with scenarios {
   with_tool(() => {
     expect run_command("in records") == refusal("in: no such file or folder")
