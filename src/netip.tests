@@ -65,3 +65,19 @@ test "addresses are found among other words, and have no masks" {
   expect found.all(each => not each.has_mask and each.host_bits == 0)
   expect Netip.find_all(each("", "dhcp")) == []
 }
+
+test "no mistyping but leading zeros is guessed at" {
+  word = each(
+    "10.0.0.0256",
+    "10.0.06",
+    "10.0.0.06.1",
+    "10..0.06",
+    "010.0.0.",
+    "10.0.0.0x6",
+    "1O.0.0.06",
+    "x10.0.0.06",
+    "::ffff:10.0.0.06",
+    "00000::1",
+  )
+  expect Netip.find_all("{word}/30") == []
+}

@@ -202,3 +202,30 @@ test "a pair is a link exactly when no other cell has an address in its subnet" 
   expect faults.map(fault => "{fault.interfaces}")
     == [if a.covers(third) { "[0, 1, 2]" } else { "[2]" }]
 }
+
+// How many zeros go before each of an address's four numbers.
+type Padding = [Few; 4]
+
+test "a padded address is a third end exactly where its numbers, in decimal, put it" (
+  network: [u8; 2],
+  last: u8,
+  padding: Padding,
+  botch: Botch?,
+) {
+  numbers: [u8; 4] = [10, network[0], network[1], last]
+  padded = List.filled_by(4, at => "{"0".repeat(padding[at])}{numbers[at]}").join(".")
+  third = if botch is some(kind) { botched(kind, padded) } else { "{padded}/32" }
+
+  (offset, length) = each((0, 31), (2, 31), (1, 30))
+  first = Int(last) / 4 * 4 + offset
+  start = "10.{network[0]}.{network[1]}"
+  text = """
+    island,device,interface,address
+    Nevis,r0,e0,{start}.{first}/{length}
+    Nevis,r1,e0,{start}.{first + 1}/{length}
+    Nevis,r2,e0,{third}
+    """
+  is_inside = length == 30 or first <= last <= first + 1
+  faults = pair(Inventory.parse(text).interfaces).faults
+  expect faults.map(fault => "{fault.interfaces}") == [if is_inside { "[0, 1, 2]" } else { "[2]" }]
+}
