@@ -18,7 +18,8 @@
 
 ## Rules that must always hold
 1. Every interface appears in exactly one link or one fault.
-2. Three ends on a point-to-point subnet are never guessed into a pair.
+2. Three ends on a point-to-point subnet are never guessed into a pair, even if one is padded with
+   zeros.
 3. Two correctly set ends are always paired, on a two-address subnet too, and two ends whose masks
    differ never are.
 4. Two links that share a segment never count as protection for each other against its loss.
@@ -39,7 +40,7 @@ Pairing:
   addresses outside any small subnet, such as fe80::1/64, are ignored.
 - A missing or unreadable address is a fault of its interface, and doesn't stop the run. An address
   that's a word of an unreadable cell, such as one with no mask or a dotted one, is still an end of
-  the small subnet that it lies in.
+  the small subnet that it lies in. It has no mask, so it never makes a link.
 - A repeated row counts once.
 
 Names:

@@ -40,6 +40,10 @@ paired on a /30, /31, /126 or /127.
     Antigua,anu-r1,xe-2,10.20.0.8/31
     Montserrat,mni-r1,xe-0,10.20.0.9/31
 
+An address with leading zeros is a fault, and never makes a link. But its four dotted numbers are read
+in decimal, so 010.000.000.006 still counts as an end at 10.0.0.6, and spoils a pair there. No other
+mistyping is guessed at: 10.0.0.6x or 10.0.06 is a fault of its own, and isn't seen as a third end.
+
 **Records** has a row for each link on the drawings. `segments` lists all that carry it, and
 `protects` lists the links that it's a backup for, each with semicolons between the names. If a route
 isn't fully known, leave `segments` empty. The usual stand-ins, such as "TBD", "unknown" and "?", are
@@ -79,8 +83,8 @@ cover runs that finish, and don't rule out a crash: indexes are checked as the p
 - Reading the files, the Go code, and matching names, which includes looking up the interfaces that a
   record names. Every space and invisible character in Unicode is tried in a name. There's no list of
   the real segments, so one that's misspelled is taken for another, and can hide a shared cable.
-- Refusing stand-ins such as "TBD", and finding the addresses in a cell that can't be read whole. An
-  address that's itself mistyped, such as 10.0.0.06, is a fault, but isn't seen as a third end.
+- Refusing stand-ins such as "TBD", and finding the addresses in a cell that can't be read whole, even
+  those that are padded with zeros.
 - That the small subnets are the /30, /31, /126 and /127, which the proofs take as a definition.
   Pairing is compared with a plain model, on generated IPv4 and IPv6 addresses.
 - That the findings all reach the report. On generated files, the printed text is checked for each

@@ -25,7 +25,7 @@ func Parse(text string) *Address {
 func FindAll(text string) []Address {
 	var found []Address
 	for _, word := range strings.FieldsFunc(text, endsWord) {
-		if addr, err := netip.ParseAddr(word); err == nil {
+		if addr, err := netip.ParseAddr(unpadded(word)); err == nil {
 			address := describe(netip.PrefixFrom(addr, addr.BitLen()))
 			address.Text, address.HasMask = addr.String(), false
 			found = append(found, address)
@@ -33,6 +33,24 @@ func FindAll(text string) []Address {
 	}
 
 	return found
+}
+
+// unpadded drops the leading zeros of four dotted numbers, which netip refuses in case they're octal.
+func unpadded(word string) string {
+	if strings.Count(word, ".") != 3 || strings.Trim(word, ".0123456789") != "" {
+		return word
+	}
+
+	numbers := strings.Split(word, ".")
+	for at, number := range numbers {
+		for len(number) > 1 && number[0] == '0' {
+			number = number[1:]
+		}
+
+		numbers[at] = number
+	}
+
+	return strings.Join(numbers, ".")
 }
 
 func endsWord(c rune) bool {

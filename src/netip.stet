@@ -22,6 +22,7 @@ pub port Netip {
   // Returns none unless the text is an address and a mask length, such as 10.0.0.1/30.
   parse(text: Str) readonly -> Address?
 
-  // Returns each address that's a word of the text, without any mask that follows it.
+  // Returns each address that's a word of the text, without any mask that follows it. Four dotted
+  // numbers are read in decimal, even with leading zeros.
   find_all(text: Str) readonly -> List<Address>
 }
