@@ -333,6 +333,59 @@ test "a third end spoils a pair even if it's padded with zeros" with scenarios {
   })
 }
 
+test "joined exports are read as one, though each has its header" with scenarios {
+  with_tool(() => {
+    write_interfaces([
+      "Antigua,anu,e0,10.0.0.0/31",
+      "Nevis,nev,e0,10.0.0.1/31",
+      "\u{feff}\"Island\",\"Device\",\"Interface\",\"Address\"",
+      "Antigua,anu,e1,10.0.0.5/30",
+      "Nevis,nev,e1,10.0.0.6/30",
+    ])
+    write_records([
+      "Main,anu,e0,nev,e0,East,",
+      "link,a_device,a_interface,b_device,b_interface,segments,protects",
+      "Other,anu,e1,nev,e1,West,Main",
+    ])
+    expected = """
+      Documented links: 2
+        Main over East
+          anu e0 (Antigua) - nev e0 (Nevis) on 10.0.0.0/31
+        Other over West
+          anu e1 (Antigua) - nev e1 (Nevis) on 10.0.0.4/30
+
+      Undocumented links: none
+
+      Faults: none
+
+      Stale records: none
+
+      Backups that can't be relied on: none
+
+      Islands with no documented way to Antigua: none
+
+      Breaks that cut islands off from Antigua: none
+
+      """
+    expect run_command("in records") == CommandResult { stdout: expected }
+  })
+}
+
+test "joined exports are refused if their columns are in different orders" with scenarios {
+  with_tool(() => {
+    write_interfaces([
+      "Antigua,anu,e0,10.0.0.0/31",
+      "Nevis,nev,e0,10.0.0.1/31",
+      "device,island,interface,address",
+      "anu2,Antigua,e1,10.0.0.5/30",
+      "nev2,Nevis,e1,10.0.0.6/30",
+    ])
+    write_records(["Main,anu,e0,nev,e0,East,"])
+    expect run_command("in records")
+      == refusal("in: line 4: the headings are repeated, but in other columns")
+  })
+}
+
 test "a file that can't be understood is refused, with its name" with scenarios {
   with_tool(() => {
     expect run_command("in records") == refusal("in: no such file or folder")
