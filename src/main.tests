@@ -1,5 +1,5 @@
 // These tests run the real main, and the real Go code, on a simulated machine.
-import server/scenarios { CommandResult, run_command, write_file }
+import server/scenarios { CommandResult, read_file, run_command, write_file }
 
 fn with_tool(scene: fn()) { scenarios.run(main, autostart: false, scene) }
 
@@ -383,6 +383,40 @@ test "joined exports are refused if their columns are in different orders" with 
     write_records(["Main,anu,e0,nev,e0,East,"])
     expect run_command("in records")
       == refusal("in: line 4: the headings are repeated, but in other columns")
+  })
+}
+
+type Header = plain | marked | quoted | marked_and_quoted
+
+// Puts the file's header after each of its lines that `repeats` has one for.
+fn repeat_header(file: Str, repeats: [Header?]) {
+  text = read_file(file) else panic("the file has been written")
+  lines = text.lines()
+  quoted = "\"{lines[0].upper_ascii().replace(",", "\",\"")}\""
+  var joined = ""
+  for at, line in lines {
+    joined.add("{line}\n")
+    header = repeats[at] else continue
+    if header is :marked | :marked_and_quoted { joined.add("\u{feff}") }
+    joined.add(if header is :plain | :marked { "{lines[0]}\n" } else { "{quoted}\r\n" })
+  }
+
+  write_file(file, joined)
+}
+
+test "repeating a header changes neither the report nor the exit code" (
+  in_interfaces: [Header?; 5],
+  in_records: [Header?; 3],
+  is_sound: Bool,
+) with scenarios {
+  with_tool(() => {
+    write_two_links()
+    route = if is_sound { "S2" } else { "S1" }
+    write_records(["spare,nev,e1,sab,e1,{route},main", "main,nev,e0,sab,e0,S1,"])
+    expected = run_command("in records")
+    repeat_header("in", in_interfaces)
+    repeat_header("records", in_records)
+    expect run_command("in records") == expected
   })
 }
 

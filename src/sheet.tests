@@ -1,3 +1,5 @@
+import arrays
+
 test "columns are found by name, and cells are trimmed" {
   found = rows("\u{feff}Note, B ,a\r\nx, 2 ,\"1,5\"\r\n,,\r\n\r\ny,,3\r\n", ["a", "b"])
   expect found.map(row => "{row.line}:{row.cell("a")}|{row.cell("b")}") == ["2:1,5|2", "5:3|"]
@@ -54,4 +56,68 @@ test "a column is read exactly when it's there once, whatever the others are" (h
   } else {
     expect rows(text, ["a"]) fails Invalid { line: 1, .. }
   }
+}
+
+type Word = a | b | notes | x
+data Cell { word: Word, is_in_capitals: Bool, is_quoted: Bool }
+data Line { has_mark: Bool, cells: [Cell; 3] }
+type Lines = List<Line> where it.size <= 5
+
+fn Line.written(self) -> Text {
+  cells = @cells.map(cell => {
+    word: Text = if cell.is_in_capitals {
+      " {cell.word.name.upper_ascii()}"
+    } else {
+      cell.word.name
+    }
+
+    if cell.is_quoted { "\"{word}\"" } else { word }
+  })
+
+  if @has_mark { "\u{feff}{cells.join(",")}" } else { cells.join(",") }
+}
+
+fn expect_only_data(lines: [Line], ending: Str) {
+  text = "a,notes,b{ending}{lines.map(line => line.written()).join(ending)}"
+  var expected = List<Text>()
+  for at, line in lines {
+    words = line.cells.map(cell => cell.word)
+    if words is [:a, _, :b] { continue }
+
+    // Only a header may have a byte order mark outside its quotes.
+    if (words.has(:a) and words.has(:b)) or (line.has_mark and line.cells[0].is_quoted) {
+      _ = rows(text, ["a", "b"]) catch e {
+        expect e.line == at + 2
+        return
+      }
+
+      panic("the file should be refused")
+    }
+
+    expected.push("{at + 2}:{words[0]}|{words[2]}")
+  }
+
+  found = rows(text, ["a", "b"]).map(row => "{row.line}:{row.cell("a")}|{row.cell("b")}")
+  expect found.map(row => row.lower_ascii()) == expected
+}
+
+test "a row of headings is never data, and no other row is skipped" (lines: Lines) {
+  expect_only_data(lines, each("\n", "\r\n"))
+}
+
+test "every row of three words is read, skipped or refused as it should be" {
+  (is_in_capitals, is_quoted) = (each(false, true), each(false, true))
+  words = [each(Word.all), each(Word.all), each(Word.all)]
+  cells = arrays.map(words, word => Cell { word, is_in_capitals, is_quoted })
+  expect_only_data([Line { has_mark: each(false, true), cells }], "\n")
+}
+
+test "a repeated header needs as many cells as any row" {
+  header = each("a,b", "a,b,notes,more")
+  expect rows("a,b,notes\n{header}\n", ["a", "b"]) fails Invalid { line: 2, .. }
+}
+
+test "a header inside a quoted cell is just text" {
+  found = rows("a,b\n\"1\n\u{feff}\"\"a\"\",b\n2\",3\n\u{feff}\"a\",b\n4,5\n", ["a", "b"])
+  expect found.map(row => "{row.line}:{row.cell("a")}") == ["2:1\n\u{feff}\"a\",b\n2", "6:4"]
 }
