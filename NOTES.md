@@ -25,6 +25,7 @@
 4. Two links that share a segment never count as protection for each other against its loss.
 5. No island that one break would cut off is left out of the report, and a link whose route nobody
    recorded is never trusted to survive a break.
+6. Repeating a file's header between its rows changes neither the report nor the exit code.
 
 ## Other rules
 Pairing:
@@ -68,6 +69,7 @@ Breaks:
 Refused, with exit code 2:
 - A needed column that's missing or repeated, or a row that isn't blank and has too many or too few
   cells.
+- A byte order mark before the opening quote of a row that isn't a header.
 - An empty name, a device on two islands, or a file with no interfaces.
 - Two records with the same name or the same two ends.
 - A stand-in for a segment: a name with a question mark, one with no letter or digit, or a word such

@@ -33,6 +33,9 @@ and 3 if the report couldn't be written.
 Both are CSV in UTF-8, with a header. Columns may be in any order, and others are ignored. Names are
 compared without regard to case, typography or invisible characters.
 
+Either file may be several exports joined end to end. A repeated header is skipped, even if it's quoted
+or begins with a byte order mark. One that has the needed headings in other columns is refused.
+
 **Interfaces** has a row for each address, so an interface that runs IPv4 and IPv6 has two. Ends are
 paired on a /30, /31, /126 or /127.
 
@@ -83,6 +86,7 @@ cover runs that finish, and don't rule out a crash: indexes are checked as the p
 - Reading the files, the Go code, and matching names, which includes looking up the interfaces that a
   record names. Every space and invisible character in Unicode is tried in a name. There's no list of
   the real segments, so one that's misspelled is taken for another, and can hide a shared cable.
+- That repeating a header changes neither the report nor the exit code.
 - Refusing stand-ins such as "TBD", and finding the addresses in a cell that can't be read whole, even
   those that are padded with zeros.
 - That the small subnets are the /30, /31, /126 and /127, which the proofs take as a definition.

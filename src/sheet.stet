@@ -19,7 +19,8 @@ pub fn Row.required(self, column: Str) -> Str {
 
 pub fn Row.invalid(self, message: Str) -> Invalid { Invalid { line: @line, message } }
 
-// The file must have each of `columns` once, in any order. Its other columns are ignored.
+// The file must have each of `columns` once, in any order. Its other columns are ignored. It may be
+// several exports that were joined, each with its header.
 pub fn rows(text: Str, columns: [Str]) -> List<Row> {
   read_rows(text, columns) catch csv.ParseError(e) {
     fail Invalid { line: e.line, message: "{e.kind.message()}" }
@@ -28,16 +29,27 @@ pub fn rows(text: Str, columns: [Str]) -> List<Row> {
 
 // A `csv.named_reader` would refuse a repeated heading, even on a column that isn't wanted.
 fn read_rows(text: Str, columns: [Str]) -> List<Row> {
-  var reader = csv.reader(text, ',')
+  (unmarked, marked_lines) = without_marks(text)
+  var reader = csv.reader(unmarked, ',')
   headings: List<Text> = if reader.next() { reader.row.map(cell => names.key(cell)) } else { [] }
   positions = columns.map(column => position_of(column, headings, reader.line))
 
   var found = List<Row>()
   while reader.next() {
+    is_header = has_every_heading(reader.row, columns)
+    if marked_lines.has(reader.line) and not is_header {
+      fail csv.ParseError { line: reader.line, kind: :bare_quote }
+    }
+
     // A spreadsheet saves a blank row as a line of commas.
     if reader.row.all(cell => names.trim(cell).is_empty()) { continue }
     if reader.row.size != headings.size {
       fail csv.ParseError { line: reader.line, kind: :wrong_cell_count }
+    }
+
+    if is_header {
+      if positions.all(at => is_heading(reader.row[at], headings[at])) { continue }
+      fail Invalid { line: reader.line, message: "the headings are repeated, but in other columns" }
     }
 
     var cells = Map<Text, Text>()
@@ -46,6 +58,30 @@ fn read_rows(text: Str, columns: [Str]) -> List<Row> {
   }
 
   found
+}
+
+// Each export may begin with a byte order mark, but csv allows a quote after one only on line 1.
+// Returns the text without the marks that begin later quoted rows, and the lines of those rows.
+fn without_marks(text: Str) -> (Text, Set<Int>) {
+  var lines = List<Str>(), marked_lines = Set<Int>(), is_in_quotes = false
+  for line in text.split('\n') {
+    is_marked = lines.size > 0 and not is_in_quotes and line.starts_with("\u{feff}\"")
+    lines.push(if is_marked { line.trim_prefix("\u{feff}") } else { line })
+    if is_marked { marked_lines.add(lines.size) }
+    if line.count("\"") % 2 == 1 { is_in_quotes = not is_in_quotes }
+  }
+
+  (lines.join("\n"), marked_lines)
+}
+
+fn has_every_heading(row: [Text], columns: [Str]) -> Bool {
+  columns.all(column => row.any(cell => is_heading(cell, column)))
+}
+
+fn is_heading(cell: Str, column: Str) -> Bool {
+  // A key for every cell would be slow, and most cells plainly lack one of the letters.
+  has_letters = column.bytes.all(letter => cell.bytes.any(byte => byte.lower_ascii() == letter))
+  (has_letters or not cell.is_ascii()) and names.key(cell) == column
 }
 
 fn position_of(column: Str, headings: [Text], line: Int) -> Size {

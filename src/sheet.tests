@@ -112,6 +112,12 @@ test "every row of three words is read, skipped or refused as it should be" {
   expect_only_data([Line { has_mark: each(false, true), cells }], "\n")
 }
 
+test "a repeated heading is compared as the first one is" {
+  heading = each("A_DEVICE", "a_dev\u{200b}ice", "\u{ff41}\u{ff3f}device", "\u{a0}a_device\t")
+  expect rows("{heading}\n{heading}\na_device\ndevice_a\n", ["a_device"]).map(row => row.line)
+    == [4]
+}
+
 test "a repeated header needs as many cells as any row" {
   header = each("a,b", "a,b,notes,more")
   expect rows("a,b,notes\n{header}\n", ["a", "b"]) fails Invalid { line: 2, .. }
