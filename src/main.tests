@@ -114,6 +114,237 @@ test "a backup that can't be relied on is reported with the reason" with scenari
   })
 }
 
+test "a patch within one island is no backup for a link between two" with scenarios {
+  with_tool(() => {
+    write_interfaces([
+      "Antigua,anu,e0,10.0.0.0/31",
+      "Nevis,nev,e0,10.0.0.1/31",
+      "Antigua,anu,e1,10.0.0.5/30",
+      "Nevis,nev,e1,10.0.0.6/30",
+      "Antigua,anu,e2,10.0.0.8/31",
+      "Antigua,anu2,e0,10.0.0.9/31",
+    ])
+    write_records([
+      "Main,anu,e0,nev,e0,East,",
+      "Other,anu,e1,nev,e1,West,",
+      "Patch,anu,e2,anu2,e0,,Main",
+    ])
+    expected = """
+      Documented links: 3
+        Main over East
+          anu e0 (Antigua) - nev e0 (Nevis) on 10.0.0.0/31
+        Other over West
+          anu e1 (Antigua) - nev e1 (Nevis) on 10.0.0.4/30
+        Patch over land
+          anu e2 (Antigua) - anu2 e0 (Antigua) on 10.0.0.8/31
+
+      Undocumented links: none
+
+      Faults: none
+
+      Stale records: none
+
+      Backups that can't be relied on: 1
+        Patch, for Main: it's on no documented way between Antigua and Nevis
+
+      Islands with no documented way to Antigua: none
+
+      Breaks that cut islands off from Antigua: none
+
+      """
+    expect run_command("in records") == CommandResult { exit_code: 1, stdout: expected }
+  })
+}
+
+test "a dead end is no backup" with scenarios {
+  with_tool(() => {
+    write_interfaces([
+      "Antigua,anu,e0,10.0.0.0/31",
+      "Nevis,nev,e0,10.0.0.1/31",
+      "Antigua,anu,e1,10.0.0.5/30",
+      "Nevis,nev,e1,10.0.0.6/30",
+      "Antigua,anu,e2,10.0.0.8/31",
+      "Saba,sab,e0,10.0.0.9/31",
+      "Antigua,anu,e3,10.0.0.10/31",
+      "Saba,sab,e1,10.0.0.11/31",
+    ])
+    write_records([
+      "Main,nev,e0,anu,e0,East,",
+      "Other,anu,e1,nev,e1,West,",
+      "Spare,anu,e2,sab,e0,North,Main",
+      "Return,sab,e1,anu,e3,Bank,",
+    ])
+    expected = """
+      Documented links: 4
+        Main over East
+          anu e0 (Antigua) - nev e0 (Nevis) on 10.0.0.0/31
+        Other over West
+          anu e1 (Antigua) - nev e1 (Nevis) on 10.0.0.4/30
+        Spare over North
+          anu e2 (Antigua) - sab e0 (Saba) on 10.0.0.8/31
+        Return over Bank
+          anu e3 (Antigua) - sab e1 (Saba) on 10.0.0.10/31
+
+      Undocumented links: none
+
+      Faults: none
+
+      Stale records: none
+
+      Backups that can't be relied on: 1
+        Spare, for Main: it's on no documented way between Antigua and Nevis
+
+      Islands with no documented way to Antigua: none
+
+      Breaks that cut islands off from Antigua: none
+
+      """
+    expect run_command("in records") == CommandResult { exit_code: 1, stdout: expected }
+  })
+}
+
+test "a backup fails if its only onward leg shares the segment" with scenarios {
+  with_tool(() => {
+    write_interfaces([
+      "Antigua,anu,e0,10.0.0.0/31",
+      "Nevis,nev,e0,10.0.0.1/31",
+      "Antigua,anu,e1,10.0.0.5/30",
+      "Nevis,nev,e1,10.0.0.6/30",
+      "Antigua,anu,e2,10.0.0.8/31",
+      "Saba,sab,e0,10.0.0.9/31",
+      "Saba,sab,e1,10.0.0.10/31",
+      "Nevis,nev,e2,10.0.0.11/31",
+    ])
+    write_records([
+      "Main,anu,e0,nev,e0,East,",
+      "Other,anu,e1,nev,e1,West,",
+      "Spare,anu,e2,sab,e0,North,Main",
+      "Onward,sab,e1,nev,e2,Bank; East,",
+    ])
+    expected = """
+      Documented links: 4
+        Main over East
+          anu e0 (Antigua) - nev e0 (Nevis) on 10.0.0.0/31
+        Other over West
+          anu e1 (Antigua) - nev e1 (Nevis) on 10.0.0.4/30
+        Spare over North
+          anu e2 (Antigua) - sab e0 (Saba) on 10.0.0.8/31
+        Onward over Bank, East
+          sab e1 (Saba) - nev e2 (Nevis) on 10.0.0.10/31
+
+      Undocumented links: none
+
+      Faults: none
+
+      Stale records: none
+
+      Backups that can't be relied on: 1
+        Spare, for Main: every documented way through it runs over East
+
+      Islands with no documented way to Antigua: none
+
+      Breaks that cut islands off from Antigua: none
+
+      """
+    expect run_command("in records") == CommandResult { exit_code: 1, stdout: expected }
+  })
+}
+
+test "each segment on every documented way is named, in the record's order" with scenarios {
+  with_tool(() => {
+    write_interfaces([
+      "Antigua,anu,e0,10.0.0.0/31",
+      "Nevis,nev,e0,10.0.0.1/31",
+      "Antigua,anu,e2,10.0.0.8/31",
+      "Saba,sab,e0,10.0.0.9/31",
+      "Saba,sab,e1,10.0.0.10/31",
+      "Nevis,nev,e2,10.0.0.11/31",
+      "Saba,sab,e2,10.0.0.12/31",
+      "Nevis,nev,e3,10.0.0.13/31",
+    ])
+    write_records([
+      "Main,anu,e0,nev,e0,Shore; Deep; East,",
+      "Spare,anu,e2,sab,e0,North,Main",
+      "Onward,sab,e1,nev,e2,Bank; East; Shore,",
+    ])
+    expected = """
+      Documented links: 3
+        Main over Shore, Deep, East
+          anu e0 (Antigua) - nev e0 (Nevis) on 10.0.0.0/31
+        Spare over North
+          anu e2 (Antigua) - sab e0 (Saba) on 10.0.0.8/31
+        Onward over Bank, East, Shore
+          sab e1 (Saba) - nev e2 (Nevis) on 10.0.0.10/31
+
+      Undocumented links: 1
+        sab e2 (Saba) - nev e3 (Nevis) on 10.0.0.12/31
+
+      Faults: none
+
+      Stale records: none
+
+      Backups that can't be relied on: 1
+        Spare, for Main: every documented way through it runs over Shore, East
+
+      Islands with no documented way to Antigua: none
+
+      Breaks that cut islands off from Antigua: 2
+        Shore
+          may cut off Nevis, leaving only undocumented ways
+        East
+          may cut off Nevis, leaving only undocumented ways
+
+      """
+    expect run_command("in records") == CommandResult { exit_code: 1, stdout: expected }
+  })
+}
+
+test "different ways may avoid different segments" with scenarios {
+  with_tool(() => {
+    write_interfaces([
+      "Antigua,anu,e0,10.0.0.0/31",
+      "Nevis,nev,e0,10.0.0.1/31",
+      "Antigua,anu,e2,10.0.0.8/31",
+      "Saba,sab,e0,10.0.0.9/31",
+      "Saba,sab,e1,10.0.0.10/31",
+      "Nevis,nev,e2,10.0.0.11/31",
+      "Saba,sab,e2,10.0.0.12/31",
+      "Nevis,nev,e3,10.0.0.13/31",
+    ])
+    write_records([
+      "Main,anu,e0,nev,e0,East; Shore,",
+      "Spare,anu,e2,sab,e0,North,Main",
+      "Onward 1,sab,e1,nev,e2,Bank; East,",
+      "Onward 2,sab,e2,nev,e3,Bank; Shore,",
+    ])
+    expected = """
+      Documented links: 4
+        Main over East, Shore
+          anu e0 (Antigua) - nev e0 (Nevis) on 10.0.0.0/31
+        Spare over North
+          anu e2 (Antigua) - sab e0 (Saba) on 10.0.0.8/31
+        Onward 1 over Bank, East
+          sab e1 (Saba) - nev e2 (Nevis) on 10.0.0.10/31
+        Onward 2 over Bank, Shore
+          sab e2 (Saba) - nev e3 (Nevis) on 10.0.0.12/31
+
+      Undocumented links: none
+
+      Faults: none
+
+      Stale records: none
+
+      Backups that can't be relied on: none
+
+      Islands with no documented way to Antigua: none
+
+      Breaks that cut islands off from Antigua: none
+
+      """
+    expect run_command("in records") == CommandResult { stdout: expected }
+  })
+}
+
 test "a shared segment isn't hidden by characters that can't be seen" with scenarios {
   route = each("East\u{a0}1", "East 1\u{200b}", "\"West\rEast 1\"")
   with_tool(() => {
