@@ -1,4 +1,5 @@
 // These tests draw the two files, and read the printed report as a user would.
+import random
 import ./inventory { Inventory }
 
 type Few = Int where 0 <= it <= 3
@@ -176,4 +177,94 @@ test "each island that may not survive a break is printed, and no other" (cables
       }
     }
   }
+}
+
+type Isle = Int where 0 <= it <= 6
+type Paper = right | stale | lost
+
+// A link and its record. It's a backup for every other link that has a record.
+data Leg { a: Isle, b: Isle, segments: Segments, paper: Paper }
+type Legs = List<Leg> where 1 <= it.size <= 10
+
+fn Leg.is_documented(self) -> Bool { @paper is :right and (@a == @b or @segments.size > 0) }
+
+// The model: every way from the last visited island to the goal, as the positions of its legs.
+fn all_ways(legs: [Leg], visited: [Isle], goal: Isle) -> List<List<Size>> {
+  here = visited[visited.size - 1]
+  if here == goal { return [[]] }
+  var found = List<List<Size>>()
+  for at, leg in legs {
+    next = if leg.a == here { leg.b } else { leg.a }
+    if leg.is_documented() and (leg.a == here or leg.b == here) and not visited.has(next) {
+      for rest in all_ways(legs, visited + [next], goal) { found.push(rest + [at]) }
+    }
+  }
+
+  found
+}
+
+fn named(segments: [Few]) -> Text { Set.of(segments).map(each => "east {each}").join(", ") }
+
+fn model_reason(legs: [Leg], spare: Size, main: Size) -> Text? {
+  shared = legs[spare].segments.filter(each => legs[main].segments.has(each))
+  if shared.size > 0 { return "both run over {named(shared)}" }
+  for at in [spare, main] {
+    if legs[at].paper is :stale { return "the equipment has no link leg {at}" }
+    if not legs[at].is_documented() { return "the route of leg {at} is unknown" }
+  }
+
+  (a, b) = (legs[main].a, legs[main].b)
+  if a == b { return none }
+  through = all_ways(legs, [a], b).filter(way => way.has(spare))
+  if through.is_empty() {
+    return "it's on no documented way between isle {a} and isle {b}"
+  }
+
+  on_all = legs[main].segments.filter(
+    each => through.all(way => way.any(at => legs[at].segments.has(each)))
+  )
+  if on_all.is_empty() { return none }
+  "every documented way through it runs over {named(on_all)}"
+}
+
+// The records, and the ends in each, are in the opposite order to the interfaces.
+fn expect_model_reasons(legs: [Leg]) {
+  var rows = List<Text>(), drawings = List<Text>(), expected = List<Text>()
+  for at, leg in legs {
+    rows += ["isle {leg.a},a{at},e0,10.0.{at}.0/31", "isle {leg.b},b{at},e0,10.0.{at}.1/31"]
+  }
+
+  recorded = List.filled_by(legs.size, at => at).filter(at => legs[at].paper is not :lost)
+  for spare in reverse recorded {
+    others = recorded.filter(at => at != spare)
+    port = if legs[spare].paper is :stale { "e9" } else { "e0" }
+    protects = others.map(at => "leg {at}").join(";")
+    route = named(legs[spare].segments)
+    drawings.push("leg {spare},b{spare},{port},a{spare},e0,\"{route}\",{protects}")
+    for main in others {
+      reason = model_reason(legs, spare, main) else continue
+      expected.push("  leg {spare}, for leg {main}: {reason}")
+    }
+  }
+
+  expect print_report(rows, drawings, none).backups == expected
+}
+
+test "a backup is printed exactly when trying every way shows that it should be" (legs: Legs) {
+  expect_model_reasons(legs)
+}
+
+// Generated legs are seldom documented and distinct enough to make a long way.
+test "backups match the model in a mesh whose links are nearly all documented" (seed: u64) {
+  var rng = random.new(seed), legs = List<Leg>()
+  for _ in 0..7 + rng.below(6) {
+    legs.push(Leg {
+      a: rng.below(7),
+      b: rng.below(7),
+      segments: List.filled_by(1 + rng.below(2), _ => Few(rng.below(4))),
+      paper: if rng.below(12) == 0 { :lost } else { :right },
+    })
+  }
+
+  expect_model_reasons(legs)
 }
