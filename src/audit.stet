@@ -121,7 +121,7 @@ pub fn Audit.of(equipment: Inventory, records: [Record], hub_name: Text?) -> Aud
 pub fn Audit.is_clean(self) -> Bool {
   @faults.is_empty()
     and @links.all(link => link.route is :over(_))
-    and @standings.all(standing => standing is :live(_))
+    and @standings.all(standing => standing is :live(_, _))
     and @backups.all(backup => backup.verdict is :separate)
     and @exposure.is_none()
 }

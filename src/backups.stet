@@ -40,7 +40,7 @@ pub fn judge_all(all_records: [Record], standings: [Standing]) -> List<Backup> {
   claim if result.all(backup => backup.verdict is :separate) {
     every at, backup in all_records {
       every protected in backup.protects {
-        standings[at] is :live(:over(_)) and standings.get(protected) is some(:live(:over(_)))
+        standings[at] is :live(_, :over(_)) and standings.get(protected) is some(:live(_, :over(_)))
       }
     }
   }
@@ -77,11 +77,11 @@ fn judge(
 
   // Nobody is told to rely on a link that isn't there, or whose route is unknown.
   claim if result is :separate {
-    its_standing is :live(:over(_)) and primary_standing is :live(:over(_))
+    its_standing is :live(_, :over(_)) and primary_standing is :live(_, :over(_))
   }
 
   // There are no false alarms.
-  claim if its_standing is :live(:over(_)) and primary_standing is :live(:over(_)) {
+  claim if its_standing is :live(_, :over(_)) and primary_standing is :live(_, :over(_)) {
     result is :separate | :shared(_)
   }
 
@@ -92,8 +92,8 @@ fn judge(
 
 fn doubt(record: Record, standing: Standing) -> Verdict? {
   match standing {
-    :live(:over(_)) => none
-    :live(:unknown) => :no_route(record.name)
+    :live(_, :over(_)) => none
+    :live(_, :unknown) => :no_route(record.name)
     :stale(_, _) => :stale(record.name)
   }
 }

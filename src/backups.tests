@@ -9,7 +9,7 @@ fn verdict(spare: Str, main: Str, standings: [Standing]) -> Verdict {
   backup.verdict
 }
 
-const live: Standing = :live(:over([]))
+const live: Standing = :live(0, :over([]))
 const gone: Standing = :stale(:missing, :in_fault)
 
 test "links on different segments are separate" {
@@ -24,8 +24,8 @@ test "a shared segment is found anywhere in the routes, however it's spelled" {
 test "a backup isn't trusted unless both links are there and have routes" {
   expect verdict("S1", "S2", [gone, live]) == :stale("spare")
   expect verdict("S1", "S2", [live, gone]) == :stale("main")
-  expect verdict("", "S2", [:live(:unknown), live]) == :no_route("spare")
-  expect verdict("S1", "", [live, :live(:unknown)]) == :no_route("main")
+  expect verdict("", "S2", [:live(0, :unknown), live]) == :no_route("spare")
+  expect verdict("S1", "", [live, :live(0, :unknown)]) == :no_route("main")
 }
 
 test "every backup is judged against every link that it protects" {

@@ -32,13 +32,10 @@ pub spec fn Exposure.warns_of(self, island: Text, segment: Text) -> Bool {
     or any loss in @breaks { loss.segment == segment and loss.at_risk.has(island) }
 }
 
-spec fn island_of(at: Size, interfaces: [Interface]) -> Text {
-  if at < interfaces.size { interfaces[at].island } else { "" }
-}
-
 // Whether the link has just one end among these islands.
 pub spec fn leaves(routed: RoutedLink, group: Set<Text>, interfaces: [Interface]) -> Bool {
-  group.has(island_of(routed.link.a, interfaces)) != group.has(island_of(routed.link.b, interfaces))
+  group.has(reach.island_of(routed.link.a, interfaces))
+    != group.has(reach.island_of(routed.link.b, interfaces))
 }
 
 // If the segment carries every link that leaves a group of islands, they're all named as cut off.
@@ -85,8 +82,8 @@ spec fn Exposure.has_no_false_alarm(
   links: [RoutedLink],
 ) -> Bool {
   not @warns_of(@hub, segment) and every routed in links {
-    a = island_of(routed.link.a, interfaces)
-    b = island_of(routed.link.b, interfaces)
+    a = reach.island_of(routed.link.a, interfaces)
+    b = reach.island_of(routed.link.b, interfaces)
     (not reach.is_spared(routed.route, segment) or @warns_of(a, segment) == @warns_of(b, segment))
       and (reach.is_lost(routed.route, segment)
         or @says_cut_off(a, segment) == @says_cut_off(b, segment))
@@ -113,7 +110,7 @@ pub fn assess(interfaces: [Interface], links: [RoutedLink], hub_name: Text?) -> 
     every segment: Text { result.has_no_false_alarm(segment, interfaces, links) }
   }
 
-  (islands, spans) = number_islands(interfaces, links)
+  (islands, spans) = reach.number_islands(interfaces, links)
   hub = choose_hub(islands, spans, hub_name)
   exposure = break_each_segment(islands, spans, hub)
   prove every segment: Text {
@@ -127,36 +124,8 @@ pub fn assess(interfaces: [Interface], links: [RoutedLink], hub_name: Text?) -> 
   exposure
 }
 
-// Returns the islands in the file's order, and the links as spans between positions in that list.
-fn number_islands(interfaces: [Interface], links: [RoutedLink]) -> (List<Text>, List<Span>) {
-  claim is_numbering(result.0, result.1, interfaces, links)
-  claim are_distinct(result.0)
-  claim every island in result.0 {
-    any each in interfaces { each.island == island }
-  }
-
-  var numbers = Map<Text, Size>()
-  for next, interface in interfaces {
-    invariant every at, entry in numbers.entry_list() { entry.value == at }
-    invariant every each in interfaces[..next] { numbers.has(each.island) }
-    invariant every island, _ in numbers {
-      any each in interfaces { each.island == island }
-    }
-
-    _ = numbers.get_or_insert(interface.island, numbers.size)
-  }
-
-  spans = links.map(routed => Span {
-    a: numbers.get(interfaces[routed.link.a].island) else panic("every island has a number"),
-    b: numbers.get(interfaces[routed.link.b].island) else panic("every island has a number"),
-    route: routed.route,
-  })
-
-  (numbers.keys(), spans)
-}
-
 fn break_each_segment(islands: [Text], spans: [Span], hub: Size) -> Exposure {
-  proved require are_distinct(islands)
+  proved require reach.are_distinct(islands)
   claim hub < islands.size and result.hub == islands[hub]
   claim every segment: Text {
     is_right(result.as_reaches(segment, islands), spans, hub, segment)
@@ -164,7 +133,7 @@ fn break_each_segment(islands: [Text], spans: [Span], hub: Size) -> Exposure {
 
   intact = reach.of_islands(islands.size, spans, hub, none)
   var breaks = List<Break>()
-  segments = segments_of(spans)
+  segments = reach.segments_of(spans)
   for segment in segments {
     invariant every loss in breaks { segments.has(loss.segment) and not _rest.has(loss.segment) }
 
@@ -200,7 +169,9 @@ fn break_each_segment(islands: [Text], spans: [Span], hub: Size) -> Exposure {
 }
 
 fn worsening(segment: Text, intact: [Reach], broken: [Reach], islands: [Text]) -> Break {
-  proved require are_distinct(islands), intact.size == islands.size, broken.size == islands.size
+  proved require reach.are_distinct(islands),
+    intact.size == islands.size,
+    broken.size == islands.size
   claim result.segment == segment and is_worsening(result, intact, broken, islands)
 
   Break {
@@ -231,23 +202,8 @@ fn choose_hub(islands: [Text], spans: [Span], hub_name: Text?) -> Size {
   neighbors.find_min_by(others => -others.size) else fail NoHub.no_islands
 }
 
-fn segments_of(spans: [Span]) -> Set<Text> {
-  claim every span in spans {
-    if span.route is :over(segments) {
-      every segment in segments { result.has(segment) }
-    }
-  }
-
-  var found = Set<Text>()
-  for span in spans {
-    if span.route is :over(segments) { found.extend(segments) }
-  }
-
-  found
-}
-
 fn islands_where(islands: [Text], is_wanted: fn(Size) -> Bool) -> List<Text> {
-  proved require are_distinct(islands)
+  proved require reach.are_distinct(islands)
   claim every at, island in islands { result.has(island) == is_wanted(at) }
 
   var found = List<Text>()

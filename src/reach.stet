@@ -1,6 +1,7 @@
 // Which islands can still reach the hub, with one segment broken or none. Islands are numbered.
 import graph
-import ./routes { Route }
+import ./inventory { Interface }
+import ./routes { Route, RoutedLink }
 
 // A link, seen as joining two islands.
 pub data Span { a: Size, b: Size, route: Route }
@@ -127,4 +128,75 @@ fn labels(island_count: Size, spans: [Span], broken: Text?, unknown_works: Bool)
   }
 
   sets.labels(island_count)
+}
+
+pub spec fn island_of(at: Size, interfaces: [Interface]) -> Text {
+  if at < interfaces.size { interfaces[at].island } else { "" }
+}
+
+pub spec fn are_distinct(islands: [Text]) -> Bool {
+  every i, one in islands {
+    every j, other in islands { i == j or one != other }
+  }
+}
+
+// Whether the spans are the links, with each island as its position in `islands`.
+pub spec fn is_numbering(
+  islands: [Text],
+  spans: [Span],
+  interfaces: [Interface],
+  links: [RoutedLink],
+) -> Bool {
+  spans.size == links.size
+    and (every each in interfaces { islands.has(each.island) })
+    and every at, span in spans {
+      span.route == links[at].route
+        and span.a < islands.size
+        and islands[span.a] == island_of(links[at].link.a, interfaces)
+        and span.b < islands.size
+        and islands[span.b] == island_of(links[at].link.b, interfaces)
+    }
+}
+
+// Returns the islands in the file's order, and the links as spans between positions in that list.
+pub fn number_islands(interfaces: [Interface], links: [RoutedLink]) -> (List<Text>, List<Span>) {
+  claim is_numbering(result.0, result.1, interfaces, links)
+  claim are_distinct(result.0)
+  claim every island in result.0 {
+    any each in interfaces { each.island == island }
+  }
+
+  var numbers = Map<Text, Size>()
+  for next, interface in interfaces {
+    invariant every at, entry in numbers.entry_list() { entry.value == at }
+    invariant every each in interfaces[..next] { numbers.has(each.island) }
+    invariant every island, _ in numbers {
+      any each in interfaces { each.island == island }
+    }
+
+    _ = numbers.get_or_insert(interface.island, numbers.size)
+  }
+
+  spans = links.map(routed => Span {
+    a: numbers.get(interfaces[routed.link.a].island) else panic("every island has a number"),
+    b: numbers.get(interfaces[routed.link.b].island) else panic("every island has a number"),
+    route: routed.route,
+  })
+
+  (numbers.keys(), spans)
+}
+
+pub fn segments_of(spans: [Span]) -> Set<Text> {
+  claim every span in spans {
+    if span.route is :over(segments) {
+      every segment in segments { result.has(segment) }
+    }
+  }
+
+  var found = Set<Text>()
+  for span in spans {
+    if span.route is :over(segments) { found.extend(segments) }
+  }
+
+  found
 }

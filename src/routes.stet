@@ -12,8 +12,8 @@ pub data RoutedLink { link: Link, record_name: Text?, route: Route }
 // What the equipment says about an interface that a record names.
 pub type Use = missing | in_fault | linked_to(Size)
 
-// A record is stale if the equipment has no link between its two ends.
-pub type Standing = live(Route) | stale(a: Use, b: Use)
+// A record is stale if the equipment has no link between its two ends. `link` is its position.
+pub type Standing = live(link: Size, route: Route) | stale(a: Use, b: Use)
 
 // `standings` has an item for each record, in order.
 pub data Comparison { links: List<RoutedLink>, standings: List<Standing> }
@@ -58,9 +58,9 @@ pub spec fn is_standing_of(
   equipment: Inventory,
 ) -> Bool {
   match standing {
-    :live(route) => any link in links {
-      describes(record, link, equipment) and is_recorded(route, record, link, equipment)
-    }
+    :live(at, route) => at < links.size
+      and describes(record, links[at], equipment)
+      and is_recorded(route, record, links[at], equipment)
     :stale(_, _) => every link in links { not describes(record, link, equipment) }
   }
 }
@@ -91,12 +91,13 @@ pub fn compare(equipment: Inventory, links: [Link], all_records: [Record]) -> Co
     a = use_of(record.a, equipment, links, link_at)
     b = use_of(record.b, equipment, links, link_at)
     if a is :linked_to(far_end) and equipment.find(record.b.device, record.b.interface) == far_end {
-      edit found = routed[link_at.get(far_end) else panic("a far end is in a link")]
+      position = link_at.get(far_end) else panic("a far end is in a link")
+      edit found = routed[position]
       islands =
         (equipment.interfaces[found.link.a].island, equipment.interfaces[found.link.b].island)
       found.record_name = record.name
       found.route = route_of(record.segments, crosses_sea: islands.0 != islands.1)
-      standings.push(:live(found.route))
+      standings.push(:live(position, found.route))
     } else {
       standings.push(:stale(a, b))
     }

@@ -1,30 +1,6 @@
 // Why what `reach` proves of numbered islands and one segment holds of an Exposure's names.
 part of breaks
 
-spec fn are_distinct(islands: [Text]) -> Bool {
-  every i, one in islands {
-    every j, other in islands { i == j or one != other }
-  }
-}
-
-// Whether the spans are the links, with each island as its position in `islands`.
-spec fn is_numbering(
-  islands: [Text],
-  spans: [Span],
-  interfaces: [Interface],
-  links: [RoutedLink],
-) -> Bool {
-  spans.size == links.size
-    and (every each in interfaces { islands.has(each.island) })
-    and every at, span in spans {
-      span.route == links[at].route
-        and span.a < islands.size
-        and islands[span.a] == island_of(links[at].link.a, interfaces)
-        and span.b < islands.size
-        and islands[span.b] == island_of(links[at].link.b, interfaces)
-    }
-}
-
 // What `reach.of_islands` claims of its result.
 spec fn is_right(reaches: [Reach], spans: [Span], hub: Size, broken: Text?) -> Bool {
   opaque
@@ -164,7 +140,7 @@ proof fn holds_of_names(
   interfaces: [Interface],
   links: [RoutedLink],
 ) {
-  require is_numbering(islands, spans, interfaces, links),
+  require reach.is_numbering(islands, spans, interfaces, links),
     hub < islands.size,
     exposure.hub == islands[hub]
   require is_right(exposure.as_reaches(segment, islands), spans, hub, segment)
