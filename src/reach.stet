@@ -82,7 +82,7 @@ pub fn of_islands(island_count: Size, spans: [Span], hub: Size, broken: Text?) -
   })
 }
 
-fn works(span: Span, broken: Text?, unknown_works: Bool) -> Bool {
+pub fn works(span: Span, broken: Text?, unknown_works: Bool) -> Bool {
   claim result
     == if unknown_works { not is_lost(span.route, broken) } else { is_spared(span.route, broken) }
 
