@@ -4,9 +4,6 @@
 - **Is there a list of the real segments?** Taken as no, so any name is believed. A backup over
   "East1", "East-1", "West / East 1" or "ask Marie" passes as protection for a link over "East 1", and
   the run can exit with 0. With a list, every other name could be refused.
-- **Must a backup join the same islands as the link that it protects?** Taken as no, since it may be
-  one hop of a longer way. So even a patch within one island passes as an undersea link's backup. The
-  islands that a break cuts off are still reported.
 - **Should a link's wide addresses be compared?** Taken as no. A good /31 pair whose ends also have
   fd00::1/64 and fd00::2/112 is a link, and that mismatch isn't reported.
 - **How small is a small subnet?** Taken as at most four addresses: /30 and /31, or /126 and /127.
@@ -26,6 +23,8 @@
 5. No island that one break would cut off is left out of the report, and a link whose route nobody
    recorded is never trusted to survive a break.
 6. Repeating a file's header between its rows changes neither the report nor the exit code.
+7. A backup for a link between two islands passes only if, whichever one of that link's segments
+   breaks, a way through the backup survives.
 
 ## Other rules
 Pairing:
@@ -59,7 +58,12 @@ Records:
   One within an island whose record has no segments runs over land, and survives every break.
 - Semicolons, commas and line breaks in a cell separate names, even full-width ones. Spaces, tabs and
   slashes don't.
-- A backup that shares a segment is reported even if either record is stale.
+
+Backups:
+- A backup gets the first reason that applies: a shared segment, even if either record is stale; its
+  own stale record or unknown route; the same of the protected link; no way; segments on every way.
+- With no way, the islands are named in the order that "Documented links" shows. Segments on every way
+  are named in the order of the protected link's record.
 
 Breaks:
 - A break is listed only with the islands that it makes worse off. Those that are cut off already, or

@@ -2,8 +2,8 @@
 
 Rebuilds an undersea network's links from the addresses on its equipment, and compares them with the
 records of which segments carry them. It reports orphaned ends and other faults, undocumented links,
-stale records, backups that share a segment with the links they protect, and the islands that one
-break would cut off. Addresses are read by Go's net/netip, in a sandbox.
+stale records, backups that share a segment with the links they protect or lead nowhere, and the
+islands that one break would cut off. Addresses are read by Go's net/netip, in a sandbox.
 
 Build it with Go 1.23 or later and a C compiler installed, and try the example:
 
@@ -56,6 +56,11 @@ refused, but any other word there is taken as a segment's name.
     ANU-MNI,anu-r1,xe-2,mni-r1,xe-0,East 1; Montserrat spur,
     PTP-MNI,ptp-r1,xe-2,mni-r1,xe-1,East 2; Montserrat spur,ANU-MNI
 
+A backup may be one hop of a longer *way*. A way leads from one of the protected link's islands to the
+other, over documented links alone, includes the backup, and visits no island twice. A backup is
+reported if it's on no way, or if one of the protected link's segments is on every way. Different ways
+may avoid different segments. A protected link within one island needs no way.
+
 ## What's proved
 The proofs start from the two files as they've been read, with the addresses as Go gives them and the
 names as they've been matched. They stop at the findings, before those are put into words. They
@@ -91,10 +96,12 @@ cover runs that finish, and don't rule out a crash: indexes are checked as the p
   those that are padded with zeros.
 - That the small subnets are the /30, /31, /126 and /127, which the proofs take as a definition.
   Pairing is compared with a plain model, on generated IPv4 and IPv6 addresses.
+- Ways. The printed reasons are compared with a model that tries every way, on generated networks.
 - That the findings all reach the report. On generated files, the printed text is checked for each
   interface appearing once, each shared segment, and each island that a break may cut off.
 - Which fault is named, what became of a stale record's ends, which island is the hub, that a break
   lists only the islands that it makes worse off, that a sound network does exit with 0, and the
   other exit codes.
-- Size: test/large.sh runs 100,000 interfaces on 1,000 segments in a few seconds. The time for breaks
-  grows with the number of segments times the number of links.
+- Size: test/large.sh runs 100,000 interfaces on 1,000 segments in a few seconds, and a mesh of 100
+  islands whose 1,000 links are all backups for each other. The time for breaks and for ways grows
+  with the number of segments times the number of links.

@@ -112,7 +112,7 @@ pub fn Audit.of(equipment: Inventory, records: [Record], hub_name: Text?) -> Aud
     links: compared.links,
     faults: paired.faults,
     standings: compared.standings,
-    backups: backups.judge_all(records, compared.standings),
+    backups: backups.judge_all(records, compared.standings, equipment.interfaces, compared.links),
     exposure: breaks.assess(equipment.interfaces, compared.links, hub_name),
   }
 }

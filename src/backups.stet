@@ -1,12 +1,17 @@
 // Judges each link that the records call a backup against the link that it's meant to protect.
+import ./inventory { Interface }
+import ./reach { Span }
 import ./records { Record }
-import ./routes { Standing }
+import ./routes { RoutedLink, Standing }
+import ./ways { Gaps, Pair }
 
 pub type Verdict =
-  | separate  // Both links are on the equipment, and no one break takes both.
+  | separate  // Both links are on the equipment, and the backup can take over after any one break.
   | shared(segments: List<Text>)
   | stale(name: Text)
   | no_route(name: Text)
+  | no_way(a: Text, b: Text)  // the protected link's islands
+  | unavoidable(segments: List<Text>)
 
 pub data Backup { name: Text, protects: Text, verdict: Verdict }
 
@@ -21,7 +26,12 @@ pub spec fn exposes(backups: [Backup], spare: Record, primary: Record, segment: 
 }
 
 // `standings` has an item for each record.
-pub fn judge_all(all_records: [Record], standings: [Standing]) -> List<Backup> {
+pub fn judge_all(
+  all_records: [Record],
+  standings: [Standing],
+  interfaces: [Interface],
+  links: [RoutedLink],
+) -> List<Backup> {
   require standings.size == all_records.size
   claim result.size == all_records.sum(record => record.protects.size)
 
@@ -45,16 +55,39 @@ pub fn judge_all(all_records: [Record], standings: [Standing]) -> List<Backup> {
     }
   }
 
+  (islands, spans) = reach.number_islands(interfaces, links)
+  gaps = ways.find_gaps(islands.size, spans, live_pairs(all_records, standings))
   var backups = List<Backup>()
   for at, backup in all_records {
     for protected in backup.protects {
       primary = all_records[protected]
-      verdict = judge(backup, standings[at], primary, standings[protected])
+      var verdict = judge(backup, standings[at], primary, standings[protected])
+      if verdict is :separate and pair_of(standings[at], standings[protected]) is some(pair) {
+        verdict = judge_ways(pair, spans[pair.primary], gaps, islands)
+      }
+
       backups.push(Backup { name: backup.name, protects: primary.name, verdict })
     }
   }
 
   backups
+}
+
+fn pair_of(its_standing: Standing, primary_standing: Standing) -> Pair? {
+  :live(backup, _) = its_standing else return none
+  :live(primary, _) = primary_standing else return none
+  Pair { backup, primary }
+}
+
+fn live_pairs(all_records: [Record], standings: [Standing]) -> List<Pair> {
+  var pairs = List<Pair>()
+  for at, backup in all_records {
+    for protected in backup.protects {
+      if pair_of(standings[at], standings[protected]) is some(pair) { pairs.push(pair) }
+    }
+  }
+
+  pairs
 }
 
 // A shared segment is reported even if a link is down, since mending the link wouldn't cure it.
@@ -96,4 +129,12 @@ fn doubt(record: Record, standing: Standing) -> Verdict? {
     :live(_, :unknown) => :no_route(record.name)
     :stale(_, _) => :stale(record.name)
   }
+}
+
+fn judge_ways(pair: Pair, primary: Span, gaps: Gaps, islands: [Text]) -> Verdict {
+  if primary.a == primary.b { return :separate }
+  if gaps.no_way.has(pair) { return :no_way(islands[primary.a], islands[primary.b]) }
+  unavoidable = gaps.unavoidable.get(pair) else return :separate
+  :over(segments) = primary.route else panic("a link with a segment has a route")
+  :unavoidable(segments.filter(segment => unavoidable.has(segment)))
 }

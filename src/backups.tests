@@ -1,10 +1,20 @@
+import ./pairing { Link }
+
+// A link within one island needs no way, so only the records and their standings count.
+fn judge_on_land(text: Str, standings: [Standing]) -> List<Backup> {
+  interfaces = ["a", "b"].map(device => Interface { island: "Nevis", device, name: "e0" })
+  link = Link { a: 0, b: 1, subnets: [] }
+  links = [RoutedLink { link, record_name: "main", route: :over([]) }]
+  judge_all(records.parse(text), standings, interfaces, links)
+}
+
 fn verdict(spare: Str, main: Str, standings: [Standing]) -> Verdict {
   text = """
     link,a_device,a_interface,b_device,b_interface,segments,protects
     spare,a,e1,b,e1,{spare},main
     main,a,e0,b,e0,{main},
     """
-  [backup] = judge_all(records.parse(text), standings) else panic("there's one backup")
+  [backup] = judge_on_land(text, standings) else panic("there's one backup")
   expect backup.name == "spare" and backup.protects == "main"
   backup.verdict
 }
@@ -36,7 +46,7 @@ test "every backup is judged against every link that it protects" {
     south,a,e2,b,e2,S3,
     old,a,e3,b,e3,S4,
     """
-  expect judge_all(records.parse(text), [live, live, live, gone]) == [
+  expect judge_on_land(text, [live, live, live, gone]) == [
     Backup { name: "north", protects: "spare", verdict: :separate },
     Backup { name: "spare", protects: "north", verdict: :separate },
     Backup { name: "spare", protects: "south", verdict: :shared(["S3"]) },

@@ -117,6 +117,8 @@ fn backup_entry(backup: Backup) -> Entry? {
     :shared(segments) => "both run over {segments.join(", ")}"
     :stale(name) => "the equipment has no link {name}"
     :no_route(name) => "the route of {name} is unknown"
+    :no_way(a, b) => "it's on no documented way between {a} and {b}"
+    :unavoidable(segments) => "every documented way through it runs over {segments.join(", ")}"
   }
 
   Entry { summary: "{backup.name}, for {backup.protects}: {reason}" }

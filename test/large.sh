@@ -22,6 +22,27 @@ grep -qx 'Documented links: 50050' out
 printf 'Breaks that cut islands off from I0: 1\n  S1000\n    cuts off Ispur\n' > expected
 tail -n 3 out | diff expected -
 
+# A mesh of 100 islands and 1,000 links, each a backup for all of the others. The last island hangs
+# from the first by two links, which are on no way but each other's.
+awk 'BEGIN {
+  print "island,device,interface,address" > "mesh"
+  print "link,a_device,a_interface,b_device,b_interface,segments,protects" > "backups"
+  for (link = 0; link < 1000; link++) {
+    a = link < 998 ? link % 99 : 0
+    b = link < 998 ? (a + 1 + int(link / 99)) % 99 : 99
+    printf "I%d,r%d,a%d,fd00::%x:0/127\n", a, a, link, link > "mesh"
+    printf "I%d,r%d,b%d,fd00::%x:1/127\n", b, b, link, link > "mesh"
+    printf "L%d,r%d,a%d,r%d,b%d,S%d;T%d;U%d,", link, a, link, b, link, link, link, link > "backups"
+    for (other = 0; other < 1000; other++) if (other != link) printf "L%d;", other > "backups"
+    print "" > "backups"
+  }
+}'
+code=0
+"$PROGRAM" mesh backups > out || code=$?
+test "$code" = 1
+grep -qx "Backups that can't be relied on: 3992" out
+test "$(grep -c "L99[89][,:].* it's on no documented way" out)" = 3992
+
 # 100,000 ends on one subnet are one fault.
 awk 'BEGIN {
   print "island,device,interface,address"
