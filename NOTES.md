@@ -1,17 +1,7 @@
 # Notes
 
 ## Open questions
-- **Is there a list of the real segments?** Taken as no, so any name is believed. A backup over
-  "East1", "East-1", "West / East 1" or "ask Marie" passes as protection for a link over "East 1", and
-  the run can exit with 0. With a list, every other name could be refused.
-- **Should a link's wide addresses be compared?** Taken as no. A good /31 pair whose ends also have
-  fd00::1/64 and fd00::2/112 is a link, and that mismatch isn't reported.
-- **How small is a small subnet?** Taken as at most four addresses: /30 and /31, or /126 and /127.
-  Two ends on a /29 or a /64 may be part of a LAN, so they aren't paired.
-- **Cut off from what?** Taken as from one island, the hub, which the user may name.
-- **Are the devices on one island joined to each other?** Taken as yes, by land.
-- **Is a loopback or a LAN port a fault?** The spec puts every interface in a link or a fault, so
-  yes. Leave such ports out of the file to get a clean report.
+None.
 
 ## Rules that must always hold
 1. Every interface appears in exactly one link or one fault.
@@ -37,7 +27,9 @@ Pairing:
 - There's one address space: a subnet that's reused elsewhere, as in another VRF, has too many ends.
 - An interface with several addresses is in a link only if all of its small subnets pair it with the
   same far end. Otherwise it's in one fault with every interface that those subnets tie it to. Its
-  addresses outside any small subnet, such as fe80::1/64, are ignored.
+  addresses outside any small subnet, such as fe80::1/64, are ignored, even if their masks differ
+  from the far end's.
+- A loopback or a LAN port is a fault. Leave such ports out of the file to get a clean report.
 - A missing or unreadable address is a fault of its interface, and doesn't stop the run. An address
   that's a word of an unreadable cell, such as one with no mask or a dotted one, is still an end of
   the small subnet that it lies in. It has no mask, so it never makes a link.
@@ -56,6 +48,8 @@ Records:
   connects no islands.
 - A link is undocumented if it has no record, or joins two islands and its record has no segments.
   One within an island whose record has no segments runs over land, and survives every break.
+- Any segment name but a stand-in is believed, so a backup over "East1" or "ask Marie" can pass as
+  protection for a link over "East 1".
 - Semicolons, commas and line breaks in a cell separate names, even full-width ones. Spaces, tabs and
   slashes don't.
 
@@ -66,6 +60,7 @@ Backups:
   are named in the order of the protected link's record.
 
 Breaks:
+- An island's devices are joined to each other by land.
 - A break is listed only with the islands that it makes worse off. Those that are cut off already, or
   depend on undocumented links already, have a list of their own.
 - If several islands are linked to the most others, the hub is the first of them in the file.
