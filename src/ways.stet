@@ -8,6 +8,8 @@
 import graph
 import ./reach { Span }
 
+part proofs/ways
+
 // A backup and a link that it protects, as positions among the spans.
 pub data Pair { backup: Size, primary: Size }
 
@@ -16,14 +18,78 @@ pub data Gaps {
   unavoidable: Map<Pair, Set<Text>>,  // the protected link's segments that are on every way
 }
 
+// The islands that a way visits, in order.
+pub spec data Way { islands: List<Int> }
+
+// Whether a link between the two islands is recorded as avoiding the broken segment.
+pub spec fn are_joined(a: Int, b: Int, spans: [Span], broken: Text?) -> Bool {
+  opaque
+  any span in spans {
+    reach.is_spared(span.route, broken)
+      and ((span.a == a and span.b == b) or (span.a == b and span.b == a))
+  }
+}
+
+pub spec fn is_path(islands: [Int], spans: [Span], broken: Text?) -> Bool {
+  (every i, one in islands {
+    every j, other in islands { i == j or one != other }
+  })
+    and every i, one in islands {
+      every j, next in islands { j != i + 1 or are_joined(one, next, spans, broken) }
+    }
+}
+
+pub spec fn has_hop(islands: [Int], a: Int, b: Int) -> Bool {
+  any i, one in islands {
+    any j, other in islands { one == a and other == b and (j == i + 1 or i == j + 1) }
+  }
+}
+
+// Whether a path from `start` to `goal` hops between `a` and `b`, in either direction.
+pub spec fn can_pass(start: Int, goal: Int, a: Int, b: Int, spans: [Span], broken: Text?) -> Bool {
+  opaque
+  any way: Way {
+    is_path(way.islands, spans, broken)
+      and way.islands.first() == start
+      and way.islands.last() == goal
+      and has_hop(way.islands, a, b)
+  }
+}
+
+pub spec fn way_survives(backup: Span, primary: Span, spans: [Span], broken: Text?) -> Bool {
+  reach.is_spared(backup.route, broken)
+    and can_pass(primary.a, primary.b, backup.a, backup.b, spans, broken)
+}
+
+// Whether a way survives the break, if that takes the protected link.
+pub spec fn Pair.outlasts(self, segment: Text, spans: [Span]) -> Bool {
+  primary = spans.get(@primary) else return false
+  not reach.is_lost(primary.route, segment)
+    or (@backup < spans.size and way_survives(spans[@backup], primary, spans, segment))
+}
+
 pub fn find_gaps(island_count: Size, spans: [Span], pairs: [Pair]) -> Gaps {
+  claim every pair in pairs {
+    if not result.no_way.has(pair) and not result.unavoidable.has(pair) {
+      every segment: Text { pair.outlasts(segment, spans) }
+    }
+  }
+
   intact = Blocks.of(island_count, spans, none)
   var no_way = Set<Pair>(), detours = List<Pair>()
-  for pair in pairs {
-    if not intact.has_way(spans[pair.backup], spans[pair.primary]) {
+  for at, pair in pairs {
+    invariant every done in pairs[..at] {
+      no_way.has(done) or detours.has(done) or every segment: Text { done.outlasts(segment, spans) }
+    }
+
+    if not intact.has_way(pair) {
       no_way.add(pair)
     } else if not is_enough_alone(spans[pair.backup], spans[pair.primary]) {
       detours.push(pair)
+    } else {
+      prove every segment: Text { pair.outlasts(segment, spans) } by {
+        link_is_way(spans[pair.backup], spans, segment)
+      }
     }
   }
 
@@ -39,9 +105,20 @@ fn is_enough_alone(backup: Span, primary: Span) -> Bool {
 
 // Breaks each segment just once, however many protected links it carries.
 fn find_unavoidable(island_count: Size, spans: [Span], pairs: [Pair]) -> Map<Pair, Set<Text>> {
+  claim every pair in pairs {
+    result.has(pair) or every segment: Text { pair.outlasts(segment, spans) }
+  }
+
   by_primary = pairs.group_by(pair => pair.primary)
   var unavoidable = Map<Pair, Set<Text>>()
-  for segment in reach.segments_of(by_primary.keys().map(at => spans[at])) {
+  segments = reach.segments_of(by_primary.keys().map(at => spans[at]))
+  for segment in segments {
+    invariant every pair in pairs {
+      every done in segments {
+        _rest.has(done) or unavoidable.has(pair) or pair.outlasts(done, spans)
+      }
+    }
+
     for pair in stranded_by(segment, island_count, spans, by_primary) {
       unavoidable.get_or_insert(pair, Set()).add(segment)
     }
@@ -57,11 +134,17 @@ fn stranded_by(
   spans: [Span],
   by_primary: Map<Size, List<Pair>>,
 ) -> List<Pair> {
+  claim every primary, pairs in by_primary {
+    every pair in pairs {
+      if pair.primary == primary { result.has(pair) or pair.outlasts(segment, spans) }
+    }
+  }
+
   blocks = Blocks.of(island_count, spans, segment)
   var stranded = List<Pair>()
   for primary, pairs in by_primary {
     if spans[primary].route is :over(segments) and segments.has(segment) {
-      stranded += pairs.filter(pair => not blocks.has_way(spans[pair.backup], spans[primary]))
+      stranded += pairs.filter(pair => not blocks.has_way(pair))
     }
   }
 
@@ -70,31 +153,88 @@ fn stranded_by(
 
 // The blocks of the documented links that survive a break. An island's label names the block of its
 // link to its parent.
-type Blocks { broken: Text?, forest: List<Node>, labels: List<Size> }
+type Blocks { spans: [Span], broken: Text?, forest: List<Node>, labels: List<Size> }
+  claim is_forest(@forest) and follows_links(@forest, @spans, @broken)
+  claim are_blocks(@labels, @forest, @spans, @broken)
 
 fn Blocks.of(island_count: Size, spans: [Span], broken: Text?) -> Blocks {
+  claim result.spans == spans and result.broken == broken
+
   var hops = List<(Int, Int)>()
   for span in spans {
     if reach.works(span, broken, unknown_works: false) { hops.push((span.a, span.b)) }
   }
 
-  forest = spanning_forest(island_count, hops)
-  var sets = graph.UnionFind.new()
-  for (a, b) in hops {
-    // Any link that doesn't run beside the forest's closes a ring.
-    if forest[a].parent == b or forest[b].parent == a { continue }
-    for island in links_between(forest, a, b) { _ = sets.union(island, deeper(forest, a, b)) }
+  prove every hop in hops { are_joined(hop.0, hop.1, spans, broken) }
+  prove every span in spans {
+    if reach.is_spared(span.route, broken) {
+      any hop in hops { hop.0 == span.a and hop.1 == span.b }
+    }
   }
 
-  Blocks { broken, forest, labels: sets.labels(island_count) }
+  forest = spanning_forest(island_count, hops)
+  prove follows_links(forest, spans, broken)
+  var sets = graph.UnionFind.new()
+  for at, (a, b) in hops {
+    invariant merges_only_alike(sets, forest, spans, broken)
+    invariant every done in hops[..at] { is_like_deeper(done.0, done.1, forest, spans, broken) }
+
+    // Any other hop closes a ring.
+    if a == b or forest[a].parent == b or forest[b].parent == a { continue }
+    ring = links_between(forest, a, b)
+    first = ring.first() else panic("the ends of a hop are in one tree")
+    prove every island in ring {
+      are_alike(a, b, island, above(forest, island), spans, broken)
+    } by {
+      tree_path_passes(forest, a, b, island, spans, broken)
+      ring_is_alike(a, b, island, above(forest, island), spans, broken)
+    }
+
+    for island in ring {
+      invariant merges_only_alike(sets, forest, spans, broken)
+
+      _ = sets.union(first, island)
+    }
+  }
+
+  labels = sets.labels(island_count)
+  prove every island, label in labels { are_alike_above(island, label, forest, spans, broken) }
+  prove every span in spans {
+    if reach.is_spared(span.route, broken) { is_like_deeper(span.a, span.b, forest, spans, broken) }
+  }
+
+  Blocks { spans, broken, forest, labels }
 }
 
-fn Blocks.has_way(self, backup: Span, primary: Span) -> Bool {
+fn Blocks.has_way(self, pair: Pair) -> Bool {
+  claim pair.backup < @spans.size and pair.primary < @spans.size
+  claim if result {
+    @spans[pair.backup].a != @spans[pair.backup].b
+      and way_survives(@spans[pair.backup], @spans[pair.primary], @spans, @broken)
+  }
+
+  backup = @spans[pair.backup]
+  primary = @spans[pair.primary]
   if backup.a == backup.b or not reach.works(backup, @broken, unknown_works: false) { return false }
 
   // The backup is on a ring with the link from the deeper of its islands, or is that link.
   block = @labels[deeper(@forest, backup.a, backup.b)]
-  links_between(@forest, primary.a, primary.b).any(island => @labels[island] == block)
+  path = links_between(@forest, primary.a, primary.b)
+  prove every island in path {
+    can_pass(primary.a, primary.b, island, above(@forest, island), @spans, @broken)
+  } by {
+    tree_path_passes(@forest, primary.a, primary.b, island, @spans, @broken)
+  }
+
+  prove is_like_deeper(backup.a, backup.b, @forest, @spans, @broken)
+  prove are_alike(backup.a, backup.b, block, above(@forest, block), @spans, @broken)
+  prove every island in path {
+    if @labels.get(island) == block {
+      can_pass(primary.a, primary.b, block, above(@forest, block), @spans, @broken)
+    }
+  }
+
+  path.any(island => @labels[island] == block)
 }
 
 // An island's place in a tree. A root has no parent.
@@ -103,18 +243,29 @@ data Node { parent: Size?, depth: Size }
 // Returns a node for each island, with a tree for each group that the hops join. The search is
 // breadth first, to keep the trees' paths short.
 fn spanning_forest(island_count: Size, hops: [(Int, Int)]) -> List<Node> {
+  claim result.size == island_count and is_forest(result) and has_only_hops(result, hops)
+
   neighbors = graph.Graph.from_edges(island_count, hops + hops.map(((a, b)) => (b, a)))
     else panic("every link's islands are numbered")
   var forest = List.filled(island_count, Node { parent: none, depth: 0 })
   var is_seen = List.filled(island_count, false)
   for root in 0..island_count {
+    invariant is_growing(forest, is_seen) and is_forest(forest) and has_only_hops(forest, hops)
+
     if is_seen[root] { continue }
     is_seen[root] = true
     var queue: List<Size> = [root], next = 0
     while next < queue.size {
+      invariant is_growing(forest, is_seen) and is_forest(forest) and has_only_hops(forest, hops)
+      invariant every each in queue { each < is_seen.size and is_seen[each] }
+
       parent = queue[next]
       next += 1
       for island in neighbors.successors(parent) {
+        invariant is_growing(forest, is_seen) and is_forest(forest) and has_only_hops(forest, hops)
+        invariant every each in queue { each < is_seen.size and is_seen[each] }
+        invariant is_seen[parent]
+
         if is_seen[island] { continue }
         is_seen[island] = true
         forest[island] = Node { parent, depth: forest[parent].depth + 1 }
@@ -133,8 +284,28 @@ fn deeper(forest: [Node], a: Size, b: Size) -> Size {
 // The forest's path between two islands, as each island whose link to its parent is on that path.
 // It's empty if they're in different trees.
 fn links_between(forest: [Node], start: Size, goal: Size) -> List<Size> {
+  proved require is_forest(forest)
+  claim every child in result {
+    do_meet(forest, start, goal) and is_between(forest, start, goal, child)
+  }
+
+  claim result.is_empty() or result[0] == lower(forest, start, goal)
+
   var a = start, b = goal, children = List<Size>()
   while a != b {
+    invariant do_meet(forest, a, b) == do_meet(forest, start, goal)
+    invariant every island: Size {
+      if children.has(island) or is_between(forest, a, b, island) {
+        is_between(forest, start, goal, island)
+      }
+    }
+
+    invariant if children.is_empty() {
+      a == start and b == goal
+    } else {
+      children[0] == lower(forest, start, goal)
+    }
+
     child = deeper(forest, a, b)
     parent = forest[child].parent else return []
     children.push(child)

@@ -56,10 +56,14 @@ test "blocks agree with trying every path, in every network of five islands" {
       if (chosen >> at) % 2 == 1 { spans.push(span) }
     }
 
-    blocks = Blocks.of(5, spans, none)
-    for primary in possible {
+    // Every two islands also have a link to protect, whose unknown route keeps it off the paths.
+    all_spans = spans + possible.map(span => Span { ..span, route: :unknown })
+    blocks = Blocks.of(5, all_spans, none)
+    for number, primary in possible {
       expected = on_paths(spans, [primary.a], primary.b) else Set()
-      for at, backup in spans { expect blocks.has_way(backup, primary) == expected.has(at) }
+      for backup in 0..spans.size {
+        expect blocks.has_way(Pair { backup, primary: spans.size + number }) == expected.has(backup)
+      }
     }
   }
 }
