@@ -77,15 +77,17 @@ cover runs that finish, and don't rule out a crash: indexes are checked as the p
   when there's no such record, or the link joins two islands and its record has no segments. A
   record is stale exactly when no link has its two ends.
 - Every backup is compared with every link that it protects, and each segment that they share is
-  found. A comparison names no other segment. If they share none, it passes exactly when both links
-  were found on the equipment, with known routes.
+  found. A comparison names no other segment. If they share none, it passes only if both links were
+  found on the equipment, with known routes.
+- A backup for a link between two islands passes only if, whichever one of that link's segments
+  breaks, a way through the backup survives.
 - For any segment, each island in a group away from the hub is named as cut off, by that break or
   already, if the segment carries every link that leaves the group. It's named as cut off or in doubt
   unless one of those links is recorded as avoiding the segment. An island that such links join to
   the hub isn't named for that break, and one that may still reach it isn't called cut off.
 - A run that reads the files exits with 0 only if there's no fault, undocumented link or stale
-  record, no backup shares a segment with a link that it protects, and after any one break every
-  island still reaches the hub, over links that the equipment has and whose routes are recorded.
+  record, every backup passes, and after any one break every island still reaches the hub, over links
+  that the equipment has and whose routes are recorded.
 
 ## What's only tested
 - Reading the files, the Go code, and matching names, which includes looking up the interfaces that a
@@ -96,7 +98,8 @@ cover runs that finish, and don't rule out a crash: indexes are checked as the p
   those that are padded with zeros.
 - That the small subnets are the /30, /31, /126 and /127, which the proofs take as a definition.
   Pairing is compared with a plain model, on generated IPv4 and IPv6 addresses.
-- Ways. The printed reasons are compared with a model that tries every way, on generated networks.
+- That a backup with all the ways that it needs does pass, and which reason is given for one without
+  them. The printed reasons are compared with a model that tries every way, on generated networks.
 - That the findings all reach the report. On generated files, the printed text is checked for each
   interface appearing once, each shared segment, and each island that a break may cut off.
 - Which fault is named, what became of a stale record's ends, which island is the hub, that a break

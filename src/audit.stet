@@ -29,6 +29,23 @@ spec fn is_known_to_survive(
     and reach.is_spared(routed.route, segment)
 }
 
+// Whether the equipment has both links, and a way through the backup survives each of the primary's
+// breaks.
+spec fn is_protected_by(
+  primary: Record,
+  backup: Record,
+  equipment: Inventory,
+  links: [RoutedLink],
+) -> Bool {
+  any spare in links {
+    any main in links {
+      routes.describes(backup, spare.link, equipment)
+        and routes.describes(primary, main.link, equipment)
+        and backups.can_take_over(spare, main, equipment.interfaces, links)
+    }
+  }
+}
+
 pub fn Audit.of(equipment: Inventory, records: [Record], hub_name: Text?) -> Audit {
   // The findings leave out no interface and no link, so none can be hidden from `is_clean`.
   claim if succeeds {
@@ -65,6 +82,18 @@ pub fn Audit.of(equipment: Inventory, records: [Record], hub_name: Text?) -> Aud
         result.exposure.names_every_cut(segment, equipment.interfaces, result.links)
           and result.exposure.names_every_doubt(segment, equipment.interfaces, result.links)
       }
+  }
+
+  // A backup that couldn't carry the traffic is always among them, and all isn't well.
+  claim if succeeds {
+    every backup in records {
+      every protected in backup.protects {
+        protected < records.size
+          and (is_protected_by(records[protected], backup, equipment, result.links)
+            or (backups.warns_of(result.backups, backup, records[protected])
+              and not result.is_clean()))
+      }
+    }
   }
 
   // Nobody is told that all is well while one break could take a link and its backup.

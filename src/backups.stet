@@ -5,6 +5,8 @@ import ./records { Record }
 import ./routes { RoutedLink, Standing }
 import ./ways { Gaps, Pair }
 
+part proofs/backups
+
 pub type Verdict =
   | separate  // Both links are on the equipment, and the backup can take over after any one break.
   | shared(segments: List<Text>)
@@ -23,6 +25,65 @@ pub spec fn exposes(backups: [Backup], spare: Record, primary: Record, segment: 
       and backup.verdict is :shared(segments)
       and segments.has(segment)
   }
+}
+
+// Whether one of the backups says that the spare can't be relied on for the primary.
+pub spec fn warns_of(backups: [Backup], spare: Record, primary: Record) -> Bool {
+  any backup in backups {
+    backup.name == spare.name
+      and backup.protects == primary.name
+      and backup.verdict is not :separate
+  }
+}
+
+spec fn joins(routed: RoutedLink, one: Text, other: Text, interfaces: [Interface]) -> Bool {
+  a = reach.island_of(routed.link.a, interfaces)
+  b = reach.island_of(routed.link.b, interfaces)
+  (a == one and b == other) or (a == other and b == one)
+}
+
+spec data Visits { islands: List<Text> }
+
+// Whether links that are recorded as avoiding the segment lead from one of the primary's islands to
+// the other, include the spare, and visit no island twice.
+spec fn has_way_round(
+  segment: Text,
+  spare: RoutedLink,
+  primary: RoutedLink,
+  interfaces: [Interface],
+  links: [RoutedLink],
+) -> Bool {
+  opaque
+  reach.is_spared(spare.route, segment) and any way: Visits {
+    reach.are_distinct(way.islands)
+      and way.islands.first() == reach.island_of(primary.link.a, interfaces)
+      and way.islands.last() == reach.island_of(primary.link.b, interfaces)
+      and (any at in 1..way.islands.size {
+        joins(spare, way.islands[at - 1], way.islands[at], interfaces)
+      })
+      and every at in 1..way.islands.size {
+        any routed in links {
+          reach.is_spared(routed.route, segment)
+            and joins(routed, way.islands[at - 1], way.islands[at], interfaces)
+        }
+      }
+  }
+}
+
+// A link between two islands needs a way round each of its segments.
+pub spec fn can_take_over(
+  spare: RoutedLink,
+  primary: RoutedLink,
+  interfaces: [Interface],
+  links: [RoutedLink],
+) -> Bool {
+  opaque
+  reach.island_of(primary.link.a, interfaces) == reach.island_of(primary.link.b, interfaces)
+    or every segment: Text {
+      if reach.is_lost(primary.route, segment) {
+        has_way_round(segment, spare, primary, interfaces, links)
+      }
+    }
 }
 
 // `standings` has an item for each record.
@@ -55,6 +116,20 @@ pub fn judge_all(
     }
   }
 
+  // A backup passes only if it can carry the traffic, whichever of the other link's segments
+  // breaks.
+  claim every at, backup in all_records {
+    every protected in backup.protects {
+      protected < all_records.size
+        and (warns_of(result, backup, all_records[protected])
+          or (standings[at] is :live(spare, _)
+            and standings[protected] is :live(primary, _)
+            and spare < links.size
+            and primary < links.size
+            and can_take_over(links[spare], links[primary], interfaces, links)))
+    }
+  }
+
   (islands, spans) = reach.number_islands(interfaces, links)
   gaps = ways.find_gaps(islands.size, spans, live_pairs(all_records, standings))
   var backups = List<Backup>()
@@ -64,6 +139,7 @@ pub fn judge_all(
       var verdict = judge(backup, standings[at], primary, standings[protected])
       if verdict is :separate and pair_of(standings[at], standings[protected]) is some(pair) {
         verdict = judge_ways(pair, spans[pair.primary], gaps, islands)
+        proof if verdict is :separate { holds_of_names(pair, islands, spans, interfaces, links) }
       }
 
       backups.push(Backup { name: backup.name, protects: primary.name, verdict })
@@ -80,6 +156,15 @@ fn pair_of(its_standing: Standing, primary_standing: Standing) -> Pair? {
 }
 
 fn live_pairs(all_records: [Record], standings: [Standing]) -> List<Pair> {
+  claim every at, backup in all_records {
+    every protected in backup.protects {
+      if standings.get(at) is some(:live(spare, _))
+          and standings.get(protected) is some(:live(primary, _)) {
+        result.has(Pair { backup: spare, primary })
+      }
+    }
+  }
+
   var pairs = List<Pair>()
   for at, backup in all_records {
     for protected in backup.protects {
@@ -113,7 +198,7 @@ fn judge(
     its_standing is :live(_, :over(_)) and primary_standing is :live(_, :over(_))
   }
 
-  // There are no false alarms.
+  // There are no false alarms here. `judge_ways` may still find that the backup leads nowhere.
   claim if its_standing is :live(_, :over(_)) and primary_standing is :live(_, :over(_)) {
     result is :separate | :shared(_)
   }

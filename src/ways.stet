@@ -69,6 +69,7 @@ pub spec fn Pair.outlasts(self, segment: Text, spans: [Span]) -> Bool {
 }
 
 pub fn find_gaps(island_count: Size, spans: [Span], pairs: [Pair]) -> Gaps {
+  require pairs.all(pair => pair.backup < spans.size and pair.primary < spans.size)
   claim every pair in pairs {
     if not result.no_way.has(pair) and not result.unavoidable.has(pair) {
       every segment: Text { pair.outlasts(segment, spans) }
