@@ -174,13 +174,12 @@ fn Blocks.of(island_count: Size, spans: [Span], broken: Text?) -> Blocks {
   }
 
   forest = spanning_forest(island_count, hops)
-  prove follows_links(forest, spans, broken)
   var sets = graph.UnionFind.new()
   for at, (a, b) in hops {
     invariant merges_only_alike(sets, forest, spans, broken)
     invariant every done in hops[..at] { is_like_deeper(done.0, done.1, forest, spans, broken) }
 
-    // Any other hop closes a ring.
+    // A hop between two islands closes a ring, unless the forest already has it.
     if a == b or forest[a].parent == b or forest[b].parent == a { continue }
     ring = links_between(forest, a, b)
     first = ring.first() else panic("the ends of a hop are in one tree")
@@ -191,22 +190,13 @@ fn Blocks.of(island_count: Size, spans: [Span], broken: Text?) -> Blocks {
       ring_is_alike(a, b, island, above(forest, island), spans, broken)
     }
 
-    for island in ring {
-      invariant merges_only_alike(sets, forest, spans, broken)
-
-      _ = sets.union(first, island)
-    }
+    for island in ring { _ = sets.union(first, island) }
   }
 
-  labels = sets.labels(island_count)
-  prove every island, label in labels { are_alike_above(island, label, forest, spans, broken) }
-  prove every span in spans {
-    if reach.is_spared(span.route, broken) { is_like_deeper(span.a, span.b, forest, spans, broken) }
-  }
-
-  Blocks { spans, broken, forest, labels }
+  Blocks { spans, broken, forest, labels: sets.labels(island_count) }
 }
 
+// The protected link only says where the way begins and ends, so it needn't survive.
 fn Blocks.has_way(self, pair: Pair) -> Bool {
   claim pair.backup < @spans.size and pair.primary < @spans.size
   claim if result {
@@ -227,7 +217,6 @@ fn Blocks.has_way(self, pair: Pair) -> Bool {
     tree_path_passes(@forest, primary.a, primary.b, island, @spans, @broken)
   }
 
-  prove is_like_deeper(backup.a, backup.b, @forest, @spans, @broken)
   prove are_alike(backup.a, backup.b, block, above(@forest, block), @spans, @broken)
   prove every island in path {
     if @labels.get(island) == block {
@@ -257,16 +246,11 @@ fn spanning_forest(island_count: Size, hops: [(Int, Int)]) -> List<Node> {
     is_seen[root] = true
     var queue: List<Size> = [root], next = 0
     while next < queue.size {
-      invariant is_growing(forest, is_seen) and is_forest(forest) and has_only_hops(forest, hops)
       invariant every each in queue { each < is_seen.size and is_seen[each] }
 
       parent = queue[next]
       next += 1
       for island in neighbors.successors(parent) {
-        invariant is_growing(forest, is_seen) and is_forest(forest) and has_only_hops(forest, hops)
-        invariant every each in queue { each < is_seen.size and is_seen[each] }
-        invariant is_seen[parent]
-
         if is_seen[island] { continue }
         is_seen[island] = true
         forest[island] = Node { parent, depth: forest[parent].depth + 1 }

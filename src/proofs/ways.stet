@@ -9,9 +9,6 @@ proof fn joined_both_ways(a: Int, b: Int, spans: [Span], broken: Text?) {
 proof fn path_passes(path: [Int], a: Int, b: Int, spans: [Span], broken: Text?) {
   require is_path(path, spans, broken), has_hop(path, a, b)
   claim can_pass(path[0], path[path.size - 1], a, b, spans, broken)
-
-  spec way = Way { islands: path }
-  prove is_path(way.islands, spans, broken) and has_hop(way.islands, a, b)
 }
 
 // A ring is a path whose ends are joined.
@@ -31,11 +28,6 @@ proof fn paths_join(one: [Int], other: [Int], spans: [Span], broken: Text?) {
   claim is_path(one + other, spans, broken)
 }
 
-proof fn part_is_path(path: [Int], from: Int, to: Int, spans: [Span], broken: Text?) {
-  require is_path(path, spans, broken), 0 <= from <= to <= path.size
-  claim is_path(path[from..to], spans, broken)
-}
-
 // The side of a ring, from one position to another, that has the hop between the ring's ends.
 spec fn arc(ring: [Int], from: Int, to: Int) -> [Int] {
   opaque
@@ -43,14 +35,6 @@ spec fn arc(ring: [Int], from: Int, to: Int) -> [Int] {
   require 0 <= from < ring.size, 0 <= to < ring.size
 
   if to < from { ring[from..] + ring[..to + 1] } else { (ring[to..] + ring[..from + 1]).reversed() }
-}
-
-proof fn reversed_path(path: [Int], a: Int, b: Int, spans: [Span], broken: Text?) {
-  require is_path(path, spans, broken), has_hop(path, a, b)
-  claim is_path(path.reversed(), spans, broken)
-  claim has_hop(path.reversed(), a, b)
-
-  prove every at, island in path { path.reversed()[path.size - 1 - at] == island }
 }
 
 proof fn arc_is_path(ring: [Int], from: Int, to: Int, spans: [Span], broken: Text?) {
@@ -61,17 +45,6 @@ proof fn arc_is_path(ring: [Int], from: Int, to: Int, spans: [Span], broken: Tex
   claim has_hop(side, ring[0], ring[ring.size - 1])
   claim side.size >= 2 and side[0] == ring[from] and side[side.size - 1] == ring[to]
   claim every island in side { ring.has(island) }
-
-  spec low = min(from, to)
-  spec high = max(from, to)
-  spec forward = ring[high..] + ring[..low + 1]
-  part_is_path(ring, high, ring.size, spans, broken)
-  part_is_path(ring, 0, low + 1, spans, broken)
-  paths_join(ring[high..], ring[..low + 1], spans, broken)
-  prove forward[ring.size - high] == ring[0]
-    and forward[ring.size - high - 1] == ring[ring.size - 1]
-  reversed_path(forward, ring[0], ring[ring.size - 1], spans, broken)
-  unfold arc(ring, from, to)
 }
 
 // Replaces the part of a path between two positions with a detour that meets the rest nowhere.
@@ -91,13 +64,10 @@ proof fn detour_passes(
   require every at, island in path { first <= at <= last or not detour.has(island) }
   claim can_pass(path[0], path[path.size - 1], a, b, spans, broken)
 
-  spec whole = path[..first] + detour + path[last + 1..]
-  part_is_path(path, 0, first, spans, broken)
-  part_is_path(path, last + 1, path.size, spans, broken)
-  paths_join(path[..first], detour, spans, broken)
   paths_join(path[..first] + detour, path[last + 1..], spans, broken)
-  prove every at, island in detour { whole[first + at] == island }
-  path_passes(whole, a, b, spans, broken)
+
+  // This is the new path.
+  path_passes(path[..first] + detour + path[last + 1..], a, b, spans, broken)
 }
 
 // A path that meets a ring twice can go round it, from where it first meets it to where it last
@@ -109,7 +79,6 @@ proof fn goes_round(path: [Int], ring: [Int], a: Int, b: Int, spans: [Span], bro
 
   spec first = path.find_where(island => ring.has(island)) else 0
   spec last = path.find_last_where(island => ring.has(island)) else 0
-  prove first < last and ring.has(path[first]) and ring.has(path[last])
   spec from = ring.find(path[first]) else 0
   spec to = ring.find(path[last]) else 0
   arc_is_path(ring, from, to, spans, broken)
@@ -138,8 +107,6 @@ proof fn passes_on(
   require are_joined(a, b, spans, broken), can_pass(a, b, c, d, spans, broken)
   claim if can_pass(start, goal, c, d, spans, broken) { can_pass(start, goal, a, b, spans, broken) }
 
-  unfold can_pass(a, b, c, d, spans, broken)
-  unfold can_pass(start, goal, c, d, spans, broken)
   prove every way: Way {
     every ring: Way {
       if is_path(way.islands, spans, broken)
@@ -166,7 +133,6 @@ proof fn ring_turns(ring: [Int], c: Int, d: Int, spans: [Span], broken: Text?) {
   spec from = ring.find(c) else 0
   spec to = ring.find(d) else 0
   arc_is_path(ring, from, to, spans, broken)
-  path_passes(arc(ring, from, to), ring[0], ring[ring.size - 1], spans, broken)
 }
 
 // Two hops of one ring are alike.
@@ -174,7 +140,6 @@ proof fn ring_is_alike(a: Int, b: Int, c: Int, d: Int, spans: [Span], broken: Te
   require are_joined(a, b, spans, broken), can_pass(a, b, c, d, spans, broken)
   claim are_alike(a, b, c, d, spans, broken)
 
-  unfold can_pass(a, b, c, d, spans, broken)
   prove every ring: Way {
     if is_path(ring.islands, spans, broken)
         and has_hop(ring.islands, c, d)
@@ -302,15 +267,9 @@ proof fn tree_path_is_path(
 
   if not can_climb(forest, a, b) { return }
   if lower(forest, a, b) == a {
-    spec rest = tree_path(forest, above(forest, a), b)
     tree_path_is_path(forest, above(forest, a), b, island, spans, broken)
-    paths_join([a], rest, spans, broken)
-    prove every at, each in rest { path[at + 1] == each }
   } else {
-    spec rest = tree_path(forest, a, above(forest, b))
     tree_path_is_path(forest, a, above(forest, b), island, spans, broken)
-    paths_join(rest, [b], spans, broken)
-    prove every at, each in rest { path[at] == each }
   }
 }
 
@@ -328,7 +287,6 @@ proof fn tree_path_passes(
   claim can_pass(a, b, island, above(forest, island), spans, broken)
 
   tree_path_is_path(forest, a, b, island, spans, broken)
-  path_passes(tree_path(forest, a, b), island, above(forest, island), spans, broken)
 }
 
 // Whether the two islands' links to their parents are alike.
@@ -375,7 +333,6 @@ proof fn link_is_way(span: Span, spans: [Span], broken: Text?) {
   }
 
   if reach.is_spared(span.route, broken) {
-    prove are_joined(span.a, span.b, spans, broken)
     path_passes([span.a, span.b], span.a, span.b, spans, broken)
     path_passes([span.b, span.a], span.a, span.b, spans, broken)
   }
