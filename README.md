@@ -43,7 +43,7 @@ paired on a /30, /31, /126 or /127.
     Antigua,anu-r1,xe-2,10.20.0.8/31
     Montserrat,mni-r1,xe-0,10.20.0.9/31
 
-An address with leading zeros is a fault, and never makes a link. But its four dotted numbers are read
+An IPv4 address with leading zeros is a fault, and never makes a link. But its four numbers are read
 in decimal, so 010.000.000.006 still counts as an end at 10.0.0.6, and spoils a pair there. No other
 mistyping is guessed at: 10.0.0.6x or 10.0.06 is a fault of its own, and isn't seen as a third end.
 
@@ -77,7 +77,7 @@ cover runs that finish, and don't rule out a crash: indexes are checked as the p
   when there's no such record, or the link joins two islands and its record has no segments. A
   record is stale exactly when no link has its two ends.
 - Every backup is compared with every link that it protects, and each segment that they share is
-  found. A comparison names no other segment. If they share none, it passes only if both links were
+  found. No other segment is called shared. If they share none, it passes only if both links were
   found on the equipment, with known routes.
 - A backup for a link between two islands passes only if, whichever one of that link's segments
   breaks, a way through the backup survives.

@@ -35,7 +35,7 @@ func FindAll(text string) []Address {
 	return found
 }
 
-// unpadded drops the leading zeros of four dotted numbers, which netip refuses in case they're octal.
+// unpadded drops the leading zeros of four dotted numbers, which netip refuses as maybe octal.
 func unpadded(word string) string {
 	if strings.Count(word, ".") != 3 || strings.Trim(word, ".0123456789") != "" {
 		return word
