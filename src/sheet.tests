@@ -1,5 +1,3 @@
-import arrays
-
 test "columns are found by name, and cells are trimmed" {
   found = rows("\u{feff}Note, B ,a\r\nx, 2 ,\"1,5\"\r\n,,\r\n\r\ny,,3\r\n", ["a", "b"])
   expect found.map(row => "{row.line}:{row.cell("a")}|{row.cell("b")}") == ["2:1,5|2", "5:3|"]
@@ -108,8 +106,9 @@ test "a row of headings is never data, and no other row is skipped" (lines: Line
 test "every row of three words is read, skipped or refused as it should be" {
   (is_in_capitals, is_quoted) = (each(false, true), each(false, true))
   words = [each(Word.all), each(Word.all), each(Word.all)]
-  cells = arrays.map(words, word => Cell { word, is_in_capitals, is_quoted })
-  expect_only_data([Line { has_mark: each(false, true), cells }], "\n")
+  [a, b, c] =
+    words.map(word => Cell { word, is_in_capitals, is_quoted }) else panic("there are three words")
+  expect_only_data([Line { has_mark: each(false, true), cells: [a, b, c] }], "\n")
 }
 
 test "a repeated heading is compared as the first one is" {
