@@ -15,6 +15,11 @@ None.
 6. Repeating a file's header between its rows changes neither the report nor the exit code.
 7. A backup for a link between two islands passes only if, whichever one of that link's segments
    breaks, a way through the backup survives.
+8. With a list of segments, a link is documented, or trusted to survive a break, only if all of its
+   segments are listed and they join its two islands.
+9. Giving a list never makes a reported backup pass, or turns exit code 1 into 0.
+10. An island is called isolated by a segment exactly when the list joins it to the hub with that
+    segment, and not without it.
 
 ## Other rules
 Pairing:
@@ -48,8 +53,10 @@ Records:
   connects no islands.
 - A link is undocumented if it has no record, or joins two islands and its record has no segments.
   One within an island whose record has no segments runs over land, and survives every break.
-- Any segment name but a stand-in is believed, so a backup over "East1" or "ask Marie" can pass as
-  protection for a link over "East 1".
+- With no list, any segment name but a stand-in is believed, so a backup over "East1" or "ask Marie"
+  can pass as protection for a link over "East 1".
+- With a list, a link is also undocumented if its record has segments that aren't listed, that don't
+  join its islands, or that can't be reached from them. It gets the first of those reasons.
 - Semicolons, commas and line breaks in a cell separate names, even full-width ones. Spaces, tabs and
   slashes don't.
 
@@ -65,6 +72,12 @@ Breaks:
   depend on undocumented links already, have a list of their own.
 - If several islands are linked to the most others, the hub is the first of them in the file.
 
+The list of segments:
+- An end that isn't an island of the interfaces file is a junction, so a misspelled island is one too.
+- A route may pass through an island, whatever equipment is there.
+- An isolated island is something to mend, though another section always has a finding too. A segment
+  with no documented link isn't, and that includes one that only stale records name.
+
 Refused, with exit code 2:
 - A needed column that's missing or repeated, or a row that isn't blank and has too many or too few
   cells.
@@ -73,4 +86,7 @@ Refused, with exit code 2:
 - Two records with the same name or the same two ends.
 - A stand-in for a segment: a name with a question mark, one with no letter or digit, or a word such
   as "TBD", "unknown", "none" or "NA". src/records.stet lists the words.
+- In the list: a stand-in in any column, even for an end that's an island of the interfaces file, a
+  separator in a segment's name, or a segment that's listed again with other ends. An end's name may
+  have a separator.
 - A `protects` that names no record, or its own. A `--hub` that no interface is on.
