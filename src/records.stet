@@ -85,7 +85,7 @@ const stand_in_words: [Str] = [
 
 // Whether the name only says that a segment isn't known. If it were taken for a segment, its link
 // would seem to survive the break of every real one.
-fn is_stand_in(name: Str) -> Bool {
+pub fn is_stand_in(name: Str) -> Bool {
   key = names.key(name).replace(".", "")
   word = unicode.trim_where(key, c => not unicode.is_letter(c) and not unicode.is_digit(c))
   word.is_empty() or key.has('?') or stand_in_words.has(word)
@@ -103,7 +103,7 @@ fn listed(cell: Str) -> List<Text> {
 }
 
 // Every kind counts, or two segments would be read as one that no other link uses.
-fn is_separator(c: Char) -> Bool {
+pub fn is_separator(c: Char) -> Bool {
   is_semicolon = c is ';' | '\u{37e}' | '\u{fe14}' | '\u{fe54}' | '\u{ff1b}'
   is_comma = c is ',' | '\u{fe10}' | '\u{fe50}' | '\u{ff0c}'
   is_line_break = c is '\n' | '\u{b}' | '\u{c}' | '\r' | '\u{85}' | '\u{2028}' | '\u{2029}'
