@@ -1,4 +1,5 @@
 // The list of the real segments. Each runs between two *places*, which are islands or junctions.
+import graph
 import ./names
 import ./records
 import ./sheet { Row }
@@ -8,6 +9,9 @@ pub data Segment { name: Text, a: Text, b: Text }
 
 // `segments` is in the list's order, and has each just once.
 pub type SegmentList { pub readonly segments: List<Segment>, positions: Map<Text, Size> }
+
+// Why a record's segments can't be its link's route. They're in the record's order and spelling.
+pub type Mismatch = unlisted(List<Text>) | does_not_lead | stray(List<Text>)
 
 pub fn SegmentList.find(self, name: Str) -> Segment? {
   @segments[try @positions.get(names.key(name))]
@@ -46,4 +50,36 @@ fn real_name(row: Row, column: Str) -> Text {
   }
 
   name
+}
+
+// The first thing that's wrong with a route between two islands, which may be the same.
+pub fn SegmentList.mismatch(self, route: [Text], start: Str, goal: Str) -> Mismatch? {
+  var listed = List<Segment>(), unlisted = List<Text>()
+  for name in route {
+    if @find(name) is some(segment) { listed.push(segment) } else { unlisted.push(name) }
+  }
+
+  if not unlisted.is_empty() { return :unlisted(unlisted) }
+  reached = places_joined_to(names.key(start), listed, broken: none)
+  if not reached.has(names.key(goal)) { return :does_not_lead }
+
+  var stray = List<Text>()
+  for at, name in route {
+    if not reached.has(listed[at].a) { stray.push(name) }
+  }
+
+  if stray.is_empty() { none } else { :stray(stray) }
+}
+
+// The places that the segments lead to, including the start. `broken` is the position of one of
+// them.
+pub fn places_joined_to(start: Text, segments: [Segment], broken: Size?) -> Set<Text> {
+  var neighbors = Map<Text, List<Text>>()
+  for at, segment in segments {
+    if broken == at { continue }
+    neighbors.get_or_insert(segment.a, []).push(segment.b)
+    neighbors.get_or_insert(segment.b, []).push(segment.a)
+  }
+
+  graph.reachable([start], place => neighbors.get(place) else [])
 }

@@ -34,3 +34,32 @@ test "a separator is refused in a segment's name, but not in an end's" {
   expect parse_rows(["\"{name}\",Nevis,Saba"]) fails sheet.Invalid { line: 2, .. }
   expect parse_rows(["East 1/2,\"{name}\",\"{name}\""]).segments.size == 1
 }
+
+fn mismatch_of(route: Str, start: Str, goal: Str) -> Mismatch? {
+  list = parse_rows([
+    "East,Nevis,BU",
+    "West,Saba,bu",
+    "Spur,BU,Cuba",
+    "Reef,Aruba,Bonaire",
+    "Loop,Nevis,Nevis",
+  ])
+  list.mismatch(route.words().map(word => "{word}"), start, goal)
+}
+
+test "a route may be in any order, run either way and have branches" {
+  route = each("East West", "west EAST", "Spur West Loop East")
+  (start, goal) = each(("Nevis", "Saba"), ("SABA", "nevis"))
+  expect mismatch_of(route, start, goal) is none
+}
+
+test "a route gets the first mismatch that applies, with its own order and spelling" {
+  expect mismatch_of("Zed Reef alpha", "Nevis", "Saba") == :unlisted(["Zed", "alpha"])
+  expect mismatch_of("Reef East Spur", "Nevis", "Saba") == :does_not_lead
+  expect mismatch_of("LOOP West reef Spur", "Cuba", "Saba") == :stray(["LOOP", "reef"])
+}
+
+test "a route within one island has to touch it" {
+  expect mismatch_of(each("Loop", "East", "Spur East"), "Nevis", "Nevis") is none
+  island = each("Saba", "Atlantis")
+  expect mismatch_of("Loop", island, island) == :stray(["Loop"])
+}
