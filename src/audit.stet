@@ -1,6 +1,7 @@
 // Everything that's found out about a network.
 import ./backups { Backup }
 import ./breaks { Exposure }
+import ./cables { SegmentList }
 import ./inventory { Interface, Inventory }
 import ./pairing { Fault }
 import ./reach
@@ -46,7 +47,12 @@ spec fn is_protected_by(
   }
 }
 
-pub fn Audit.of(equipment: Inventory, records: [Record], hub_name: Text?) -> Audit {
+pub fn Audit.of(
+  equipment: Inventory,
+  records: [Record],
+  list: SegmentList?,
+  hub_name: Text?,
+) -> Audit {
   // The findings leave out no interface and no link, so none can be hidden from `is_clean`.
   claim if succeeds {
     every at in 0..equipment.interfaces.size {
@@ -134,7 +140,7 @@ pub fn Audit.of(equipment: Inventory, records: [Record], hub_name: Text?) -> Aud
   }
 
   paired = pairing.pair(equipment.interfaces)
-  compared = routes.compare(equipment, paired.links, records)
+  compared = routes.compare(equipment, paired.links, records, list)
   Audit {
     interfaces: equipment.interfaces,
     records,

@@ -28,7 +28,7 @@ fn assess_wires(wires: [Wire], hub_name: Text?) -> Exposure {
 
   equipment = Inventory.parse(settings)
   links = pairing.pair(equipment.interfaces).links
-  routed = routes.compare(equipment, links, records.parse(drawings)).links
+  routed = routes.compare(equipment, links, records.parse(drawings), none).links
   assess(equipment.interfaces, routed, hub_name)
 }
 

@@ -54,6 +54,8 @@ fn real_name(row: Row, column: Str) -> Text {
 
 // The first thing that's wrong with a route between two islands, which may be the same.
 pub fn SegmentList.mismatch(self, route: [Text], start: Str, goal: Str) -> Mismatch? {
+  if route.is_empty() { return none }  // It's over land or unknown, whatever the list has.
+
   var listed = List<Segment>(), unlisted = List<Text>()
   for name in route {
     if @find(name) is some(segment) { listed.push(segment) } else { unlisted.push(name) }

@@ -1,4 +1,4 @@
-// cablelinks [--hub ISLAND] INTERFACES RECORDS
+// cablelinks [--hub ISLAND] [--segments FILE] INTERFACES RECORDS
 //
 // Rebuilds a network's links from its addresses, and compares them with its records. It exits with
 // 0 if there's nothing to mend, 1 if there is, 2 for input that it can't use and 3 if output was
@@ -7,6 +7,7 @@ import cli
 import io
 import system
 import ./audit { Audit }
+import ./cables { SegmentList }
 import ./inventory { Inventory }
 import ./records
 import ./report
@@ -17,10 +18,14 @@ data Options {
   interfaces: cli.File,  // CSV: island,device,interface,address
   records: cli.File,     // CSV: link,a_device,a_interface,b_device,b_interface,segments,protects
   hub: Text?,            // the island that the others must reach (default: the best connected)
+  segments: cli.File?,   // the real segments, to check routes against. CSV: segment,a_end,b_end
 }
 
 Options is cli.Cli {
-  interfaces as "INTERFACES", records as "RECORDS", hub as "--hub ISLAND"
+  interfaces as "INTERFACES",
+  records as "RECORDS",
+  hub as "--hub ISLAND",
+  segments as "--segments FILE"
 }
 
 data BadInput { message: Text }
@@ -35,7 +40,8 @@ fn load<T: Owned>(file: cli.File, parse: fn(Str) -> T fails sheet.Invalid) -> T 
 fn examine(options: Options) -> Audit {
   equipment = load(options.interfaces, text => Inventory.parse(text))
   all_records = load(options.records, text => records.parse(text))
-  Audit.of(equipment, all_records, options.hub) catch e {
+  list = options.segments.map(file => load(file, text => SegmentList.parse(text)))
+  Audit.of(equipment, all_records, list, options.hub) catch e {
     fail BadInput {
       message: match e {
         :no_islands => "{options.interfaces} has no interfaces"

@@ -16,6 +16,8 @@ fn write_records(rows: [Str]) {
   write_file("records", "{header}\n{rows.join("\n")}")
 }
 
+fn write_list(rows: [Str]) { write_file("list", "segment,a_end,b_end\n{rows.join("\n")}") }
+
 // Two links from Nevis to Saba, on the interfaces e0 and e1.
 const two_links: [Str] = [
   "Nevis,nev,e0,10.0.0.0/31",
@@ -667,5 +669,39 @@ test "the help names each file's columns" with scenarios {
     lines = run_command("--help").stdout.lines()
     expect lines.any(line => line.contains("INTERFACES") and line.contains("island,device"))
     expect lines.any(line => line.contains("RECORDS") and line.contains("segments,protects"))
+    expect lines.any(line => line.contains("--segments FILE") and line.contains("a_end,b_end"))
+  })
+}
+
+test "a route that the list doesn't bear out is unknown, and the report says why" with scenarios {
+  (route, reason) = each(
+    ("S-2;S1 b", "names segments that aren't listed: S-2, S1 b"),
+    ("Far", "doesn't lead from Nevis to Saba"),
+    ("far;S2", "has stray segments: far"),
+    ("", "has no segments"),
+  )
+  with_tool(() => {
+    write_two_links()
+    write_records(["main,nev,e0,sab,e0,S1,", "spare,sab,e1,nev,e1,{route},main"])
+    write_list(["S1,Nevis,Saba", "S2,Nevis,Saba", "Far,Cuba,Aruba"])
+    result = run_command("--segments list in records")
+    expect result.exit_code == 1
+    expect result.stdout.contains("    its record, spare, {reason}\n")
+    expect result.stdout.contains("  spare, for main: the route of spare is unknown\n")
+    expect result.stdout.contains("  S1\n    may cut off Saba, leaving only undocumented ways\n")
+  })
+}
+
+test "a list that can't be used is refused, with its name and the line" with scenarios {
+  with_tool(() => {
+    command = "--segments list in records"
+    write_two_links()
+    write_records(["main,nev,e0,sab,e0,East,", "spare,nev,e1,sab,e1,West,main"])
+    expect run_command(command) == refusal("list: no such file or folder")
+    write_list(["East,Antigua,Nevis", "West,Antigua,Nevis", "east,Antigua,Saba"])
+    expect run_command(command) == refusal("list: line 4: line 2 lists east with other ends")
+    write_list(["East,Antigua,Nevis", "West,Antigua,TBD"])
+    expect run_command(command)
+      == refusal("list: line 3: the b_end cell has \"TBD\", which isn't a name")
   })
 }

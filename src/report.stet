@@ -6,7 +6,7 @@ import ./breaks { Break, Exposure }
 import ./inventory { Interface }
 import ./pairing { Fault, Link, Problem }
 import ./records { Terminal }
-import ./routes { Use }
+import ./routes { RoutedLink, Use }
 
 // An entry's details are printed below it.
 data Entry { summary: Text, details: List<Text> = [] }
@@ -62,11 +62,21 @@ fn undocumented_links(found: Audit) -> List<Entry> {
   found.links.filter(routed => routed.route is :unknown).map(routed => {
     var entry = Entry { summary: link_ends(routed.link, found.interfaces) }
     if routed.record_name is some(name) {
-      entry.details.push("its record, {name}, has no segments")
+      entry.details.push("its record, {name}, {describe_record(routed, found.interfaces)}")
     }
 
     entry
   })
+}
+
+fn describe_record(routed: RoutedLink, interfaces: [Interface]) -> Text {
+  mismatch = routed.mismatch else return "has no segments"
+  (a, b) = (interfaces[routed.link.a].island, interfaces[routed.link.b].island)
+  match mismatch {
+    :unlisted(segments) => "names segments that aren't listed: {segments.join(", ")}"
+    :does_not_lead => "doesn't lead from {a} to {b}"
+    :stray(segments) => "has stray segments: {segments.join(", ")}"
+  }
 }
 
 fn fault_entry(fault: Fault, interfaces: [Interface]) -> Entry {

@@ -24,7 +24,7 @@ data Printed {
 fn print_report(settings: [Text], drawings: [Text], hub: Text?) -> Printed {
   equipment = Inventory.parse("island,device,interface,address\n{settings.join("\n")}")
   header = "link,a_device,a_interface,b_device,b_interface,segments,protects"
-  found = Audit.of(equipment, records.parse("{header}\n{drawings.join("\n")}"), hub)
+  found = Audit.of(equipment, records.parse("{header}\n{drawings.join("\n")}"), none, hub)
   plain = text(found).lower_ascii().replace("\u{a0}", " ").replace("\u{200b}", "")
   sections = plain.split_text("\n\n").map(each => each.lines()[1..].map(line => "{line}"))
   [documented, undocumented, faults, _stale, backups, stranded, breaks] =

@@ -1,5 +1,6 @@
 // Compares the links that the addresses make with the records. A record describes a link only if
 // it names both of its ends, so a link that has been moved doesn't inherit its old route.
+import ./cables { Mismatch, SegmentList }
 import ./inventory { Inventory }
 import ./pairing { Link }
 import ./records { Record, Terminal }
@@ -7,7 +8,12 @@ import ./records { Record, Terminal }
 // The segments that carry a link. Only a link within one island can have none.
 pub type Route = over(List<Text>) | unknown
 
-pub data RoutedLink { link: Link, record_name: Text?, route: Route }
+pub data RoutedLink {
+  link: Link,
+  record_name: Text?,
+  route: Route,
+  mismatch: Mismatch? = none,  // why the route is unknown, though the record has segments
+}
 
 // What the equipment says about an interface that a record names.
 pub type Use = missing | in_fault | linked_to(Size)
@@ -65,7 +71,12 @@ pub spec fn is_standing_of(
   }
 }
 
-pub fn compare(equipment: Inventory, links: [Link], all_records: [Record]) -> Comparison {
+pub fn compare(
+  equipment: Inventory,
+  links: [Link],
+  all_records: [Record],
+  list: SegmentList?,
+) -> Comparison {
   proved require pairing.share_no_interface(links)
 
   // No link is lost, and a record never adds one.
@@ -96,7 +107,13 @@ pub fn compare(equipment: Inventory, links: [Link], all_records: [Record]) -> Co
       islands =
         (equipment.interfaces[found.link.a].island, equipment.interfaces[found.link.b].island)
       found.record_name = record.name
-      found.route = route_of(record.segments, crosses_sea: islands.0 != islands.1)
+      found.mismatch = list?.mismatch(record.segments, islands.0, islands.1)
+      found.route = if found.mismatch is none {
+        route_of(record.segments, crosses_sea: islands.0 != islands.1)
+      } else {
+        :unknown
+      }
+
       standings.push(:live(position, found.route))
     } else {
       standings.push(:stale(a, b))

@@ -13,7 +13,7 @@ fn compare_with(rows: [Str]) -> Comparison {
   equipment = Inventory.parse(interfaces)
   header = "link,a_device,a_interface,b_device,b_interface,segments,protects"
   all_records = records.parse("{header}\n{rows.join("\n")}")
-  compare(equipment, pairing.pair(equipment.interfaces).links, all_records)
+  compare(equipment, pairing.pair(equipment.interfaces).links, all_records, none)
 }
 
 test "a record matches its link from either end, in any case" {
