@@ -7,6 +7,7 @@ import ./pairing { Fault }
 import ./reach
 import ./records { Record }
 import ./routes { RoutedLink, Standing }
+import ./survey { Survey }
 
 pub data Audit {
   interfaces: List<Interface>,
@@ -16,6 +17,7 @@ pub data Audit {
   standings: List<Standing>,  // one for each record
   backups: List<Backup>,
   exposure: Exposure,
+  survey: Survey?,  // if there's a list of segments
 }
 
 // Whether the equipment has the link, and a record of it gives a route that avoids the segment.
@@ -141,6 +143,7 @@ pub fn Audit.of(
 
   paired = pairing.pair(equipment.interfaces)
   compared = routes.compare(equipment, paired.links, records, list)
+  exposure = breaks.assess(equipment.interfaces, compared.links, hub_name)
   Audit {
     interfaces: equipment.interfaces,
     records,
@@ -148,15 +151,17 @@ pub fn Audit.of(
     faults: paired.faults,
     standings: compared.standings,
     backups: backups.judge_all(records, compared.standings, equipment.interfaces, compared.links),
-    exposure: breaks.assess(equipment.interfaces, compared.links, hub_name),
+    exposure,
+    survey: list.map(given => Survey.of(given, equipment.interfaces, compared.links, exposure.hub)),
   }
 }
 
-// Whether there's nothing to mend.
+// Whether there's nothing to mend. A spare cable doesn't count.
 pub fn Audit.is_clean(self) -> Bool {
   @faults.is_empty()
     and @links.all(link => link.route is :over(_))
     and @standings.all(standing => standing is :live(_, _))
     and @backups.all(backup => backup.verdict is :separate)
     and @exposure.is_none()
+    and (@survey?.isolations.is_empty() else true)
 }

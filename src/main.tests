@@ -705,3 +705,45 @@ test "a list that can't be used is refused, with its name and the line" with sce
       == refusal("list: line 3: the b_end cell has \"TBD\", which isn't a name")
   })
 }
+
+test "the last two sections spell segments as the list does, and islands as today" with scenarios {
+  with_tool(() => {
+    write_interfaces(two_links + ["Cuba,cub,e0,", "Aruba,aru,e0,", "Bonaire,bon,e0,"])
+    write_records(["main,nev,e0,sab,e0,s1,", "old,nev,e7,sab,e7,Tail,"])
+    write_list([
+      "Tail,ARUBA,cuba", "S1,saba,NEVIS", "Far,Bonaire,BU 2", "Stub,BU 1,Nevis", "S2,Saba,Aruba",
+    ])
+    expected = """
+      Breaks that cut islands off from Nevis: 1
+        s1
+          may cut off Saba, leaving only undocumented ways
+
+      Breaks that leave no cable to Nevis: 3
+        Tail
+          isolates Cuba
+        S1
+          isolates Saba, Cuba, Aruba
+        S2
+          isolates Cuba, Aruba
+
+      Segments with no documented link: 4
+        Tail
+        Far
+        Stub
+        S2
+
+      """
+    expect run_command("--segments list in records").stdout.ends_with(expected)
+  })
+}
+
+test "a list with only a header leaves a link over land documented" with scenarios {
+  with_tool(() => {
+    write_interfaces(["Nevis,nev,e0,10.0.0.0/31", "Nevis,nev2,e0,10.0.0.1/31"])
+    write_records(["patch,nev,e0,nev2,e0,,"])
+    write_list([])
+    more = "\nBreaks that leave no cable to Nevis: none\n\nSegments with no documented link: none\n"
+    expected = run_command("in records").stdout + more
+    expect run_command("--segments list in records") == CommandResult { stdout: expected }
+  })
+}

@@ -7,13 +7,14 @@ import ./inventory { Interface }
 import ./pairing { Fault, Link, Problem }
 import ./records { Terminal }
 import ./routes { RoutedLink, Use }
+import ./survey { Isolation }
 
 // An entry's details are printed below it.
 data Entry { summary: Text, details: List<Text> = [] }
 
 pub fn text(found: Audit) -> Text {
   hub = printf.replace_control_chars(found.exposure.hub)
-  sections = [
+  var sections: List<Text> = [
     section("Documented links", documented_links(found)),
     section("Undocumented links", undocumented_links(found)),
     section("Faults", found.faults.map(fault => fault_entry(fault, found.interfaces))),
@@ -28,6 +29,18 @@ pub fn text(found: Audit) -> Text {
       found.exposure.breaks.map(each => break_entry(each)),
     ),
   ]
+  if found.survey is some(listed) {
+    sections += [
+      section(
+        "Breaks that leave no cable to {hub}",
+        listed.isolations.map(each => isolation_entry(each)),
+      ),
+      section("Segments with no documented link", listed.unused.map(name => Entry {
+        summary: name,
+      })),
+    ]
+  }
+
   sections.join("\n")
 }
 
@@ -149,4 +162,8 @@ fn break_entry(loss: Break) -> Entry {
   }
 
   entry
+}
+
+fn isolation_entry(isolation: Isolation) -> Entry {
+  Entry { summary: isolation.segment, details: ["isolates {isolation.islands.join(", ")}"] }
 }
