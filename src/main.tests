@@ -747,3 +747,408 @@ test "a list with only a header leaves a link over land documented" with scenari
     expect run_command("--segments list in records") == CommandResult { stdout: expected }
   })
 }
+
+test "a backup over a misspelled segment doesn't pass" with scenarios {
+  with_tool(() => {
+    write_interfaces([
+      "Antigua,anu-r1,e0,10.0.0.0/31",
+      "Nevis,nev-r1,e0,10.0.0.1/31",
+      "Antigua,anu-r1,e1,10.0.0.2/31",
+      "Nevis,nev-r1,e1,10.0.0.3/31",
+    ])
+    write_records(["Main,anu-r1,e0,nev-r1,e0,ECFS 1,", "Spare,nev-r1,e1,anu-r1,e1,ECFS-1,Main"])
+    write_list(["ECFS 1,Antigua,Nevis"])
+    expected = """
+      Documented links: 1
+        Main over ECFS 1
+          anu-r1 e0 (Antigua) - nev-r1 e0 (Nevis) on 10.0.0.0/31
+
+      Undocumented links: 1
+        anu-r1 e1 (Antigua) - nev-r1 e1 (Nevis) on 10.0.0.2/31
+          its record, Spare, names segments that aren't listed: ECFS-1
+
+      Faults: none
+
+      Stale records: none
+
+      Backups that can't be relied on: 1
+        Spare, for Main: the route of Spare is unknown
+
+      Islands with no documented way to Antigua: none
+
+      Breaks that cut islands off from Antigua: 1
+        ECFS 1
+          may cut off Nevis, leaving only undocumented ways
+
+      Breaks that leave no cable to Antigua: 1
+        ECFS 1
+          isolates Nevis
+
+      Segments with no documented link: none
+
+      """
+    expect run_command("--segments list in records")
+      == CommandResult { exit_code: 1, stdout: expected }
+  })
+}
+
+test "a backup whose record forgets the shared spur doesn't pass" with scenarios {
+  with_tool(() => {
+    write_interfaces([
+      "Antigua,anu-r1,e0,10.0.0.0/31",
+      "Montserrat,mni-r1,e0,10.0.0.1/31",
+      "Guadeloupe,ptp-r1,e1,10.0.0.2/31",
+      "Montserrat,mni-r1,e1,10.0.0.3/31",
+      "Antigua,anu-r1,e2,10.0.0.4/31",
+      "Guadeloupe,ptp-r1,e2,10.0.0.5/31",
+    ])
+    write_records([
+      "Main,anu-r1,e0,mni-r1,e0,East 1; Montserrat spur,",
+      "Spare,mni-r1,e1,ptp-r1,e1,East 2,Main",
+      "Trunk,anu-r1,e2,ptp-r1,e2,West,",
+    ])
+    write_list([
+      "East 1,Antigua,BU 1",
+      "East 2,BU 1,Guadeloupe",
+      "Montserrat spur,BU 1,Montserrat",
+      "West,Antigua,Guadeloupe",
+    ])
+    expected = """
+      Documented links: 2
+        Main over East 1, Montserrat spur
+          anu-r1 e0 (Antigua) - mni-r1 e0 (Montserrat) on 10.0.0.0/31
+        Trunk over West
+          anu-r1 e2 (Antigua) - ptp-r1 e2 (Guadeloupe) on 10.0.0.4/31
+
+      Undocumented links: 1
+        ptp-r1 e1 (Guadeloupe) - mni-r1 e1 (Montserrat) on 10.0.0.2/31
+          its record, Spare, doesn't lead from Guadeloupe to Montserrat
+
+      Faults: none
+
+      Stale records: none
+
+      Backups that can't be relied on: 1
+        Spare, for Main: the route of Spare is unknown
+
+      Islands with no documented way to Antigua: none
+
+      Breaks that cut islands off from Antigua: 3
+        East 1
+          may cut off Montserrat, leaving only undocumented ways
+        Montserrat spur
+          may cut off Montserrat, leaving only undocumented ways
+        West
+          may cut off Guadeloupe, leaving only undocumented ways
+
+      Breaks that leave no cable to Antigua: 1
+        Montserrat spur
+          isolates Montserrat
+
+      Segments with no documented link: 1
+        East 2
+
+      """
+    expect run_command("--segments list in records")
+      == CommandResult { exit_code: 1, stdout: expected }
+  })
+}
+
+test "a branch, a festoon and a spare cable are nothing to mend" with scenarios {
+  with_tool(() => {
+    write_interfaces([
+      "Antigua,anu-r1,e0,10.0.0.0/31",
+      "Guadeloupe,ptp-r1,e0,10.0.0.1/31",
+      "Antigua,anu-r1,e1,10.0.0.2/31",
+      "Guadeloupe,ptp-r1,e1,10.0.0.3/31",
+      "Antigua,anu-r1,e2,10.0.0.4/31",
+      "Antigua,anu-r2,e2,10.0.0.5/31",
+      "Guadeloupe,ptp-r1,e3,10.0.0.6/31",
+      "Guadeloupe,ptp-r2,e3,10.0.0.7/31",
+    ])
+    write_records([
+      "Main,anu-r1,e0,ptp-r1,e0,East 2; Montserrat spur; East 1,",
+      "Spare,ptp-r1,e1,anu-r1,e1,West,Main",
+      "Patch,anu-r1,e2,anu-r2,e2,,",
+      "Coast,ptp-r2,e3,ptp-r1,e3,Festoon,",
+    ])
+    list = """
+      b_end,km,segment,a_end
+      BU 1,40,EAST 1,antigua
+      bu  1,70,East 2,Guadeloupe
+      Montserrat,20,Montserrat spur,BU 1
+      Antigua,150,Old Line,Guadeloupe
+      b_end,km,segment,a_end
+      Guadeloupe,130,West,Antigua
+      Guadeloupe,150,OLD LINE,Antigua
+      Guadeloupe,30,Festoon,Guadeloupe
+      """
+    write_file("list", list)
+    expected = """
+      Documented links: 4
+        Main over East 2, Montserrat spur, East 1
+          anu-r1 e0 (Antigua) - ptp-r1 e0 (Guadeloupe) on 10.0.0.0/31
+        Spare over West
+          anu-r1 e1 (Antigua) - ptp-r1 e1 (Guadeloupe) on 10.0.0.2/31
+        Patch over land
+          anu-r1 e2 (Antigua) - anu-r2 e2 (Antigua) on 10.0.0.4/31
+        Coast over Festoon
+          ptp-r1 e3 (Guadeloupe) - ptp-r2 e3 (Guadeloupe) on 10.0.0.6/31
+
+      Undocumented links: none
+
+      Faults: none
+
+      Stale records: none
+
+      Backups that can't be relied on: none
+
+      Islands with no documented way to Antigua: none
+
+      Breaks that cut islands off from Antigua: none
+
+      Breaks that leave no cable to Antigua: none
+
+      Segments with no documented link: 1
+        Old Line
+
+      """
+    expect run_command("--segments list in records") == CommandResult { stdout: expected }
+  })
+}
+
+test "each link gets the first reason that applies, even within one island" with scenarios {
+  with_tool(() => {
+    write_interfaces([
+      "Antigua,anu-r1,e0,10.0.0.0/31",
+      "Nevis,nev-r1,e0,10.0.0.1/31",
+      "Antigua,anu-r1,e1,10.0.0.2/31",
+      "Nevis,nev-r1,e1,10.0.0.3/31",
+      "Antigua,anu-r1,e2,10.0.0.4/31",
+      "Antigua,anu-r2,e2,10.0.0.5/31",
+      "Nevis,nev-r1,e3,10.0.0.6/31",
+      "Antigua,anu-r1,e3,10.0.0.7/31",
+      "Nevis,nev-r1,e4,10.0.0.8/31",
+      "Antigua,anu-r1,e4,10.0.0.9/31",
+    ])
+    write_records([
+      "Main,anu-r1,e0,nev-r1,e0,North,",
+      "Spare,nev-r1,e1,anu-r1,e1,South; West; Reef,Main",
+      "Patch,anu-r1,e2,anu-r2,e2,South,",
+      "Third,anu-r1,e3,nev-r1,e3,Zed; South; Alpha,",
+      "Fourth,nev-r1,e4,anu-r1,e4,South,",
+    ])
+    write_list([
+      "Reef,Dominica,Martinique",
+      "North,Antigua,Nevis",
+      "West,Nevis,Antigua",
+      "South,Guadeloupe,Dominica",
+    ])
+    expected = """
+      Documented links: 1
+        Main over North
+          anu-r1 e0 (Antigua) - nev-r1 e0 (Nevis) on 10.0.0.0/31
+
+      Undocumented links: 4
+        anu-r1 e1 (Antigua) - nev-r1 e1 (Nevis) on 10.0.0.2/31
+          its record, Spare, has stray segments: South, Reef
+        anu-r1 e2 (Antigua) - anu-r2 e2 (Antigua) on 10.0.0.4/31
+          its record, Patch, has stray segments: South
+        nev-r1 e3 (Nevis) - anu-r1 e3 (Antigua) on 10.0.0.6/31
+          its record, Third, names segments that aren't listed: Zed, Alpha
+        nev-r1 e4 (Nevis) - anu-r1 e4 (Antigua) on 10.0.0.8/31
+          its record, Fourth, doesn't lead from Nevis to Antigua
+
+      Faults: none
+
+      Stale records: none
+
+      Backups that can't be relied on: 1
+        Spare, for Main: the route of Spare is unknown
+
+      Islands with no documented way to Antigua: none
+
+      Breaks that cut islands off from Antigua: 1
+        North
+          may cut off Nevis, leaving only undocumented ways
+
+      Breaks that leave no cable to Antigua: none
+
+      Segments with no documented link: 3
+        Reef
+        West
+        South
+
+      """
+    expect run_command("--segments list in records")
+      == CommandResult { exit_code: 1, stdout: expected }
+  })
+}
+
+test "a doubted link is on no way, but its unlisted segment is still shared" with scenarios {
+  with_tool(() => {
+    write_interfaces([
+      "Antigua,anu-r1,e0,10.0.0.0/31",
+      "Nevis,nev-r1,e0,10.0.0.1/31",
+      "Antigua,anu-r1,e1,10.0.0.2/31",
+      "Saba,sab-r1,e1,10.0.0.3/31",
+      "Saba,sab-r1,e2,10.0.0.4/31",
+      "Nevis,nev-r1,e2,10.0.0.5/31",
+      "Saba,sab-r1,e3,10.0.0.6/31",
+      "Nevis,nev-r1,e3,10.0.0.7/31",
+    ])
+    write_records([
+      "Main,anu-r1,e0,nev-r1,e0,North,",
+      "Hop,sab-r1,e1,anu-r1,e1,Bank,Main",
+      "Onward,sab-r1,e2,nev-r1,e2,Chanel,",
+      "Twin,nev-r1,e3,sab-r1,e3,Chanel,Onward",
+      "Gone,anu-r1,e8,nev-r1,e8,Lost,",
+    ])
+    write_list(["North,Antigua,Nevis", "Bank,Antigua,Saba", "Channel,Saba,Nevis"])
+    expected = """
+      Documented links: 2
+        Main over North
+          anu-r1 e0 (Antigua) - nev-r1 e0 (Nevis) on 10.0.0.0/31
+        Hop over Bank
+          anu-r1 e1 (Antigua) - sab-r1 e1 (Saba) on 10.0.0.2/31
+
+      Undocumented links: 2
+        sab-r1 e2 (Saba) - nev-r1 e2 (Nevis) on 10.0.0.4/31
+          its record, Onward, names segments that aren't listed: Chanel
+        sab-r1 e3 (Saba) - nev-r1 e3 (Nevis) on 10.0.0.6/31
+          its record, Twin, names segments that aren't listed: Chanel
+
+      Faults: none
+
+      Stale records: 1
+        Gone
+          anu-r1 e8 isn't on the equipment
+          nev-r1 e8 isn't on the equipment
+
+      Backups that can't be relied on: 2
+        Hop, for Main: it's on no documented way between Antigua and Nevis
+        Twin, for Onward: both run over Chanel
+
+      Islands with no documented way to Antigua: none
+
+      Breaks that cut islands off from Antigua: 2
+        North
+          may cut off Nevis, leaving only undocumented ways
+        Bank
+          may cut off Saba, leaving only undocumented ways
+
+      Breaks that leave no cable to Antigua: none
+
+      Segments with no documented link: 1
+        Channel
+
+      """
+    expect run_command("--segments list in records")
+      == CommandResult { exit_code: 1, stdout: expected }
+  })
+}
+
+test "isolation is from the chosen hub, and names no junction or unlisted island" with scenarios {
+  with_tool(() => {
+    write_interfaces([
+      "Antigua,anu-r1,xe-0,10.20.0.0/31",
+      "St Kitts,skb-r1,xe-0,10.20.0.1/31",
+      "St Kitts,skb-r1,xe-1,10.20.0.2/31",
+      "Guadeloupe,ptp-r1,xe-0,10.20.0.3/31",
+      "Antigua,anu-r1,xe-1,10.20.0.5/30",
+      "Antigua,anu-r1,xe-1,2001:db8:20::4/127",
+      "Guadeloupe,ptp-r1,xe-1,10.20.0.6/30",
+      "Guadeloupe,ptp-r1,xe-1,2001:db8:20::5/127",
+      "Antigua,anu-r1,xe-2,10.20.0.8/31",
+      "Montserrat,mni-r1,xe-0,10.20.0.9/31",
+      "Guadeloupe,ptp-r1,xe-2,10.20.0.10/31",
+      "Montserrat,mni-r1,xe-1,10.20.0.11/31",
+      "St Kitts,skb-r1,xe-2,10.20.0.12/31",
+      "Nevis,nev-r1,xe-0,10.20.0.13/31",
+      "Antigua,anu-r1,xe-3,10.20.0.14/31",
+      "Nevis,nev-r1,xe-1,10.20.0.15/31",
+      "Guadeloupe,ptp-r1,xe-3,10.20.0.17/30",
+      "Dominica,dom-r1,xe-0,10.20.0.18/29",
+      "St Kitts,skb-r1,xe-3,10.20.0.21/30",
+      "Antigua,anu-r1,xe-4,10.20.0.25/30",
+      "Dominica,dom-r1,xe-1,10.20.0.26/30",
+      "Nevis,nev-r1,xe-2,10.20.0.26/30",
+    ])
+    write_records([
+      "ANU-SKB,anu-r1,xe-0,skb-r1,xe-0,North,",
+      "SKB-PTP,skb-r1,xe-1,ptp-r1,xe-0,West,",
+      "ANU-PTP,anu-r1,xe-1,ptp-r1,xe-1,East 1; East 2,",
+      "ANU-MNI,anu-r1,xe-2,mni-r1,xe-0,East 1; Montserrat spur,",
+      "PTP-MNI,ptp-r1,xe-2,mni-r1,xe-1,East 2; Montserrat spur,ANU-MNI",
+      "SKB-NEV,skb-r1,xe-2,nev-r1,xe-0,Narrows,",
+      "PTP-DOM,ptp-r1,xe-3,dom-r1,xe-0,South,",
+    ])
+    write_list([
+      "NARROWS,St Kitts,Nevis",
+      "North,Antigua,St Kitts",
+      "West,St Kitts,Guadeloupe",
+      "East 1,Antigua,BU 1",
+      "East 2,BU 1,Guadeloupe",
+      "Montserrat spur,BU 1,Montserrat",
+      "Stub,BU 1,BU 2",
+    ])
+    expected = """
+      Documented links: 6
+        ANU-SKB over North
+          anu-r1 xe-0 (Antigua) - skb-r1 xe-0 (St Kitts) on 10.20.0.0/31
+        SKB-PTP over West
+          skb-r1 xe-1 (St Kitts) - ptp-r1 xe-0 (Guadeloupe) on 10.20.0.2/31
+        ANU-PTP over East 1, East 2
+          anu-r1 xe-1 (Antigua) - ptp-r1 xe-1 (Guadeloupe) on 10.20.0.4/30, 2001:db8:20::4/127
+        ANU-MNI over East 1, Montserrat spur
+          anu-r1 xe-2 (Antigua) - mni-r1 xe-0 (Montserrat) on 10.20.0.8/31
+        PTP-MNI over East 2, Montserrat spur
+          ptp-r1 xe-2 (Guadeloupe) - mni-r1 xe-1 (Montserrat) on 10.20.0.10/31
+        SKB-NEV over Narrows
+          skb-r1 xe-2 (St Kitts) - nev-r1 xe-0 (Nevis) on 10.20.0.12/31
+
+      Undocumented links: 1
+        anu-r1 xe-3 (Antigua) - nev-r1 xe-1 (Nevis) on 10.20.0.14/31
+
+      Faults: 3
+        mismatched masks on 10.20.0.16/30
+          ptp-r1 xe-3 (Guadeloupe) 10.20.0.17/30
+          dom-r1 xe-0 (Dominica) 10.20.0.18/29
+        orphaned end on 10.20.0.20/30
+          skb-r1 xe-3 (St Kitts) 10.20.0.21/30
+        more than two ends on 10.20.0.24/30
+          anu-r1 xe-4 (Antigua) 10.20.0.25/30
+          dom-r1 xe-1 (Dominica) 10.20.0.26/30
+          nev-r1 xe-2 (Nevis) 10.20.0.26/30
+
+      Stale records: 1
+        PTP-DOM
+          ptp-r1 xe-3 is in a fault
+          dom-r1 xe-0 is in a fault
+
+      Backups that can't be relied on: 1
+        PTP-MNI, for ANU-MNI: both run over Montserrat spur
+
+      Islands with no documented way to Montserrat: 1
+        Dominica is cut off already
+
+      Breaks that cut islands off from Montserrat: 2
+        Montserrat spur
+          cuts off Antigua, St Kitts, Guadeloupe, Nevis
+        Narrows
+          may cut off Nevis, leaving only undocumented ways
+
+      Breaks that leave no cable to Montserrat: 2
+        NARROWS
+          isolates Nevis
+        Montserrat spur
+          isolates Antigua, St Kitts, Guadeloupe, Nevis
+
+      Segments with no documented link: 1
+        Stub
+
+      """
+    expect run_command("--hub Montserrat --segments list in records")
+      == CommandResult { exit_code: 1, stdout: expected }
+  })
+}
