@@ -640,16 +640,21 @@ fn repeat_header(file: Str, repeats: [Header?]) {
 test "repeating a header changes neither the report nor the exit code" (
   in_interfaces: [Header?; 5],
   in_records: [Header?; 3],
+  in_list: [Header?; 3],
   is_sound: Bool,
 ) with scenarios {
   with_tool(() => {
     write_two_links()
     route = if is_sound { "S2" } else { "S1" }
     write_records(["spare,nev,e1,sab,e1,{route},main", "main,nev,e0,sab,e0,S1,"])
+    write_list(["S1,Nevis,Saba", "S2,Nevis,Saba"])
     expected = run_command("in records")
+    expected_with_list = run_command("--segments list in records")
     repeat_header("in", in_interfaces)
     repeat_header("records", in_records)
+    repeat_header("list", in_list)
     expect run_command("in records") == expected
+    expect run_command("--segments list in records") == expected_with_list
   })
 }
 
