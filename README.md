@@ -10,6 +10,7 @@ Build it with Go 1.23 or later and a C compiler installed, and try the example:
     stet release -o out/cablelinks
     out/cablelinks example/interfaces.csv example/records.csv
     out/cablelinks --hub Guadeloupe example/interfaces.csv example/records.csv
+    out/cablelinks --segments example/segments.csv example/interfaces.csv example/records.csv
 
 Ship the whole of out/. The first run prints [example/report.txt](example/report.txt), which ends:
 
@@ -60,6 +61,48 @@ A backup may be one hop of a longer *way*. A way leads from one of the protected
 other, over documented links alone, includes the backup, and visits no island twice. A backup is
 reported if it's on no way, or if one of the protected link's segments is on every way. Different ways
 may avoid different segments. A protected link within one island needs no way.
+
+## The list of segments
+Routes are believed as written, unless `--segments FILE` lists the real segments. That file is read
+like the other two. An end is an island of the interfaces file, or else a junction, such as a branching
+unit. Segments meet where they have an end in common, and run both ways. This is
+[example/segments.csv](example/segments.csv):
+
+    segment,a_end,b_end
+    North,Antigua,St Kitts
+    West,St Kitts,Guadeloupe
+    East 1,Antigua,BU 1
+    East 2,BU 1,Guadeloupe
+    Montserrat spur,BU 1,Montserrat
+    Narrows,St Kitts,Nevis
+    South,Guadeloupe,Dominica
+
+A segment may be listed again with the same ends, but not with others. Empty names and stand-ins are
+refused, and so is a separator, such as a semicolon, in a segment's name.
+
+A link is then undocumented, and its route unknown, if its record:
+
+1. names segments that aren't listed,
+2. has segments that don't lead from one of the link's islands to the other, or
+3. has stray segments, which its other segments don't join to those islands.
+
+The segments may be in any order, and a branch that joins the route is fine. A link within one island
+is checked too, unless it runs over land. Stale records aren't checked. A segment that a backup and its
+protected link both name is still reported as shared, listed or not.
+
+The report gains two sections. The first goes by the list alone, and shows where rerouting can't help.
+The second never affects the exit code. For the example, they are:
+
+    Breaks that leave no cable to Antigua: 3
+      Montserrat spur
+        isolates Montserrat
+      Narrows
+        isolates Nevis
+      South
+        isolates Dominica
+
+    Segments with no documented link: 1
+      South
 
 ## What's proved
 The proofs start from the two files as they've been read, with the addresses as Go gives them and the

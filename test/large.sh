@@ -22,6 +22,30 @@ grep -qx 'Documented links: 50050' out
 printf 'Breaks that cut islands off from I0: 1\n  S1000\n    cuts off Ispur\n' > expected
 tail -n 3 out | diff expected -
 
+# The same ring, with the list of its segments.
+awk 'BEGIN {
+  print "segment,a_end,b_end"
+  for (side = 0; side < 1000; side++) printf "S%d,I%d,I%d\n", side, side, (side + 1) % 1000
+  print "S1000,I0,Ispur"
+}' > segments
+mv out expected
+printf '\nBreaks that leave no cable to I0: 1\n  S1000\n    isolates Ispur\n' >> expected
+printf '\nSegments with no documented link: none\n' >> expected
+code=0
+"$PROGRAM" --segments segments interfaces records > out || code=$?
+test "$code" = 1
+cmp expected out
+
+# Its first 200 links go the long way round instead, with their 999 segments out of order.
+awk -F , -v OFS=, 'NR > 1 && NR <= 201 {
+  $6 = ""
+  for (step = 1; step < 1000; step++) $6 = $6 "S" (NR - 2 + step * 377) % 1000 ";"
+} { print }' records > long_routes
+code=0
+"$PROGRAM" --segments segments interfaces long_routes > out || code=$?
+test "$code" = 1
+grep -qx 'Documented links: 50050' out
+
 # A mesh of 100 islands and 1,000 links, each a backup for all of the others. The last island hangs
 # from the first by two links, which are on no way but each other's.
 awk 'BEGIN {

@@ -18,6 +18,22 @@ expect_exit() {
 expect_exit 1 "$example/interfaces.csv" "$example/records.csv" > out
 diff "$example/report.txt" out
 
+expect_exit 1 --segments "$example/segments.csv" "$example/interfaces.csv" "$example/records.csv" > out
+cat "$example/report.txt" - > expected <<END
+
+Breaks that leave no cable to Antigua: 3
+  Montserrat spur
+    isolates Montserrat
+  Narrows
+    isolates Nevis
+  South
+    isolates Dominica
+
+Segments with no documented link: 1
+  South
+END
+diff expected out
+
 expect_exit 2 "$example/records.csv" "$example/interfaces.csv"
 grep -q "line 1: there's no column named island" err
 
