@@ -26,10 +26,20 @@ spec fn is_known_to_survive(
   segment: Text,
   equipment: Inventory,
   records: [Record],
+  list: SegmentList?,
 ) -> Bool {
   pairing.should_be_linked(equipment.interfaces, routed.link.a, routed.link.b)
-    and routes.is_routed_by(routed, records, equipment)
+    and routes.is_routed_by(routed, records, equipment, list)
     and reach.is_spared(routed.route, segment)
+}
+
+// Whether the link's route, if it has one, is over land or else over listed segments that join its
+// islands.
+spec fn is_carried(routed: RoutedLink, list: SegmentList, interfaces: [Interface]) -> Bool {
+  :over(route) = routed.route else return true
+  a = reach.island_of(routed.link.a, interfaces)
+  b = reach.island_of(routed.link.b, interfaces)
+  if route.is_empty() { a == b } else { list.bears_out(route, a, b) }
 }
 
 // Whether the equipment has both links, and a way through the backup survives each of the primary's
@@ -85,11 +95,21 @@ pub fn Audit.of(
   }
 
   claim if succeeds {
-    (every routed in result.links { routes.is_routed_by(routed, records, equipment) })
+    (every routed in result.links { routes.is_routed_by(routed, records, equipment, list) })
       and every segment: Text {
         result.exposure.names_every_cut(segment, equipment.interfaces, result.links)
           and result.exposure.names_every_doubt(segment, equipment.interfaces, result.links)
       }
+  }
+
+  // With a list, no link has a route that couldn't carry it.
+  claim if succeeds and list is some(given) {
+    every routed in result.links { is_carried(routed, given, equipment.interfaces) }
+  }
+
+  claim if succeeds and list is some(given) {
+    result.survey is some(found)
+      and found.names_just_the_isolated(given.segments, equipment.interfaces, result.exposure.hub)
   }
 
   // A backup that couldn't carry the traffic is always among them, and all isn't well.
@@ -122,7 +142,7 @@ pub fn Audit.of(
             and any each in equipment.interfaces { group.has(each.island) } {
           any routed in result.links {
             breaks.leaves(routed, group, equipment.interfaces)
-              and is_known_to_survive(routed, segment, equipment, records)
+              and is_known_to_survive(routed, segment, equipment, records, list)
           }
         }
       }

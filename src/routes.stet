@@ -31,25 +31,53 @@ pub spec fn describes(record: Record, link: Link, equipment: Inventory) -> Bool 
   (a == link.a and b == link.b) or (a == link.b and b == link.a)
 }
 
+// Whether the list, if there is one, allows the link to run over these segments.
+pub spec fn is_allowed(
+  segments: [Text],
+  link: Link,
+  equipment: Inventory,
+  list: SegmentList?,
+) -> Bool {
+  given = list else return true
+  interfaces = equipment.interfaces
+  segments.is_empty()
+    or (link.a < interfaces.size
+      and link.b < interfaces.size
+      and given.bears_out(segments, interfaces[link.a].island, interfaces[link.b].island))
+}
+
 // Whether this is the route that the record gives the link.
-pub spec fn is_recorded(route: Route, record: Record, link: Link, equipment: Inventory) -> Bool {
+pub spec fn is_recorded(
+  route: Route,
+  record: Record,
+  link: Link,
+  equipment: Inventory,
+  list: SegmentList?,
+) -> Bool {
   interfaces = equipment.interfaces
   is_on_land = link.a < interfaces.size
     and link.b < interfaces.size
     and interfaces[link.a].island == interfaces[link.b].island
+  is_known =
+    (record.segments.size > 0 or is_on_land) and is_allowed(record.segments, link, equipment, list)
   match route {
-    :over(segments) => segments == record.segments and (segments.size > 0 or is_on_land)
-    :unknown => record.segments.size == 0 and not is_on_land
+    :over(segments) => segments == record.segments and is_known
+    :unknown => not is_known
   }
 }
 
 // A link gets its name and its route from a record of both of its ends, or else has neither.
-pub spec fn is_routed_by(routed: RoutedLink, all_records: [Record], equipment: Inventory) -> Bool {
+pub spec fn is_routed_by(
+  routed: RoutedLink,
+  all_records: [Record],
+  equipment: Inventory,
+  list: SegmentList?,
+) -> Bool {
   match routed.record_name {
     some(name) => any record in all_records {
       record.name == name
         and describes(record, routed.link, equipment)
-        and is_recorded(routed.route, record, routed.link, equipment)
+        and is_recorded(routed.route, record, routed.link, equipment, list)
     }
     none => routed.route is :unknown
       and every record in all_records { not describes(record, routed.link, equipment) }
@@ -62,11 +90,12 @@ pub spec fn is_standing_of(
   record: Record,
   links: [Link],
   equipment: Inventory,
+  list: SegmentList?,
 ) -> Bool {
   match standing {
     :live(at, route) => at < links.size
       and describes(record, links[at], equipment)
-      and is_recorded(route, record, links[at], equipment)
+      and is_recorded(route, record, links[at], equipment, list)
     :stale(_, _) => every link in links { not describes(record, link, equipment) }
   }
 }
@@ -83,9 +112,9 @@ pub fn compare(
   claim result.links.size == links.size and result.standings.size == all_records.size
   claim every at, routed in result.links { routed.link == links[at] }
 
-  claim every routed in result.links { is_routed_by(routed, all_records, equipment) }
+  claim every routed in result.links { is_routed_by(routed, all_records, equipment, list) }
   claim every at, record in all_records {
-    is_standing_of(result.standings[at], record, links, equipment)
+    is_standing_of(result.standings[at], record, links, equipment, list)
   }
 
   var routed = links.map(link => RoutedLink { link, record_name: none, route: :unknown })
@@ -94,9 +123,9 @@ pub fn compare(
   for next, record in all_records {
     invariant routed.size == links.size and standings.size == next
     invariant every at, each in routed { each.link == links[at] }
-    invariant every each in routed { is_routed_by(each, all_records[..next], equipment) }
+    invariant every each in routed { is_routed_by(each, all_records[..next], equipment, list) }
     invariant every at in 0..next {
-      is_standing_of(standings[at], all_records[at], links, equipment)
+      is_standing_of(standings[at], all_records[at], links, equipment, list)
     }
 
     a = use_of(record.a, equipment, links, link_at)
