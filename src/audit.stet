@@ -185,3 +185,25 @@ pub fn Audit.is_clean(self) -> Bool {
     and @exposure.is_none()
     and (@survey?.isolations.is_empty() else true)
 }
+
+// Giving a list never turns a network with something to mend into a clean one.
+pub proof fn list_never_makes_clean(
+  equipment: Inventory,
+  records: [Record],
+  list: SegmentList,
+  hub_name: Text?,
+) {
+  require routes.have_different_ends(records, equipment)
+  claim if Audit.of(equipment, records, list, hub_name) returns checked {
+    if Audit.of(equipment, records, none, hub_name) returns believed {
+      believed.is_clean() or not checked.is_clean()
+    }
+  }
+
+  routes.list_only_removes_routes(
+    equipment,
+    pairing.pair(equipment.interfaces).links,
+    records,
+    list,
+  )
+}

@@ -113,6 +113,7 @@ pub fn compare(
   claim every at, routed in result.links { routed.link == links[at] }
 
   claim every routed in result.links { is_routed_by(routed, all_records, equipment, list) }
+  claim every routed in result.links { routed.mismatch is none or routed.route is :unknown }
   claim every at, record in all_records {
     is_standing_of(result.standings[at], record, links, equipment, list)
   }
@@ -190,4 +191,33 @@ fn route_of(segments: [Text], crosses_sea: Bool) -> Route {
   }
 
   if crosses_sea and segments.is_empty() { :unknown } else { :over(segments) }
+}
+
+// `records.parse` refuses two records with the same ends.
+pub spec fn have_different_ends(all_records: [Record], equipment: Inventory) -> Bool {
+  every link: Link {
+    every i, one in all_records {
+      every j, other in all_records {
+        i == j or not (describes(one, link, equipment) and describes(other, link, equipment))
+      }
+    }
+  }
+}
+
+// If every link has a route in spite of the list, then the list has changed nothing.
+pub proof fn list_only_removes_routes(
+  equipment: Inventory,
+  links: [Link],
+  all_records: [Record],
+  list: SegmentList,
+) {
+  require pairing.share_no_interface(links), have_different_ends(all_records, equipment)
+  claim if compare(equipment, links, all_records, list) returns checked {
+    if compare(equipment, links, all_records, none) returns believed {
+      if checked.links.all(routed => routed.route is :over(_))
+          and checked.standings.all(standing => standing is :live(_, _)) {
+        checked.links == believed.links and checked.standings == believed.standings
+      }
+    }
+  }
 }
