@@ -105,7 +105,7 @@ The second never affects the exit code. For the example, they are:
       South
 
 ## What's proved
-The proofs start from the two files as they've been read, with the addresses as Go gives them and the
+The proofs start from the files as they've been read, with the addresses as Go gives them and the
 names as they've been matched. They stop at the findings, before those are put into words. They
 cover runs that finish, and don't rule out a crash: indexes are checked as the program runs.
 
@@ -117,8 +117,15 @@ cover runs that finish, and don't rule out a crash: indexes are checked as the p
 - Both of a link's interfaces really have an address in each subnet that it's reported on, with that
   subnet's mask, and no third interface has one.
 - A link gets its route only from a record that names both of its ends. The route is unknown exactly
-  when there's no such record, or the link joins two islands and its record has no segments. A
-  record is stale exactly when no link has its two ends.
+  when there's no such record, the link joins two islands and its record has no segments, or there's
+  a list and the record has segments that aren't listed, don't join the link's islands or are stray.
+  A record is stale exactly when no link has its two ends.
+- So with a list, a link is documented, or trusted to survive a break, only if all of its segments are
+  listed and they join its two islands.
+- An island is called isolated by a segment exactly when the list joins it to the hub with that
+  segment, and not without it. No junction is named.
+- If there's something to mend without a list, there still is with one. That relies on no two records
+  having the same ends, and refusing those is only tested.
 - Every backup is compared with every link that it protects, and each segment that they share is
   found. No other segment is called shared. If they share none, it passes only if both links were
   found on the equipment, with known routes.
@@ -134,8 +141,11 @@ cover runs that finish, and don't rule out a crash: indexes are checked as the p
 
 ## What's only tested
 - Reading the files, the Go code, and matching names, which includes looking up the interfaces that a
-  record names. Every space and invisible character in Unicode is tried in a name. There's no list of
-  the real segments, so one that's misspelled is taken for another, and can hide a shared cable.
+  record names. Every space and invisible character in Unicode is tried in a name. With no list of
+  the real segments, one that's misspelled is taken for another, and can hide a shared cable.
+- Looking up a segment in the list, which of the three reasons a record is given, which segments have
+  no documented link, the order of the last two sections, and that a list never makes a reported
+  backup pass. These are tried on generated networks, and compared with a plain model.
 - That repeating a header changes neither the report nor the exit code.
 - Refusing stand-ins such as "TBD", and finding the addresses in a cell that can't be read whole, even
   those that are padded with zeros.
@@ -148,6 +158,7 @@ cover runs that finish, and don't rule out a crash: indexes are checked as the p
 - Which fault is named, what became of a stale record's ends, which island is the hub, that a break
   lists only the islands that it makes worse off, that a sound network does exit with 0, and the
   other exit codes.
-- Size: test/large.sh runs 100,000 interfaces on 1,000 segments in a few seconds, and a mesh of 100
-  islands whose 1,000 links are all backups for each other. The time for breaks and for ways grows
-  with the number of segments times the number of links.
+- Size: test/large.sh runs 100,000 interfaces on 1,000 segments in a few seconds, with a list and
+  without, and a mesh of 100 islands whose 1,000 links are all backups for each other. The time for
+  breaks and for ways grows with the number of segments times the total length of the routes, and the
+  time for isolated islands with the square of the number of listed segments.
