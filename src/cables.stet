@@ -158,12 +158,6 @@ pub fn places_joined_to(start: Text, segments: [Segment], broken: Size?) -> Set<
       every place in found { group.has(place) }
     }
   } by {
-    prove every at in 0..found.size {
-      found.keys()[at] == start or any before in 0..at {
-        group.has(found.keys()[before]) == group.has(found.keys()[at])
-      }
-    }
-
     stays_inside(found.keys(), start, group, found.size)
   }
 
