@@ -1,12 +1,16 @@
 # Notes
 
 ## Open questions
-None.
+- Should `--ignore` be able to make a pair out of three ends? Its ticket says that the report is as if
+  the ignored rows had been deleted, which would pair the other two. SPEC.md says that three ends are
+  never guessed into a pair, and the ticket doesn't lift that. So rule 2 is kept: the third end is
+  ignored, but the other two stay a fault. A name doesn't show which two are cabled together, since a
+  port named mgmt0 can be the end of a link.
 
 ## Rules that must always hold
-1. Every interface appears in exactly one link or one fault.
+1. Every interface appears exactly once: in a link, in a fault, or among the ignored interfaces.
 2. Three ends on a point-to-point subnet are never guessed into a pair, even if one is padded with
-   zeros.
+   zeros, or is ignored.
 3. Two correctly set ends are always paired, on a two-address subnet too, and two ends whose masks
    differ never are.
 4. Two links that share a segment never count as protection for each other against its loss.
@@ -20,6 +24,7 @@ None.
 9. Giving a list never makes a reported backup pass, or turns exit code 1 into 0.
 10. An island is called isolated by a segment exactly when the list joins it to the hub with that
     segment, and not without it.
+11. Ignoring never takes a link out of the report.
 
 ## Other rules
 Pairing:
@@ -34,7 +39,7 @@ Pairing:
   same far end. Otherwise it's in one fault with every interface that those subnets tie it to. Its
   addresses outside any small subnet, such as fe80::1/64, are ignored, even if their masks differ
   from the far end's.
-- A loopback or a LAN port is a fault. Leave such ports out of the file to get a clean report.
+- A loopback or a LAN port is a fault, unless it's ignored.
 - A missing or unreadable address is a fault of its interface, and doesn't stop the run. An address
   that's a word of an unreadable cell, such as one with no mask or a dotted one, is still an end of
   the small subnet that it lies in. It has no mask, so it never makes a link.
@@ -47,6 +52,13 @@ Names:
   difference makes another name, so "East1" isn't "East 1", and nor is one with a look-alike letter
   from another alphabet.
 - A cell or a name that has only spaces and invisible characters is empty.
+
+Ignoring:
+- Two ends that are left of three or more are a fault for that reason only where they'd otherwise be a
+  link on that subnet, or on a /31 or /127 inside it. If something else is wrong, the fault is just that.
+- A space before the last star counts, so `port *` matches "port 1", but not "port1" or "port".
+- A full-width comma or star in `--ignore` is a comma or a star.
+- A file whose interfaces are all ignored still has islands, so it gets a report.
 
 Records:
 - A record matches the link between its two interfaces, in either order. Otherwise it's stale, and
@@ -82,7 +94,8 @@ Refused, with exit code 2:
 - A needed column that's missing or repeated, or a row that isn't blank and has too many or too few
   cells.
 - A byte order mark before the opening quote of a row that isn't a header.
-- An empty name, a device on two islands, or a file with no interfaces.
+- An empty name or a device on two islands, even in a row that `--ignore` matches, or a file with no
+  interfaces.
 - Two records with the same name or the same two ends.
 - A stand-in for a segment: a name with a question mark, one with no letter or digit, or a word such
   as "TBD", "unknown", "none" or "NA". src/records.stet lists the words.
