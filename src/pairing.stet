@@ -17,6 +17,7 @@ pub type Problem =
   | flawed(Flaw, subnet: Text)
   | not_point_to_point
   | several_far_ends  // Each subnet is a pair, but they lead to different interfaces.
+  | ignored_third_end(subnet: Text)
 
 pub data Fault { interfaces: List<Size>, problems: List<Problem> }
 pub data Pairing { links: List<Link>, faults: List<Fault> }
@@ -206,7 +207,7 @@ spec fn has_every_address(ends: [End], interfaces: [Interface]) -> Bool {
   }
 }
 
-fn ends_of(interfaces: [Interface]) -> List<End> {
+pub fn ends_of(interfaces: [Interface]) -> List<End> {
   claim has_every_address(result, interfaces)
   claim result == all_ends(interfaces)
   claim has_only_real_addresses(result, interfaces)

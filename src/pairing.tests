@@ -19,6 +19,7 @@ fn show(problem: Problem) -> Text {
     :flawed(flaw, _) => flaw.name
     :not_point_to_point => "not_point_to_point"
     :several_far_ends => "several_far_ends"
+    :ignored_third_end(_) => "ignored_third_end"
   }
 }
 

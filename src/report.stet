@@ -109,6 +109,7 @@ fn describe(problem: Problem) -> Text {
     :flawed(flaw, subnet) => "{flaw.title} on {subnet}"
     :not_point_to_point => "not on a point-to-point subnet"
     :several_far_ends => "one interface's addresses lead to different far ends"
+    :ignored_third_end(subnet) => "more than two ends on {subnet}, counting ignored interfaces"
   }
 }
 

@@ -51,7 +51,7 @@ pub spec fn is_complete(subnet: Subnet, ends: [End]) -> Bool {
 }
 
 // Whether every address in the inner prefix's subnet is in the outer one's too.
-pub spec fn contains(outer: Address, inner: Address) -> Bool {
+pub fn contains(outer: Address, inner: Address) -> Bool {
   holds(outer, inner) and outer.host_bits >= inner.host_bits
 }
 
