@@ -2,8 +2,10 @@
 import ./backups { Backup }
 import ./breaks { Exposure }
 import ./cables { SegmentList }
+import ./ignoring
 import ./inventory { Interface, Inventory }
 import ./pairing { Fault }
+import ./patterns { Patterns }
 import ./reach
 import ./records { Record }
 import ./routes { RoutedLink, Standing }
@@ -17,7 +19,8 @@ pub data Audit {
   standings: List<Standing>,  // one for each record
   backups: List<Backup>,
   exposure: Exposure,
-  survey: Survey?,  // if there's a list of segments
+  survey: Survey?,      // if there's a list of segments
+  ignored: Set<Size>?,  // if there are names to ignore
 }
 
 // Whether the equipment has the link, and a record of it gives a route that avoids the segment.
@@ -64,6 +67,7 @@ pub fn Audit.of(
   records: [Record],
   list: SegmentList?,
   hub_name: Text?,
+  ignore: Patterns? = none,
 ) -> Audit {
   // The findings leave out no interface and no link, so none can be hidden from `is_clean`.
   claim if succeeds {
@@ -161,8 +165,8 @@ pub fn Audit.of(
       }
   }
 
-  paired = pairing.pair(equipment.interfaces)
-  compared = routes.compare(equipment, paired.links, records, list)
+  (paired, ignored) = ignoring.pair(equipment.interfaces, ignore)
+  compared = routes.compare(equipment, paired.links, records, list, ignored)
   exposure = breaks.assess(equipment.interfaces, compared.links, hub_name)
   Audit {
     interfaces: equipment.interfaces,
@@ -173,10 +177,11 @@ pub fn Audit.of(
     backups: backups.judge_all(records, compared.standings, equipment.interfaces, compared.links),
     exposure,
     survey: list.map(given => Survey.of(given, equipment.interfaces, compared.links, exposure.hub)),
+    ignored: if ignore is none { none } else { ignored },
   }
 }
 
-// Whether there's nothing to mend. A spare cable doesn't count.
+// Whether there's nothing to mend. A spare cable doesn't count, and nor does an ignored interface.
 pub fn Audit.is_clean(self) -> Bool {
   @faults.is_empty()
     and @links.all(link => link.route is :over(_))

@@ -1,4 +1,4 @@
-// cablelinks [--hub ISLAND] [--segments FILE] INTERFACES RECORDS
+// cablelinks [--hub ISLAND] [--segments FILE] [--ignore NAMES] INTERFACES RECORDS
 //
 // Rebuilds a network's links from its addresses, and compares them with its records. It exits with
 // 0 if there's nothing to mend, 1 if there is, 2 for input that it can't use and 3 if output was
@@ -9,6 +9,7 @@ import system
 import ./audit { Audit }
 import ./cables { SegmentList }
 import ./inventory { Inventory }
+import ./patterns { Patterns }
 import ./records
 import ./report
 import ./sheet
@@ -19,13 +20,15 @@ data Options {
   records: cli.File,     // CSV: link,a_device,a_interface,b_device,b_interface,segments,protects
   hub: Text?,            // the island that the others must reach (default: the best connected)
   segments: cli.File?,   // the real segments, to check routes against. CSV: segment,a_end,b_end
+  ignore: Text?,         // interfaces to leave out unless they're in a link, such as 'lo0,mgmt*'
 }
 
 Options is cli.Cli {
   interfaces as "INTERFACES",
   records as "RECORDS",
   hub as "--hub ISLAND",
-  segments as "--segments FILE"
+  segments as "--segments FILE",
+  ignore as "--ignore NAMES"
 }
 
 data BadInput { message: Text }
@@ -38,10 +41,14 @@ fn load<T: Owned>(file: cli.File, parse: fn(Str) -> T fails sheet.Invalid) -> T 
 }
 
 fn examine(options: Options) -> Audit {
+  ignore = options.ignore.map(text => Patterns.parse(text)) catch e {
+    fail BadInput { message: "--ignore: {e.message}" }
+  }
+
   equipment = load(options.interfaces, text => Inventory.parse(text))
   all_records = load(options.records, text => records.parse(text))
   list = options.segments.map(file => load(file, text => SegmentList.parse(text)))
-  Audit.of(equipment, all_records, list, options.hub) catch e {
+  Audit.of(equipment, all_records, list, options.hub, ignore) catch e {
     fail BadInput {
       message: match e {
         :no_islands => "{options.interfaces} has no interfaces"

@@ -675,6 +675,7 @@ test "the help names each file's columns" with scenarios {
     expect lines.any(line => line.contains("INTERFACES") and line.contains("island,device"))
     expect lines.any(line => line.contains("RECORDS") and line.contains("segments,protects"))
     expect lines.any(line => line.contains("--segments FILE") and line.contains("a_end,b_end"))
+    expect lines.any(line => line.contains("--ignore NAMES") and line.contains("lo0,mgmt*"))
   })
 }
 
@@ -1155,5 +1156,47 @@ test "isolation is from the chosen hub, and names no junction or unlisted island
       """
     expect run_command("--hub Montserrat --segments list in records")
       == CommandResult { exit_code: 1, stdout: expected }
+  })
+}
+
+test "--ignore refuses an empty name and a lone star" with scenarios {
+  with_tool(() => {
+    write_two_links()
+    write_records(["main,nev,e0,sab,e0,S1,", "spare,nev,e1,sab,e1,S2,main"])
+    expect run_command("--ignore lo0,,mgmt0 in records") == refusal("--ignore: a name is empty")
+    expect run_command("--ignore '' in records") == refusal("--ignore: a name is empty")
+    expect run_command("--ignore 'lo0,*' in records")
+      == refusal("--ignore: a lone * would match every interface")
+  })
+}
+
+test "a third end spoils a pair even if it's ignored" with scenarios {
+  with_tool(() => {
+    write_interfaces(two_links + ["Saba,sab2,mgmt0,10.0.0.6/30"])
+    write_records(["main,nev,e0,sab,e0,S1,", "spare,nev,e1,sab,e1,S2,main"])
+    expected = """
+      Faults: 1
+        more than two ends on 10.0.0.4/30, counting ignored interfaces
+          nev e1 (Nevis) 10.0.0.5/30
+          sab e1 (Saba) 10.0.0.6/30
+
+      Stale records: 1
+      """
+    result = run_command("--ignore mgmt0 in records")
+    expect result.exit_code == 1 and result.stdout.contains(expected)
+    expect result.stdout.ends_with("Ignored interfaces: 1\n  sab2 mgmt0 (Saba)\n")
+  })
+}
+
+test "an island whose interfaces are all ignored can be the hub" with scenarios {
+  with_tool(() => {
+    write_interfaces(two_links + ["Statia,eux,lo0,10.9.0.1/32"])
+    write_records([])
+    chosen = run_command("--ignore lo0 --hub Statia in records")
+    expect chosen.exit_code == 1 and chosen.stdout.contains("no documented way to Statia: 2")
+
+    write_interfaces(["Statia,eux,lo0,10.9.0.1/32"])
+    alone = run_command("--ignore lo0 in records")
+    expect alone.exit_code == 0 and alone.stdout.contains("no documented way to Statia: none")
   })
 }

@@ -41,6 +41,11 @@ pub fn text(found: Audit) -> Text {
     ]
   }
 
+  if found.ignored is some(ignored) {
+    entries = ignored.map(at => Entry { summary: place(found.interfaces[at]) })
+    sections.push(section("Ignored interfaces", entries))
+  }
+
   sections.join("\n")
 }
 
@@ -130,6 +135,7 @@ fn stale_records(found: Audit) -> List<Entry> {
 fn describe_use(terminal: Terminal, use: Use, interfaces: [Interface]) -> Text {
   match use {
     :missing => "{terminal.label()} isn't on the equipment"
+    :ignored => "{terminal.label()} is ignored"
     :in_fault => "{terminal.label()} is in a fault"
     :linked_to(at) => "{terminal.label()} is linked to {interfaces[at].label()}"
   }

@@ -16,7 +16,7 @@ pub data RoutedLink {
 }
 
 // What the equipment says about an interface that a record names.
-pub type Use = missing | in_fault | linked_to(Size)
+pub type Use = missing | ignored | in_fault | linked_to(Size)
 
 // A record is stale if the equipment has no link between its two ends. `link` is its position.
 pub type Standing = live(link: Size, route: Route) | stale(a: Use, b: Use)
@@ -105,6 +105,7 @@ pub fn compare(
   links: [Link],
   all_records: [Record],
   list: SegmentList?,
+  ignored: Set<Size> = Set(),
 ) -> Comparison {
   proved require pairing.share_no_interface(links)
 
@@ -129,8 +130,8 @@ pub fn compare(
       is_standing_of(standings[at], all_records[at], links, equipment, list)
     }
 
-    a = use_of(record.a, equipment, links, link_at)
-    b = use_of(record.b, equipment, links, link_at)
+    a = use_of(record.a, equipment, links, link_at, ignored)
+    b = use_of(record.b, equipment, links, link_at, ignored)
     if a is :linked_to(far_end) and equipment.find(record.b.device, record.b.interface) == far_end {
       position = link_at.get(far_end) else panic("a far end is in a link")
       edit found = routed[position]
@@ -178,8 +179,10 @@ fn use_of(
   equipment: Inventory,
   links: [Link],
   link_at: Map<Size, Size>,
+  ignored: Set<Size>,
 ) -> Use {
   at = equipment.find(terminal.device, terminal.interface) else return :missing
+  if ignored.has(at) { return :ignored }
   link = links[link_at.get(at) else return :in_fault]
   :linked_to(if link.a == at { link.b } else { link.a })
 }
