@@ -1200,3 +1200,265 @@ test "an island whose interfaces are all ignored can be the hub" with scenarios 
     expect alone.exit_code == 0 and alone.stdout.contains("no documented way to Statia: none")
   })
 }
+
+// A link from Antigua to St Kitts and its backup, with nothing to mend.
+const sound_links: [Str] = [
+  "Antigua,anu-r1,xe-0,10.20.0.0/31",
+  "St Kitts,skb-r1,xe-0,10.20.0.1/31",
+  "Antigua,anu-r1,xe-1,10.20.0.5/30",
+  "St Kitts,skb-r1,xe-1,10.20.0.6/30",
+]
+
+const sound_records: [Str] = [
+  "Main,anu-r1,xe-0,skb-r1,xe-0,North,",
+  "Spare,anu-r1,xe-1,skb-r1,xe-1,South,Main",
+]
+
+test "a sound network exits with 0 once its loopbacks and LAN ports are ignored" with scenarios {
+  with_tool(() => {
+    write_interfaces(
+      [
+        "Antigua,anu-r1,lo0,10.255.0.1/32",
+        "Antigua,anu-r1,lo0,2001:db8:ff::1/128",
+        "Antigua,anu-r1,mgmt0,192.168.1.1/24",
+      ]
+        + sound_links
+        + [
+          "St Kitts,skb-r1,Lo0,10.255.0.2/32",
+          "St Kitts,skb-r1,MGMT,dhcp",
+          "St Kitts,skb-r1,mgmt1,",
+        ]
+    )
+    write_records(sound_records)
+    expected = """
+      Documented links: 2
+        Main over North
+          anu-r1 xe-0 (Antigua) - skb-r1 xe-0 (St Kitts) on 10.20.0.0/31
+        Spare over South
+          anu-r1 xe-1 (Antigua) - skb-r1 xe-1 (St Kitts) on 10.20.0.4/30
+
+      Undocumented links: none
+
+      Faults: none
+
+      Stale records: none
+
+      Backups that can't be relied on: none
+
+      Islands with no documented way to Antigua: none
+
+      Breaks that cut islands off from Antigua: none
+
+      Ignored interfaces: 5
+        anu-r1 lo0 (Antigua)
+        anu-r1 mgmt0 (Antigua)
+        skb-r1 Lo0 (St Kitts)
+        skb-r1 MGMT (St Kitts)
+        skb-r1 mgmt1 (St Kitts)
+
+      """
+    expect run_command("--ignore 'lo0,mgmt*' in records")
+      == CommandResult { exit_code: 0, stdout: expected }
+  })
+}
+
+test "a fault whose name doesn't match is still reported" with scenarios {
+  with_tool(() => {
+    write_interfaces(
+      sound_links + [
+        "Antigua,anu-r1,lo0,10.255.0.1/32",
+        "Antigua,anu-r1,lo0.1,10.255.1.1/32",
+        "Antigua,anu-r1,vlan10,192.168.10.1/24",
+        "St Kitts,skb-r1,xe-2,10.20.0.9/30",
+      ]
+    )
+    write_records(sound_records)
+    expected = """
+      Documented links: 2
+        Main over North
+          anu-r1 xe-0 (Antigua) - skb-r1 xe-0 (St Kitts) on 10.20.0.0/31
+        Spare over South
+          anu-r1 xe-1 (Antigua) - skb-r1 xe-1 (St Kitts) on 10.20.0.4/30
+
+      Undocumented links: none
+
+      Faults: 3
+        not on a point-to-point subnet
+          anu-r1 lo0.1 (Antigua) 10.255.1.1/32
+        not on a point-to-point subnet
+          anu-r1 vlan10 (Antigua) 192.168.10.1/24
+        orphaned end on 10.20.0.8/30
+          skb-r1 xe-2 (St Kitts) 10.20.0.9/30
+
+      Stale records: none
+
+      Backups that can't be relied on: none
+
+      Islands with no documented way to Antigua: none
+
+      Breaks that cut islands off from Antigua: none
+
+      Ignored interfaces: 1
+        anu-r1 lo0 (Antigua)
+
+      """
+    expect run_command("--ignore 'v*10, LO0' in records")
+      == CommandResult { exit_code: 1, stdout: expected }
+  })
+}
+
+test "a link stays in the report, though its interfaces match" with scenarios {
+  with_tool(() => {
+    write_interfaces(
+      sound_links + [
+        "Antigua,anu-r1,mgmt0,10.30.0.0/31",
+        "Antigua,anu-r2,mgmt0,10.30.0.1/31",
+        "St Kitts,skb-r1,mgmt0,10.30.0.5/30",
+      ]
+    )
+    write_records(sound_records)
+    expected = """
+      Documented links: 2
+        Main over North
+          anu-r1 xe-0 (Antigua) - skb-r1 xe-0 (St Kitts) on 10.20.0.0/31
+        Spare over South
+          anu-r1 xe-1 (Antigua) - skb-r1 xe-1 (St Kitts) on 10.20.0.4/30
+
+      Undocumented links: 1
+        anu-r1 mgmt0 (Antigua) - anu-r2 mgmt0 (Antigua) on 10.30.0.0/31
+
+      Faults: none
+
+      Stale records: none
+
+      Backups that can't be relied on: none
+
+      Islands with no documented way to Antigua: none
+
+      Breaks that cut islands off from Antigua: none
+
+      Ignored interfaces: 1
+        skb-r1 mgmt0 (St Kitts)
+
+      """
+    expect run_command("--ignore 'mgmt*,xe-0' in records")
+      == CommandResult { exit_code: 1, stdout: expected }
+  })
+}
+
+test "an ignored end leaves an orphan, and its record is stale" with scenarios {
+  with_tool(() => {
+    write_interfaces(
+      sound_links + [
+        "Antigua,anu-r1,mgmt0,10.30.0.1/24",
+        "Antigua,anu-r2,ge-0,10.30.0.2/30",
+      ]
+    )
+    write_records(sound_records + ["Office,anu-r1,mgmt0,anu-r2,ge-0,,"])
+    expected = """
+      Documented links: 2
+        Main over North
+          anu-r1 xe-0 (Antigua) - skb-r1 xe-0 (St Kitts) on 10.20.0.0/31
+        Spare over South
+          anu-r1 xe-1 (Antigua) - skb-r1 xe-1 (St Kitts) on 10.20.0.4/30
+
+      Undocumented links: none
+
+      Faults: 1
+        orphaned end on 10.30.0.0/30
+          anu-r2 ge-0 (Antigua) 10.30.0.2/30
+
+      Stale records: 1
+        Office
+          anu-r1 mgmt0 is ignored
+          anu-r2 ge-0 is in a fault
+
+      Backups that can't be relied on: none
+
+      Islands with no documented way to Antigua: none
+
+      Breaks that cut islands off from Antigua: none
+
+      Ignored interfaces: 1
+        anu-r1 mgmt0 (Antigua)
+
+      """
+    expect run_command("--ignore mgmt0 in records")
+      == CommandResult { exit_code: 1, stdout: expected }
+  })
+}
+
+test "ignored rows still give the islands, their order and the spellings" with scenarios {
+  with_tool(() => {
+    write_interfaces(
+      ["Nevis,nev-r1,lo0,10.255.0.3/32", "ST KITTS,SKB-R1,lo0,10.255.0.2/32"] + sound_links
+    )
+    write_records(sound_records)
+    write_list(["North,Antigua,St Kitts", "South,Antigua,St Kitts", "Narrows,St Kitts,Nevis"])
+    expected = """
+      Documented links: 2
+        Main over North
+          anu-r1 xe-0 (Antigua) - SKB-R1 xe-0 (ST KITTS) on 10.20.0.0/31
+        Spare over South
+          anu-r1 xe-1 (Antigua) - SKB-R1 xe-1 (ST KITTS) on 10.20.0.4/30
+
+      Undocumented links: none
+
+      Faults: none
+
+      Stale records: none
+
+      Backups that can't be relied on: none
+
+      Islands with no documented way to ST KITTS: 1
+        Nevis is cut off already
+
+      Breaks that cut islands off from ST KITTS: none
+
+      Breaks that leave no cable to ST KITTS: 1
+        Narrows
+          isolates Nevis
+
+      Segments with no documented link: 1
+        Narrows
+
+      Ignored interfaces: 2
+        nev-r1 lo0 (Nevis)
+        SKB-R1 lo0 (ST KITTS)
+
+      """
+    expect run_command("--ignore lo0 --segments list in records")
+      == CommandResult { exit_code: 1, stdout: expected }
+  })
+}
+
+test "a name that matches nothing leaves the last section empty" with scenarios {
+  with_tool(() => {
+    write_interfaces(sound_links)
+    write_records(sound_records)
+    expected = """
+      Documented links: 2
+        Main over North
+          anu-r1 xe-0 (Antigua) - skb-r1 xe-0 (St Kitts) on 10.20.0.0/31
+        Spare over South
+          anu-r1 xe-1 (Antigua) - skb-r1 xe-1 (St Kitts) on 10.20.0.4/30
+
+      Undocumented links: none
+
+      Faults: none
+
+      Stale records: none
+
+      Backups that can't be relied on: none
+
+      Islands with no documented way to Antigua: none
+
+      Breaks that cut islands off from Antigua: none
+
+      Ignored interfaces: none
+
+      """
+    expect run_command("--ignore lo0 in records")
+      == CommandResult { exit_code: 0, stdout: expected }
+  })
+}
