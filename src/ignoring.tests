@@ -1,4 +1,7 @@
+import random
+import ./audit { Audit }
 import ./inventory { Inventory }
+import ./report
 
 // Each argument is an interface's name and its addresses. Each is on a device of its own.
 fn outcome(interfaces: [Str]) -> List<Text> {
@@ -60,4 +63,111 @@ test "an ignored /30 still takes in the ends of the /31s that it overlaps" {
 test "three ends on one /31 don't spoil its neighbor" {
   crowd: List<Str> = ["lo 10.0.0.2/31", "lo 10.0.0.3/31", "lo 10.0.0.3/31"]
   expect outcome(crowd + ["e0 10.0.0.0/31", "e0 10.0.0.1/31"]) == ["3-4", "ignored [0, 1, 2]"]
+}
+
+// The rest of these tests draw a file, and compare its report with that of one with rows deleted.
+data Row { device: Int, name: Text, host: Int, length: Int }
+
+const port_names: [Str] = ["e0", "lo0", "lo1", "mgmt0", "mgmt1"]
+const lengths: [Int] = [24, 30, 30, 31, 32, 99]
+
+fn Row.place(self) -> Text { "r{@device} {@name} (Nevis)" }
+fn Row.is_named(self) -> Bool { @name == "lo0" or @name.starts_with("mgmt") }
+
+fn Row.covers(self, host: Int) -> Bool {
+  (@length == 30 and @host / 4 == host / 4) or (@length == 31 and @host / 2 == host / 2)
+}
+
+fn draw_row(edit rng: random.Rng, host: Int, length: Int) -> Row {
+  Row { device: rng.below(4), name: port_names[rng.below(port_names.size)], host, length }
+}
+
+// Some good pairs, and some stray addresses among them. No row is repeated.
+fn draw(seed: u64) -> List<Row> {
+  var rng = random.new(seed), rows = List<Row>()
+  for block in 0..1 + rng.below(3) {
+    (first, length) = if rng.below(2) == 0 { (block * 4, 31) } else { (block * 4 + 1, 30) }
+    for host in first..first + 2 { rows.push(draw_row(edit rng, host, length)) }
+  }
+
+  for _ in 0..rng.below(5) {
+    (host, length) = (rng.below(12), lengths[rng.below(lengths.size)])
+    rows.push_unique(draw_row(edit rng, host, length))
+  }
+
+  rng.shuffle(edit rows)
+  rows
+}
+
+// The entries below three of the report's headings, each with its details.
+data Printed { links: List<Text>, faults: List<Text>, ignored: List<Text> }
+
+fn print_report(rows: [Row], ignore: Patterns?) -> Printed {
+  var file = "island,device,interface,address\n"
+  for row in rows {
+    file.add("Nevis,r{row.device},{row.name},10.0.0.{row.host}/{row.length}\n")
+  }
+
+  file.add("Nevis,last,e0,\n")  // A file with no interfaces left would be refused.
+  text = report.text(Audit.of(Inventory.parse(file), [], none, none, ignore))
+  Printed {
+    links: entries(text, "Undocumented links"),
+    faults: entries(text, "Faults"),
+    ignored: entries(text, "Ignored interfaces"),
+  }
+}
+
+fn entries(text: Str, heading: Str) -> List<Text> {
+  section = text.split_text("\n\n").first_where(each => each.starts_with(heading)) else return []
+  section.replace("\n    ", " | ").lines()[1..].map(line => "{line.trim()}")
+}
+
+fn print_ignoring(rows: [Row]) -> Printed { print_report(rows, Patterns.parse("lo0,mgmt*")) }
+
+// Whether a printed link has an address on a small subnet that has more than two of the rows.
+fn is_guess(link: Str, rows: [Row]) -> Bool {
+  ends = rows.filter(row => link.contains(row.place()) and row.length is 30 | 31)
+  rows.any(subnet => {
+    ends.any(end => subnet.covers(end.host)) and rows.count(row => subnet.covers(row.host)) > 2
+  })
+}
+
+fn expect_model(rows: [Row]) {
+  linked = print_report(rows, none).links.join("")
+  places = Set.of(rows.filter(row => row.is_named()).map(row => row.place())).keys()
+  ignored = places.filter(place => not linked.contains(place))
+  deleted = print_report(rows.filter(row => not ignored.has(row.place())), none)
+
+  found = print_ignoring(rows)
+  expect found.ignored == ignored
+  expect found.links == deleted.links.filter(link => not is_guess(link, rows))
+  expect found.faults.filter(fault => not fault.contains("counting ignored")) == deleted.faults
+  expect found.links.size + found.faults.size == deleted.links.size + deleted.faults.size
+}
+
+test "ignoring is like deleting the rows, but never pairs two of three ends" (seed: u64) {
+  expect_model(draw(seed))
+}
+
+test "each interface is printed once, and no link is lost" (seed: u64) {
+  rows = draw(seed)
+  found = print_ignoring(rows)
+  listed = (found.links + found.faults + found.ignored).join("\n")
+  for row in rows { expect listed.count(row.place()) == 1 }
+  for link in print_report(rows, none).links {
+    expect found.links.any(kept => kept.starts_with(link.cut_text(" on ").0))
+  }
+}
+
+test "the model holds of drawn files that gain a link, and of those that are denied one" {
+  var gained = 0, denied = 0
+  for seed in 0..1000 {
+    rows = draw(u64(seed))
+    expect_model(rows)
+    found = print_ignoring(rows)
+    gained += found.links.size - print_report(rows, none).links.size
+    denied += found.faults.count(fault => fault.contains("counting ignored"))
+  }
+
+  expect gained > 0 and denied > 0
 }
