@@ -57,7 +57,8 @@ Ignoring:
 - Two ends that are left of three or more are a fault for that reason only where they'd otherwise be a
   link on that subnet, or on a /31 or /127 inside it. If something else is wrong, the fault is just that.
 - A space before the last star counts, so `port *` matches "port 1", but not "port1" or "port".
-- A full-width comma or star in `--ignore` is a comma or a star.
+- A full-width comma or star in `--ignore` is a comma or a star. If the option is repeated, only the
+  last counts.
 - A file whose interfaces are all ignored still has islands, so it gets a report.
 
 Records:

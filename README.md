@@ -104,6 +104,31 @@ The second never affects the exit code. For the example, they are:
     Segments with no documented link: 1
       South
 
+## Ignoring loopbacks and LAN ports
+A loopback or a management port is a fault, since it has no far end. `--ignore` leaves them out by name:
+
+    out/cablelinks --ignore 'lo0,mgmt*' interfaces.csv records.csv
+
+The names have commas between, apply on every device, and are compared as other names are. One that
+ends in `*` matches each interface whose name begins with the rest. Any other star is an ordinary
+character. A name may match nothing, but an empty one or a lone `*` is refused.
+
+An interface that's in a link without the option stays in it, whatever its name. Any other that matches
+is ignored, even if its address is missing or unreadable. The report and the exit code are then as if
+its rows had been deleted, except that:
+
+- Its island is still an island, and can be the hub. The order of islands and the spelling of names
+  come from the whole file.
+- A record that names it is stale, with a line such as `anu-r1 lo0 is ignored`.
+- Three ends are still never guessed into a pair. Two that would be a link but for an ignored third
+  are a fault: `more than two ends on 10.20.0.24/30, counting ignored interfaces`. A run without the
+  option shows all three.
+- The report ends with one more section, which never affects the exit code:
+
+      Ignored interfaces: 2
+        anu-r1 lo0 (Antigua)
+        anu-r1 mgmt0 (Antigua)
+
 ## What's proved
 The proofs start from the files as they've been read, with the addresses as Go gives them and the
 names as they've been matched. They stop at the findings, before those are put into words. They

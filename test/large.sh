@@ -78,3 +78,24 @@ code=0
 test "$code" = 1
 grep -qx 'Faults: 1' out
 test "$(grep -c ' e0 (Nevis) 10.0.0.1/30$' out)" = 100000
+
+# Ignoring all but two of them doesn't make those a pair.
+printf 'Nevis,a,xe-0,10.0.0.1/30\nNevis,b,xe-0,10.0.0.2/30\n' >> crowded
+code=0
+"$PROGRAM" --ignore e0 crowded no_records > out || code=$?
+test "$code" = 1
+grep -qx '  more than two ends on 10.0.0.0/30, counting ignored interfaces' out
+grep -qx 'Ignored interfaces: 100000' out
+
+# The ring and its list again, with 50,000 LAN ports. Half of the links' ends match too.
+awk 'BEGIN {
+  print "\nIgnored interfaces: 50000" >> "expected"
+  for (port = 0; port < 50000; port++) {
+    printf "I%d,r%d,vlan%d,192.168.1.1/24\n", port % 1000, port % 1000, port >> "interfaces"
+    printf "  r%d vlan%d (I%d)\n", port % 1000, port, port % 1000 >> "expected"
+  }
+}'
+code=0
+"$PROGRAM" --ignore 'vlan*,a*' --segments segments interfaces records > out || code=$?
+test "$code" = 1
+cmp expected out
