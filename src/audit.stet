@@ -4,7 +4,7 @@ import ./breaks { Exposure }
 import ./cables { SegmentList }
 import ./ignoring
 import ./inventory { Interface, Inventory }
-import ./pairing { Fault }
+import ./pairing { Fault, Link }
 import ./patterns { Patterns }
 import ./reach
 import ./records { Record }
@@ -23,6 +23,13 @@ pub data Audit {
   ignored: Set<Size>?,  // if there are names to ignore
 }
 
+spec fn is_well_set(link: Link, interfaces: [Interface], ignored: Set<Size>?) -> Bool {
+  match ignored {
+    some(left_out) => ignoring.are_well_set_without(left_out, interfaces, link.a, link.b)
+    none => pairing.should_be_linked(interfaces, link.a, link.b)
+  }
+}
+
 // Whether the equipment has the link, and a record of it gives a route that avoids the segment.
 spec fn is_known_to_survive(
   routed: RoutedLink,
@@ -30,8 +37,9 @@ spec fn is_known_to_survive(
   equipment: Inventory,
   records: [Record],
   list: SegmentList?,
+  ignored: Set<Size>?,
 ) -> Bool {
-  pairing.should_be_linked(equipment.interfaces, routed.link.a, routed.link.b)
+  is_well_set(routed.link, equipment.interfaces, ignored)
     and routes.is_routed_by(routed, records, equipment, list)
     and reach.is_spared(routed.route, segment)
 }
@@ -72,16 +80,30 @@ pub fn Audit.of(
   // The findings leave out no interface and no link, so none can be hidden from `is_clean`.
   claim if succeeds {
     every at in 0..equipment.interfaces.size {
-      pairing.appearances(result.links.map(routed => routed.link), result.faults, at) == 1
+      pairing.appearances(result.links.map(routed => routed.link), result.faults, at)
+          + Int(result.ignored is some(left_out) and left_out.has(at))
+        == 1
     }
   }
 
+  claim if succeeds { (result.ignored is none) == (ignore is none) }
+
+  // Ignoring never takes a link out.
   claim if succeeds {
     every a in 0..equipment.interfaces.size {
       every b in 0..equipment.interfaces.size {
-        pairing.should_be_linked(equipment.interfaces, a, b)
-          == any routed in result.links { routed.link.a == a and routed.link.b == b }
+        if pairing.should_be_linked(equipment.interfaces, a, b) {
+          any routed in result.links { routed.link.a == a and routed.link.b == b }
+        }
       }
+    }
+  }
+
+  // No link is made up, or guessed from three ends, even if one of them is ignored.
+  claim if succeeds {
+    every routed in result.links {
+      is_well_set(routed.link, equipment.interfaces, result.ignored)
+        and pairing.has_no_third_end(routed.link, equipment.interfaces)
     }
   }
 
@@ -146,7 +168,7 @@ pub fn Audit.of(
             and any each in equipment.interfaces { group.has(each.island) } {
           any routed in result.links {
             breaks.leaves(routed, group, equipment.interfaces)
-              and is_known_to_survive(routed, segment, equipment, records, list)
+              and is_known_to_survive(routed, segment, equipment, records, list, result.ignored)
           }
         }
       }
@@ -197,18 +219,15 @@ pub proof fn list_never_makes_clean(
   records: [Record],
   list: SegmentList,
   hub_name: Text?,
+  ignore: Patterns?,
 ) {
   require routes.have_different_ends(records, equipment)
-  claim if Audit.of(equipment, records, list, hub_name) returns checked {
-    if Audit.of(equipment, records, none, hub_name) returns believed {
+  claim if Audit.of(equipment, records, list, hub_name, ignore) returns checked {
+    if Audit.of(equipment, records, none, hub_name, ignore) returns believed {
       believed.is_clean() or not checked.is_clean()
     }
   }
 
-  routes.list_only_removes_routes(
-    equipment,
-    pairing.pair(equipment.interfaces).links,
-    records,
-    list,
-  )
+  (paired, ignored) = ignoring.pair(equipment.interfaces, ignore)
+  routes.list_only_removes_routes(equipment, paired.links, records, list, ignored)
 }

@@ -38,7 +38,7 @@ pub spec fn share_no_interface(links: [Link]) -> Bool {
 }
 
 // Whether the link has a subnet, and no other interface has an address in any that it has.
-spec fn has_no_third_end(link: Link, interfaces: [Interface]) -> Bool {
+pub spec fn has_no_third_end(link: Link, interfaces: [Interface]) -> Bool {
   link.subnets.size > 0 and every subnet in link.subnets {
     every at, interface in interfaces {
       every address in interface.addresses {
@@ -57,20 +57,20 @@ spec fn has_matching_masks(link: Link) -> Bool {
 
 // Whether each of the link's subnets has an address that each of its two interfaces really has, and
 // the mask that they both have.
-spec fn is_on_its_interfaces(link: Link, interfaces: [Interface]) -> Bool {
+pub spec fn is_on_its_interfaces(link: Link, interfaces: [Interface]) -> Bool {
   link.a < link.b < interfaces.size and every subnet in link.subnets {
     has_address_on(interfaces[link.a], subnet) and has_address_on(interfaces[link.b], subnet)
   }
 }
 
 spec fn has_address_on(interface: Interface, subnet: Subnet) -> Bool {
-  any address in interface.addresses {
+  subnets.is_point_to_point(subnet.prefix) and any address in interface.addresses {
     subnets.holds(subnet.prefix, address) and address.host_bits == subnet.prefix.host_bits
   }
 }
 
 // Every address of every interface, in order.
-spec fn all_ends(interfaces: [Interface]) -> [End] {
+pub spec fn all_ends(interfaces: [Interface]) -> [End] {
   last = interfaces.last() else return []
   at = Size.of(interfaces.size - 1) else return []
   all_ends(interfaces[..at])
@@ -78,7 +78,7 @@ spec fn all_ends(interfaces: [Interface]) -> [End] {
 }
 
 // Whether these are one end of `a` and one of `b`, set as they should be, and no more.
-spec fn are_just_the_pair(ends: [End], a: Int, b: Int) -> Bool {
+pub spec fn are_just_the_pair(ends: [End], a: Int, b: Int) -> Bool {
   ends is [first, second]
     and first.interface == a
     and second.interface == b
@@ -87,7 +87,7 @@ spec fn are_just_the_pair(ends: [End], a: Int, b: Int) -> Bool {
 
 // Whether `a` has a point-to-point mask, and every point-to-point subnet that has an address of `a`
 // or `b`, whoever's mask defines it, has just those two ends.
-spec fn face_each_other(ends: [End], a: Int, b: Int) -> Bool {
+pub spec fn face_each_other(ends: [End], a: Int, b: Int) -> Bool {
   (any end in ends {
     end.interface == a and subnets.is_point_to_point(end.address)
   })
@@ -102,7 +102,7 @@ spec fn face_each_other(ends: [End], a: Int, b: Int) -> Bool {
     }
 }
 
-spec fn is_readable(interfaces: [Interface], at: Int) -> Bool {
+pub spec fn is_readable(interfaces: [Interface], at: Int) -> Bool {
   0 <= at < interfaces.size and interfaces[at].unreadable.is_empty()
 }
 
@@ -199,7 +199,7 @@ fn judge(members: [Size], interfaces: [Interface], own_subnets: [Subnet]) -> Ver
   :fault([:several_far_ends])
 }
 
-spec fn has_every_address(ends: [End], interfaces: [Interface]) -> Bool {
+pub spec fn has_every_address(ends: [End], interfaces: [Interface]) -> Bool {
   every at, interface in interfaces {
     every address in interface.addresses {
       any end in ends { end.interface == at and end.address == address }

@@ -182,8 +182,8 @@ fn use_of(
   ignored: Set<Size>,
 ) -> Use {
   at = equipment.find(terminal.device, terminal.interface) else return :missing
-  if ignored.has(at) { return :ignored }
-  link = links[link_at.get(at) else return :in_fault]
+  position = link_at.get(at) else return if ignored.has(at) { :ignored } else { :in_fault }
+  link = links[position]
   :linked_to(if link.a == at { link.b } else { link.a })
 }
 
@@ -213,10 +213,11 @@ pub proof fn list_only_removes_routes(
   links: [Link],
   all_records: [Record],
   list: SegmentList,
+  ignored: Set<Size>,
 ) {
   require pairing.share_no_interface(links), have_different_ends(all_records, equipment)
-  claim if compare(equipment, links, all_records, list) returns checked {
-    if compare(equipment, links, all_records, none) returns believed {
+  claim if compare(equipment, links, all_records, list, ignored) returns checked {
+    if compare(equipment, links, all_records, none, ignored) returns believed {
       if checked.links.all(routed => routed.route is :over(_))
           and checked.standings.all(standing => standing is :live(_, _)) {
         checked.links == believed.links and checked.standings == believed.standings

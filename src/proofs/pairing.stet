@@ -11,7 +11,7 @@ spec fn are_subnets_of(all_subnets: [Subnet], ends: [End]) -> Bool {
   }
 }
 
-spec fn is_subnet_of(subnet: Subnet, ends: [End]) -> Bool {
+pub spec fn is_subnet_of(subnet: Subnet, ends: [End]) -> Bool {
   subnets.is_complete(subnet, ends)
     and subnets.is_point_to_point(subnet.prefix)
     and any end in ends { end.address == subnet.prefix }
