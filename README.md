@@ -134,13 +134,16 @@ The proofs start from the files as they've been read, with the addresses as Go g
 names as they've been matched. They stop at the findings, before those are put into words. They
 cover runs that finish, and don't rule out a crash: indexes are checked as the program runs.
 
-- Every interface is in exactly one link or one fault.
-- Two interfaces are a link exactly when they're correctly set. That means that they're on different
-  devices, all their addresses could be read, they share a small subnet, and every small subnet that
-  either is in has just one address of each: different, not reserved, and with the same mask. So
-  three ends are never a pair, and good ends are never a fault.
+- Every interface appears exactly once: in a link, in a fault, or among the ignored interfaces.
+- Without `--ignore`, two interfaces are a link exactly when they're correctly set. That means that
+  they're on different devices, all their addresses could be read, they share a small subnet, and
+  every small subnet that either is in has just one address of each: different, not reserved, and with
+  the same mask. So three ends are never a pair, and good ends are never a fault.
+- Ignoring never takes a link out. The ends of one that it adds are correctly set, leaving out the
+  ignored addresses. An interface is ignored exactly when its name was found to match, and it's in no
+  link without the option.
 - Both of a link's interfaces really have an address in each subnet that it's reported on, with that
-  subnet's mask, and no third interface has one.
+  subnet's mask, and no third interface has one, not even one that's ignored.
 - A link gets its route only from a record that names both of its ends. The route is unknown exactly
   when there's no such record, the link joins two islands and its record has no segments, or there's
   a list and the record has segments that aren't listed, don't join the link's islands or are stray.
@@ -171,7 +174,10 @@ cover runs that finish, and don't rule out a crash: indexes are checked as the p
 - Looking up a segment in the list, which of the three reasons a record is given, which segments have
   no documented link, the order of the last two sections, and that a list never makes a reported
   backup pass. These are tried on generated networks, and compared with a plain model.
-- That repeating a header changes neither the report nor the exit code.
+- Which names `--ignore` matches or refuses, and that the rest of the report is as if the ignored rows
+  had been deleted. On generated files, the links and faults are compared with those of a file that
+  does have them deleted.
+ changes neither the report nor the exit code.
 - Refusing stand-ins such as "TBD", and finding the addresses in a cell that can't be read whole, even
   those that are padded with zeros.
 - That the small subnets are the /30, /31, /126 and /127, which the proofs take as a definition.
@@ -184,6 +190,7 @@ cover runs that finish, and don't rule out a crash: indexes are checked as the p
   lists only the islands that it makes worse off, that a sound network does exit with 0, and the
   other exit codes.
 - Size: test/large.sh runs 100,000 interfaces on 1,000 segments in a few seconds, with a list and
-  without, and a mesh of 100 islands whose 1,000 links are all backups for each other. The time for
-  breaks and for ways grows with the number of segments times the total length of the routes, and the
-  time for isolated islands with the square of the number of listed segments.
+  without, and with 50,000 more to ignore. It also runs a mesh of 100 islands whose 1,000 links are all
+  backups for each other. The time for breaks and for ways grows with the number of segments times the
+  total length of the routes, and the time for isolated islands with the square of the number of listed
+  segments.
