@@ -130,54 +130,72 @@ its rows had been deleted, except that:
         anu-r1 mgmt0 (Antigua)
 
 ## What's proved
-The proofs start from the files as they've been read, with the addresses as Go gives them and the
-names as they've been matched. They stop at the findings, before those are put into words. They
-cover runs that finish, and don't rule out a crash: indexes are checked as the program runs.
+The proofs cover the steps that work out the findings. Reading the files, matching names, passing the
+options and results from step to step, and printing the report are only tested. The proofs cover runs
+that finish, and don't rule out a crash.
 
+They also take the files at their word. With no list of segments, a misspelled segment counts as another
+one, so it can hide a shared cable even in a run that exits with 0.
+
+Links:
 - Every interface appears exactly once: in a link, in a fault, or among the ignored interfaces.
-- Without `--ignore`, two interfaces are a link exactly when they're correctly set. That means that
-  they're on different devices, all their addresses could be read, they share a small subnet, and
-  every small subnet that either is in has just one address of each: different, not reserved, and with
-  the same mask. So three ends are never a pair, and good ends are never a fault.
-- Ignoring never takes a link out. The ends of one that it adds are correctly set, leaving out the
-  ignored addresses. An interface is ignored exactly when its name was found to match, and it's in no
-  link without the option.
-- Both of a link's interfaces really have an address in each subnet that it's reported on, with that
-  subnet's mask, and no third interface has one, not even one that's ignored.
-- A link gets its route only from a record that names both of its ends. The route is unknown exactly
-  when there's no such record, the link joins two islands and its record has no segments, or there's
-  a list and the record has segments that aren't listed, don't join the link's islands or are stray.
-  A record is stale exactly when no link has its two ends.
+- Without `--ignore`, two interfaces are a link exactly when they're *correctly set*:
+  - They're on different devices, all their addresses could be read, and they share a small subnet.
+  - Each small subnet that either is in has just two addresses, one from each of them. The two are
+    different, aren't reserved, and have the same mask.
+- In each subnet that a link is reported on, both ends have an address with that subnet's mask. No
+  third interface has an address there, not even an ignored one. Recognizing a mistyped address as a
+  third end is only tested.
+
+Ignoring:
+- Ignoring never takes a link out. If it adds a link, that link's ends are correctly set once the
+  ignored addresses are left out.
+- An interface is ignored exactly when its name matches and it's in no link without the option. Which
+  names match is only tested.
+
+Routes:
+- A link gets its route only from a record that names both of its ends.
+- A link's route is unknown in just three cases: it has no such record; it joins two islands and its
+  record has no segments; or its record fails one of the three checks against the list of segments.
 - So with a list, a link is documented, or trusted to survive a break, only if all of its segments are
   listed and they join its two islands.
-- An island is called isolated by a segment exactly when the list joins it to the hub with that
-  segment, and not without it. No junction is named.
-- If there's something to mend without a list, there still is with one. That relies on no two records
-  having the same ends, and refusing those is only tested.
-- Every backup is compared with every link that it protects, and each segment that they share is
-  found. No other segment is called shared. If they share none, it passes only if both links were
-  found on the equipment, with known routes.
+- A record is stale exactly when no link has its two ends.
+
+Backups:
+- Every segment that a backup shares with a link that it protects is found, and no other is called
+  shared.
+- A backup passes only if it shares no segment with the protected link, both links are on the
+  equipment, and both routes are known.
 - A backup for a link between two islands passes only if, whichever one of that link's segments
-  breaks, a way through the backup survives.
-- For any segment, each island in a group away from the hub is named as cut off, by that break or
-  already, if the segment carries every link that leaves the group. It's named as cut off or in doubt
-  unless one of those links is recorded as avoiding the segment. An island that such links join to
-  the hub isn't named for that break, and one that may still reach it isn't called cut off.
+  breaks, a way through the backup survives. For a link within one island, nothing checks that the
+  backup could carry its traffic.
+
+Breaks, for the islands of the interfaces file:
+- If a break leaves an island no path of links to the hub, the island is named as cut off, either by
+  that break or already.
+- If every path that's left uses an undocumented link, the island is named as at risk, and not as cut
+  off.
+- If a path of documented links is left, the island isn't named for that break.
+- An island is called isolated by a segment exactly when the list joins it to the hub with that
+  segment, and not without it. No junction is called isolated.
+
+The exit code:
 - A run that reads the files exits with 0 only if there's no fault, undocumented link or stale
-  record, every backup passes, and after any one break every island still reaches the hub, over links
-  that the equipment has and whose routes are recorded.
+  record, every backup passes, and after any one break every island still reaches the hub over
+  documented links. An ignored interface isn't a fault, however it's set.
+- Giving a list never turns exit code 1 into 0. That relies on no two records having the same ends, and
+  refusing those is only tested.
 
 ## What's only tested
 - Reading the files, the Go code, and matching names, which includes looking up the interfaces that a
-  record names. Every space and invisible character in Unicode is tried in a name. With no list of
-  the real segments, one that's misspelled is taken for another, and can hide a shared cable.
+  record names. Every space and invisible character in Unicode is tried in a name.
 - Looking up a segment in the list, which of the three reasons a record is given, which segments have
   no documented link, the order of the last two sections, and that a list never makes a reported
   backup pass. These are tried on generated networks, and compared with a plain model.
 - Which names `--ignore` matches or refuses, and that the rest of the report is as if the ignored rows
   had been deleted. On generated files, the links and faults are compared with those of a file that
   does have them deleted.
- changes neither the report nor the exit code.
+- That repeating a header changes neither the report nor the exit code.
 - Refusing stand-ins such as "TBD", and finding the addresses in a cell that can't be read whole, even
   those that are padded with zeros.
 - That the small subnets are the /30, /31, /126 and /127, which the proofs take as a definition.
