@@ -1462,3 +1462,50 @@ test "a name that matches nothing leaves the last section empty" with scenarios 
       == CommandResult { exit_code: 0, stdout: expected }
   })
 }
+
+test "an unknown route within one island doesn't pass as land" with scenarios {
+  with_tool(() => {
+    write_interfaces([
+      "Antigua,anu-r1,xe-0,10.20.0.0/31",
+      "St Kitts,skb-r1,xe-0,10.20.0.1/31",
+      "Antigua,anu-r1,xe-1,10.20.0.5/30",
+      "St Kitts,skb-r1,xe-1,10.20.0.6/30",
+      "Antigua,anu-r1,ge-0,10.21.0.0/31",
+      "Antigua,anu-r2,ge-0,10.21.0.1/31",
+      "Antigua,anu-r1,ge-1,10.21.0.2/31",
+      "Antigua,anu-r2,ge-1,10.21.0.3/31",
+    ])
+    write_records([
+      "Main,anu-r1,xe-0,skb-r1,xe-0,North,",
+      "Spare,anu-r1,xe-1,skb-r1,xe-1,South,Main",
+      "Coast,anu-r1,ge-0,anu-r2,ge-0,Festoon,",
+      "Coast 2,anu-r1,ge-1,anu-r2,ge-1,,Coast",
+    ])
+    expected = """
+      Documented links: 3
+        Main over North
+          anu-r1 xe-0 (Antigua) - skb-r1 xe-0 (St Kitts) on 10.20.0.0/31
+        Spare over South
+          anu-r1 xe-1 (Antigua) - skb-r1 xe-1 (St Kitts) on 10.20.0.4/30
+        Coast over Festoon
+          anu-r1 ge-0 (Antigua) - anu-r2 ge-0 (Antigua) on 10.21.0.0/31
+
+      Undocumented links: 1
+        anu-r1 ge-1 (Antigua) - anu-r2 ge-1 (Antigua) on 10.21.0.2/31
+          its record, Coast 2, has no segments, and doesn't say "land"
+
+      Faults: none
+
+      Stale records: none
+
+      Backups that can't be relied on: 1
+        Coast 2, for Coast: the route of Coast 2 is unknown
+
+      Islands with no documented way to Antigua: none
+
+      Breaks that cut islands off from Antigua: none
+
+      """
+    expect run_command("in records") == CommandResult { exit_code: 1, stdout: expected }
+  })
+}
