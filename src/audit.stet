@@ -44,6 +44,16 @@ spec fn is_known_to_survive(
     and reach.is_spared(routed.route, segment)
 }
 
+// Whether a record of the link names a segment, or says that it's on land within one island.
+spec fn has_written_route(link: Link, equipment: Inventory, records: [Record]) -> Bool {
+  a = reach.island_of(link.a, equipment.interfaces)
+  b = reach.island_of(link.b, equipment.interfaces)
+  any record in records {
+    routes.describes(record, link, equipment)
+      and (record.segments.size > 0 or (record.says_land and a == b))
+  }
+}
+
 // Whether the link's route, if it has one, is over land or else over listed segments that join its
 // islands.
 spec fn is_carried(routed: RoutedLink, list: SegmentList, interfaces: [Interface]) -> Bool {
@@ -126,6 +136,13 @@ pub fn Audit.of(
         result.exposure.names_every_cut(segment, equipment.interfaces, result.links)
           and result.exposure.names_every_doubt(segment, equipment.interfaces, result.links)
       }
+  }
+
+  // No link is called documented on the strength of an empty cell.
+  claim if succeeds {
+    every routed in result.links {
+      routed.route is :unknown or has_written_route(routed.link, equipment, records)
+    }
   }
 
   // With a list, no link has a route that couldn't carry it.

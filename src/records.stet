@@ -12,6 +12,7 @@ pub data Record {
   a: Terminal,
   b: Terminal,
   segments: List<Text>,  // A segment has the same spelling in every record.
+  says_land: Bool,       // whether the segments cell names `land`
   protects: List<Size>,  // the positions of the records that this one is a backup for
 }
 
@@ -40,13 +41,14 @@ pub fn parse(text: Str) -> List<Record> {
     first_line = line_by_ends.get_or_insert(ends, row.line)
     if first_line != row.line { fail row.invalid("line {first_line} has the same two ends") }
 
-    var segments = Set<Text>(), protects = Set<Size>()
+    var segments = Set<Text>(), says_land = false, protects = Set<Size>()
     for name in listed(row.cell("segments")) {
       if is_stand_in(name) {
         advice = "If a route isn't fully known, leave its cell empty"
         fail row.invalid("\"{name}\" isn't a segment. {advice}")
       }
 
+      if is_land(name) { says_land = true }
       segments.add(segment_names.spelling(name))
     }
 
@@ -57,7 +59,14 @@ pub fn parse(text: Str) -> List<Record> {
     }
 
     name = row.cell("link")
-    records.push(Record { name, a, b, segments: segments.keys(), protects: protects.keys() })
+    records.push(Record {
+      name,
+      a,
+      b,
+      segments: segments.keys(),
+      says_land,
+      protects: protects.keys(),
+    })
   }
 
   records
@@ -75,6 +84,8 @@ fn positions_by_name(rows: [Row]) -> Map<Text, Size> {
 
   positions
 }
+
+pub fn is_land(name: Str) -> Bool { names.key(name) == "land" }
 
 // These are written as keys, with no full stops and no punctuation at either end.
 const stand_in_words: [Str] = [

@@ -13,6 +13,7 @@ test "a record has its segments, in one spelling, and the links that it protects
     a: Terminal { device: "a", interface: "e1" },
     b: Terminal { device: "b", interface: "e1" },
     segments: ["North 1", "S2"],
+    says_land: false,
     protects: [1, 2],
   }
 

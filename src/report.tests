@@ -183,10 +183,12 @@ type Isle = Int where 0 <= it <= 6
 type Paper = right | stale | lost
 
 // A link and its record. It's a backup for every other link that has a record.
-data Leg { a: Isle, b: Isle, segments: Segments, paper: Paper }
+data Leg { a: Isle, b: Isle, segments: Segments, says_land: Bool, paper: Paper }
 type Legs = List<Leg> where 1 <= it.size <= 10
 
-fn Leg.is_documented(self) -> Bool { @paper is :right and (@a == @b or @segments.size > 0) }
+fn Leg.is_documented(self) -> Bool {
+  @paper is :right and (@segments.size > 0 or (@says_land and @a == @b))
+}
 
 // The model: every way from the last visited island to the goal, as the positions of its legs.
 fn all_ways(legs: [Leg], visited: [Isle], goal: Isle) -> List<List<Size>> {
@@ -239,7 +241,8 @@ fn expect_model_reasons(legs: [Leg]) {
     others = recorded.filter(at => at != spare)
     port = if legs[spare].paper is :stale { "e9" } else { "e0" }
     protects = others.map(at => "leg {at}").join(";")
-    route = named(legs[spare].segments)
+    land = if legs[spare].says_land { "; land" } else { "" }
+    route = named(legs[spare].segments) + land
     drawings.push("leg {spare},b{spare},{port},a{spare},e0,\"{route}\",{protects}")
     for main in others {
       reason = model_reason(legs, spare, main) else continue
@@ -262,9 +265,50 @@ test "backups match the model in a mesh whose links are nearly all documented" (
       a: rng.below(7),
       b: rng.below(7),
       segments: List.filled_by(1 + rng.below(2), _ => Few(rng.below(4))),
+      says_land: rng.below(4) == 0,
       paper: if rng.below(12) == 0 { :lost } else { :right },
     })
   }
 
   expect_model_reasons(legs)
+}
+
+// One of the names in a record's segments cell.
+type Word = land | land_in_capitals | land_in_disguise | blank | north | land_end
+type Words = List<Word> where it.size <= 3
+
+table written(word: Word) -> Str {
+  :land             => "land"
+  :land_in_capitals => " LAND "
+  :land_in_disguise => "ｌa\u{200b}nd"
+  :blank            => "\u{200b}"
+  :north            => "north"
+  :land_end         => "land end"
+}
+
+test "a link is documented exactly when it names a segment, or land within one island" (
+  words: Words,
+) {
+  far_island = each("nevis", "saba")
+  cell = words.map(word => "{written(word)}").join(";")
+  printed = print_report(
+    ["nevis,a,e0,10.0.0.0/31", "{far_island},b,e0,10.0.0.1/31"],
+    ["main,a,e0,b,e0,{cell},"],
+    "nevis",
+  )
+
+  segments = Set.of(words).keys().filter(word => word is :north | :land_end)
+  ends = "a e0 (nevis) - b e0 ({far_island}) on 10.0.0.0/31"
+  expected: List<Text> = if segments != [] {
+    ["  main over {segments.map(word => "{written(word)}").join(", ")}", "    {ends}"]
+  } else if far_island != "nevis" {
+    ["  {ends}", "    its record, main, has no segments"]
+  } else if words.all(word => word is :blank) {
+    ["  {ends}", "    its record, main, has no segments, and doesn't say \"land\""]
+  } else {
+    ["  main over land", "    {ends}"]
+  }
+
+  expect printed.links == expected
+  expect not printed.breaks.has("  land")
 }

@@ -55,7 +55,8 @@ pub spec fn is_recorded(
   list: SegmentList?,
 ) -> Bool {
   interfaces = equipment.interfaces
-  is_on_land = link.a < interfaces.size
+  is_on_land = record.says_land
+    and link.a < interfaces.size
     and link.b < interfaces.size
     and interfaces[link.a].island == interfaces[link.b].island
   is_known =

@@ -13,7 +13,7 @@ const island_count = 4
 data Cable { a: Int, b: Int }
 
 // A link and its record. It's a backup for the link before it, if `is_backup`.
-data Leg { a: Int, b: Int, route: List<Int>, is_stale: Bool, is_backup: Bool }
+data Leg { a: Int, b: Int, route: List<Int>, says_land: Bool, is_stale: Bool, is_backup: Bool }
 data Network { cables: List<Cable>, legs: List<Leg> }
 
 // Routes that were drawn freely would seldom be right, so each is a walk, and a few are then
@@ -34,7 +34,14 @@ fn draw_leg(edit rng: random.Rng, listed: [Cable], start: Int) -> Leg {
   rng.shuffle(edit route)
   if rng.below(10) == 0 { _ = route.pop() }
   while rng.below(6) == 0 { _ = route.push_unique(rng.below(listed.size + 2)) }
-  Leg { a: start, b: goal, route, is_stale: rng.below(20) == 0, is_backup: rng.below(2) == 0 }
+  Leg {
+    a: start,
+    b: goal,
+    route,
+    says_land: rng.below(2) == 0,
+    is_stale: rng.below(20) == 0,
+    is_backup: rng.below(2) == 0,
+  }
 }
 
 fn draw(seed: u64) -> Network {
@@ -60,7 +67,9 @@ fn Network.audit(self, has_list: Bool) -> Audit {
     settings.add("Isle {leg.a},a{at},e0,10.0.{at}.0/31\nIsle {leg.b},b{at},e0,10.0.{at}.1/31\n")
     port = if leg.is_stale { "e9" } else { "e0" }
     protects = if leg.is_backup and at > 0 { "Leg {at - 1}" } else { "" }
-    drawings.add("Leg {at},b{at},{port},a{at},e0,\"{named("East", leg.route)}\",{protects}\n")
+    land = if leg.says_land { "Land; " } else { "" }
+    route = "{land}{named("East", leg.route)}"
+    drawings.add("Leg {at},b{at},{port},a{at},e0,\"{route}\",{protects}\n")
   }
 
   list: SegmentList? = if has_list { SegmentList.parse(rows) } else { none }
@@ -89,6 +98,10 @@ fn Network.joined(self, start: Int, numbers: [Int]) -> Set<Int> {
 
 fn Network.reason(self, leg: Leg) -> Text? {
   if leg.route.is_empty() and leg.a != leg.b { return "has no segments" }
+  if leg.route.is_empty() and not leg.says_land {
+    return "has no segments, and doesn't say \"land\""
+  }
+
   unlisted = leg.route.filter(at => at >= @cables.size)
   if unlisted != [] {
     return "names segments that aren't listed: {named("East", unlisted)}"
