@@ -25,6 +25,7 @@
 10. An island is called isolated by a segment exactly when the list joins it to the hub with that
     segment, and not without it.
 11. Ignoring never takes a link out of the report.
+12. A link is documented only if its record names a segment, or says `land` within one island.
 
 ## Other rules
 Pairing:
@@ -64,8 +65,8 @@ Ignoring:
 Records:
 - A record matches the link between its two interfaces, in either order. Otherwise it's stale, and
   connects no islands.
-- A link is undocumented if it has no record, or joins two islands and its record has no segments.
-  One within an island whose record has no segments runs over land, and survives every break.
+- `land` is compared as a name, so "LAND" is land, but "(land)" and "over land" are segments. A link,
+  an island or a junction may be named Land.
 - With no list, any segment name but a stand-in is believed, so a backup over "East1" or "ask Marie"
   can pass as protection for a link over "East 1".
 - With a list, a link is also undocumented if its record has segments that aren't listed, that don't
@@ -101,6 +102,6 @@ Refused, with exit code 2:
 - A stand-in for a segment: a name with a question mark, one with no letter or digit, or a word such
   as "TBD", "unknown", "none" or "NA". src/records.stet lists the words.
 - In the list: a stand-in in any column, even for an end that's an island of the interfaces file, a
-  separator in a segment's name, or a segment that's listed again with other ends. An end's name may
-  have a separator.
+  separator in a segment's name, a segment named `land`, or one that's listed again with other ends.
+  An end's name may have a separator.
 - A `protects` that names no record, or its own. A `--hub` that no interface is on.

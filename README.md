@@ -51,11 +51,15 @@ mistyping is guessed at: 10.0.0.6x or 10.0.06 is a fault of its own, and isn't s
 **Records** has a row for each link on the drawings. `segments` lists all that carry it, and
 `protects` lists the links that it's a backup for, each with semicolons between the names. If a route
 isn't fully known, leave `segments` empty. The usual stand-ins, such as "TBD", "unknown" and "?", are
-refused, but any other word there is taken as a segment's name.
+refused, but any other word there except `land` is taken as a segment's name.
 
     link,a_device,a_interface,b_device,b_interface,segments,protects
     ANU-MNI,anu-r1,xe-2,mni-r1,xe-0,East 1; Montserrat spur,
     PTP-MNI,ptp-r1,xe-2,mni-r1,xe-1,East 2; Montserrat spur,ANU-MNI
+
+Write `land` for a link within one island that no segment carries. It survives every break. With an
+empty cell, such a link is undocumented like any other, and its route is unknown. `land` is never a
+segment, so `land; North` is just `North`, and between two islands `land` alone documents nothing.
 
 A backup may be one hop of a longer *way*. A way leads from one of the protected link's islands to the
 other, over documented links alone, includes the backup, and visits no island twice. A backup is
@@ -78,7 +82,7 @@ unit. Segments meet where they have an end in common, and run both ways. This is
     South,Guadeloupe,Dominica
 
 A segment may be listed again with the same ends, but not with others. Empty names and stand-ins are
-refused, and so is a separator, such as a semicolon, in a segment's name.
+refused, and so is a segment that's named `land`, or has a separator, such as a semicolon, in its name.
 
 A link is then undocumented, and its route unknown, if its record:
 
@@ -155,8 +159,11 @@ Ignoring:
 
 Routes:
 - A link gets its route only from a record that names both of its ends.
-- A link's route is unknown in just three cases: it has no such record; it joins two islands and its
-  record has no segments; or its record fails one of the three checks against the list of segments.
+- A link is documented only if its record names a segment, or says `land` within one island. Telling
+  `land` from a segment's name is only tested.
+- A link's route is unknown in just three cases: it has no such record; its record has no segments, and
+  isn't one of `land` within one island; or its record fails one of the three checks against the list
+  of segments.
 - So with a list, a link is documented, or trusted to survive a break, only if all of its segments are
   listed and they join its two islands.
 - A record is stale exactly when no link has its two ends.

@@ -27,6 +27,10 @@ pub fn SegmentList.parse(text: Str) -> SegmentList {
       fail row.invalid("\"{name}\" has a separator, so no record could name it")
     }
 
+    if records.is_land(name) {
+      fail row.invalid("\"{name}\" means a route over land, so no segment can have that name")
+    }
+
     a = names.key(real_name(row, "a_end"))
     b = names.key(real_name(row, "b_end"))
     at = positions.get_or_insert(names.key(name), segments.size)

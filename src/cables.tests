@@ -35,6 +35,12 @@ test "a separator is refused in a segment's name, but not in an end's" {
   expect parse_rows(["East 1/2,\"{name}\",\"{name}\""]).segments.size == 1
 }
 
+test "land is refused as a segment's name, but not as an end's or a part of one" {
+  name = each("land", " LAND", "ｌa\u{200b}nd")
+  expect parse_rows(["East,Nevis,Saba", "{name},Nevis,Nevis"]) fails sheet.Invalid { line: 3, .. }
+  expect parse_rows(["Land End,{name},{name}"]).segments.size == 1
+}
+
 fn mismatch_of(route: Str, start: Str, goal: Str) -> Mismatch? {
   list = parse_rows([
     "East,Nevis,BU",

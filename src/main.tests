@@ -129,7 +129,7 @@ test "a patch within one island is no backup for a link between two" with scenar
     write_records([
       "Main,anu,e0,nev,e0,East,",
       "Other,anu,e1,nev,e1,West,",
-      "Patch,anu,e2,anu2,e0,,Main",
+      "Patch,anu,e2,anu2,e0,land,Main",
     ])
     expected = """
       Documented links: 3
@@ -445,7 +445,7 @@ test "an island that's cut off already isn't all well, even if its records are r
       "Saba,sab,e0,10.0.0.2/31",
       "Saba,sab2,e0,10.0.0.3/31",
     ])
-    write_records(["one,nev,e0,nev2,e0,,", "two,sab,e0,sab2,e0,,"])
+    write_records(["one,nev,e0,nev2,e0,land,", "two,sab,e0,sab2,e0,land,"])
     expect_only_finding("  Saba is cut off already\n")
   })
 }
@@ -474,10 +474,10 @@ test "an empty export isn't called a healthy network" with scenarios {
   })
 }
 
-test "a link within an island needs no segment" with scenarios {
+test "a link within an island needs no segment if it says land" with scenarios {
   with_tool(() => {
     write_interfaces(["Nevis,nev,e0,10.0.0.0/31", "Nevis,nev2,e0,10.0.0.1/31"])
-    write_records(["patch,nev,e0,nev2,e0,,"])
+    write_records(["patch,nev,e0,nev2,e0,land,"])
     result = run_command("in records")
     expect result.exit_code == 0 and result.stdout.contains("  patch over land\n")
   })
@@ -746,7 +746,7 @@ test "the last two sections spell segments as the list does, and islands as toda
 test "a list with only a header leaves a link over land documented" with scenarios {
   with_tool(() => {
     write_interfaces(["Nevis,nev,e0,10.0.0.0/31", "Nevis,nev2,e0,10.0.0.1/31"])
-    write_records(["patch,nev,e0,nev2,e0,,"])
+    write_records(["patch,nev,e0,nev2,e0,land,"])
     write_list([])
     more = "\nBreaks that leave no cable to Nevis: none\n\nSegments with no documented link: none\n"
     expected = run_command("in records").stdout + more
@@ -875,7 +875,7 @@ test "a branch, a festoon and a spare cable are nothing to mend" with scenarios 
     write_records([
       "Main,anu-r1,e0,ptp-r1,e0,East 2; Montserrat spur; East 1,",
       "Spare,ptp-r1,e1,anu-r1,e1,West,Main",
-      "Patch,anu-r1,e2,anu-r2,e2,,",
+      "Patch,anu-r1,e2,anu-r2,e2,land,",
       "Coast,ptp-r2,e3,ptp-r1,e3,Festoon,",
     ])
     list = """
@@ -1507,5 +1507,185 @@ test "an unknown route within one island doesn't pass as land" with scenarios {
 
       """
     expect run_command("in records") == CommandResult { exit_code: 1, stdout: expected }
+  })
+}
+
+test "land is never a segment, and is a route only within one island" with scenarios {
+  with_tool(() => {
+    write_interfaces([
+      "Antigua,anu-r1,xe-0,10.20.0.0/31",
+      "St Kitts,skb-r1,xe-0,10.20.0.1/31",
+      "Antigua,anu-r1,xe-1,10.20.0.5/30",
+      "St Kitts,skb-r1,xe-1,10.20.0.6/30",
+      "Antigua,anu-r1,ge-0,10.21.0.0/31",
+      "Antigua,anu-r2,ge-0,10.21.0.1/31",
+      "Antigua,anu-r1,ge-1,10.21.0.2/31",
+      "Antigua,anu-r2,ge-1,10.21.0.3/31",
+      "Antigua,anu-r1,ge-2,10.21.0.4/31",
+      "Antigua,anu-r2,ge-2,10.21.0.5/31",
+      "Antigua,anu-r1,xe-2,10.20.2.0/31",
+      "St Kitts,skb-r1,xe-2,10.20.2.1/31",
+    ])
+    write_records([
+      "Main,anu-r1,xe-0,skb-r1,xe-0,land; North,",
+      "Spare,anu-r1,xe-1,skb-r1,xe-1,South; Land,Main",
+      "Coast,anu-r1,ge-0,anu-r2,ge-0,Festoon,",
+      "Road,anu-r1,ge-1,anu-r2,ge-1,land,Coast",
+      "Patch,anu-r1,ge-2,anu-r2,ge-2,LAND,Road; Main",
+      "Bridge,anu-r1,xe-2,skb-r1,xe-2,land,",
+    ])
+    write_list(["North,Antigua,St Kitts", "South,Antigua,St Kitts", "Festoon,Antigua,Antigua"])
+    expected = """
+      Documented links: 5
+        Main over North
+          anu-r1 xe-0 (Antigua) - skb-r1 xe-0 (St Kitts) on 10.20.0.0/31
+        Spare over South
+          anu-r1 xe-1 (Antigua) - skb-r1 xe-1 (St Kitts) on 10.20.0.4/30
+        Coast over Festoon
+          anu-r1 ge-0 (Antigua) - anu-r2 ge-0 (Antigua) on 10.21.0.0/31
+        Road over land
+          anu-r1 ge-1 (Antigua) - anu-r2 ge-1 (Antigua) on 10.21.0.2/31
+        Patch over land
+          anu-r1 ge-2 (Antigua) - anu-r2 ge-2 (Antigua) on 10.21.0.4/31
+
+      Undocumented links: 1
+        anu-r1 xe-2 (Antigua) - skb-r1 xe-2 (St Kitts) on 10.20.2.0/31
+          its record, Bridge, has no segments
+
+      Faults: none
+
+      Stale records: none
+
+      Backups that can't be relied on: 1
+        Patch, for Main: it's on no documented way between Antigua and St Kitts
+
+      Islands with no documented way to Antigua: none
+
+      Breaks that cut islands off from Antigua: none
+
+      Breaks that leave no cable to Antigua: none
+
+      Segments with no documented link: none
+
+      """
+    expect run_command("--segments list in records")
+      == CommandResult { exit_code: 1, stdout: expected }
+  })
+}
+
+test "a patch that doesn't say land has an unknown route" with scenarios {
+  with_tool(() => {
+    write_interfaces([
+      "Antigua,anu,e0,10.0.0.0/31",
+      "Nevis,nev,e0,10.0.0.1/31",
+      "Antigua,anu,e1,10.0.0.5/30",
+      "Nevis,nev,e1,10.0.0.6/30",
+      "Antigua,anu,e2,10.0.0.8/31",
+      "Antigua,anu2,e0,10.0.0.9/31",
+    ])
+    write_records([
+      "Main,anu,e0,nev,e0,East,",
+      "Other,anu,e1,nev,e1,West,",
+      "Patch,anu,e2,anu2,e0,,Main",
+    ])
+    expected = """
+      Documented links: 2
+        Main over East
+          anu e0 (Antigua) - nev e0 (Nevis) on 10.0.0.0/31
+        Other over West
+          anu e1 (Antigua) - nev e1 (Nevis) on 10.0.0.4/30
+
+      Undocumented links: 1
+        anu e2 (Antigua) - anu2 e0 (Antigua) on 10.0.0.8/31
+          its record, Patch, has no segments, and doesn't say "land"
+
+      Faults: none
+
+      Stale records: none
+
+      Backups that can't be relied on: 1
+        Patch, for Main: the route of Patch is unknown
+
+      Islands with no documented way to Antigua: none
+
+      Breaks that cut islands off from Antigua: none
+
+      """
+    expect run_command("in records") == CommandResult { exit_code: 1, stdout: expected }
+  })
+}
+
+test "a list doesn't make an empty route land" with scenarios {
+  with_tool(() => {
+    write_interfaces([
+      "Antigua,anu-r1,e0,10.0.0.0/31",
+      "Guadeloupe,ptp-r1,e0,10.0.0.1/31",
+      "Antigua,anu-r1,e1,10.0.0.2/31",
+      "Guadeloupe,ptp-r1,e1,10.0.0.3/31",
+      "Antigua,anu-r1,e2,10.0.0.4/31",
+      "Antigua,anu-r2,e2,10.0.0.5/31",
+      "Guadeloupe,ptp-r1,e3,10.0.0.6/31",
+      "Guadeloupe,ptp-r2,e3,10.0.0.7/31",
+    ])
+    write_records([
+      "Main,anu-r1,e0,ptp-r1,e0,East 2; Montserrat spur; East 1,",
+      "Spare,ptp-r1,e1,anu-r1,e1,West,Main",
+      "Patch,anu-r1,e2,anu-r2,e2,,",
+      "Coast,ptp-r2,e3,ptp-r1,e3,Festoon,",
+    ])
+    write_list([
+      "EAST 1,antigua,BU 1",
+      "East 2,Guadeloupe,bu  1",
+      "Montserrat spur,BU 1,Montserrat",
+      "Old Line,Guadeloupe,Antigua",
+      "West,Antigua,Guadeloupe",
+      "Festoon,Guadeloupe,Guadeloupe",
+    ])
+    expected = """
+      Documented links: 3
+        Main over East 2, Montserrat spur, East 1
+          anu-r1 e0 (Antigua) - ptp-r1 e0 (Guadeloupe) on 10.0.0.0/31
+        Spare over West
+          anu-r1 e1 (Antigua) - ptp-r1 e1 (Guadeloupe) on 10.0.0.2/31
+        Coast over Festoon
+          ptp-r1 e3 (Guadeloupe) - ptp-r2 e3 (Guadeloupe) on 10.0.0.6/31
+
+      Undocumented links: 1
+        anu-r1 e2 (Antigua) - anu-r2 e2 (Antigua) on 10.0.0.4/31
+          its record, Patch, has no segments, and doesn't say "land"
+
+      Faults: none
+
+      Stale records: none
+
+      Backups that can't be relied on: none
+
+      Islands with no documented way to Antigua: none
+
+      Breaks that cut islands off from Antigua: none
+
+      Breaks that leave no cable to Antigua: none
+
+      Segments with no documented link: 1
+        Old Line
+
+      """
+    expect run_command("--segments list in records")
+      == CommandResult { exit_code: 1, stdout: expected }
+  })
+}
+
+test "a listed segment can't be named land" with scenarios {
+  with_tool(() => {
+    write_interfaces(sound_links)
+    write_records(sound_records)
+    write_list([
+      "North,Antigua,St Kitts",
+      "South,Antigua,St Kitts",
+      "Festoon,Antigua,Antigua",
+      "Land,Antigua,Antigua",
+    ])
+    expect run_command("--segments list in records")
+      == refusal("list: line 5: \"Land\" means a route over land, so no segment can have that name")
   })
 }

@@ -12,7 +12,7 @@ pub data Record {
   a: Terminal,
   b: Terminal,
   segments: List<Text>,  // A segment has the same spelling in every record.
-  says_land: Bool,       // whether the segments cell names `land`
+  says_land: Bool,       // Its segments cell names `land`, which isn't a segment.
   protects: List<Size>,  // the positions of the records that this one is a backup for
 }
 
@@ -48,8 +48,7 @@ pub fn parse(text: Str) -> List<Record> {
         fail row.invalid("\"{name}\" isn't a segment. {advice}")
       }
 
-      if is_land(name) { says_land = true }
-      segments.add(segment_names.spelling(name))
+      if is_land(name) { says_land = true } else { segments.add(segment_names.spelling(name)) }
     }
 
     for name in listed(row.cell("protects")) {
@@ -85,6 +84,7 @@ fn positions_by_name(rows: [Row]) -> Map<Text, Size> {
   positions
 }
 
+// The word for a route that no cable carries. It's never a segment, so it's never shared or broken.
 pub fn is_land(name: Str) -> Bool { names.key(name) == "land" }
 
 // These are written as keys, with no full stops and no punctuation at either end.

@@ -88,8 +88,9 @@ fn undocumented_links(found: Audit) -> List<Entry> {
 }
 
 fn describe_record(routed: RoutedLink, interfaces: [Interface]) -> Text {
-  mismatch = routed.mismatch else return "has no segments"
   (a, b) = (interfaces[routed.link.a].island, interfaces[routed.link.b].island)
+  mismatch = routed.mismatch
+    else return if a == b { "has no segments, and doesn't say \"land\"" } else { "has no segments" }
   match mismatch {
     :unlisted(segments) => "names segments that aren't listed: {segments.join(", ")}"
     :does_not_lead => "doesn't lead from {a} to {b}"

@@ -141,7 +141,7 @@ pub fn compare(
       found.record_name = record.name
       found.mismatch = list?.mismatch(record.segments, islands.0, islands.1)
       found.route = if found.mismatch is none {
-        route_of(record.segments, crosses_sea: islands.0 != islands.1)
+        route_of(record, crosses_sea: islands.0 != islands.1)
       } else {
         :unknown
       }
@@ -188,13 +188,14 @@ fn use_of(
   :linked_to(if link.a == at { link.b } else { link.a })
 }
 
-fn route_of(segments: [Text], crosses_sea: Bool) -> Route {
-  // An empty cell never makes a link between islands look safe from every break.
+fn route_of(record: Record, crosses_sea: Bool) -> Route {
+  // Only a link that's said to be on land, and can be, looks safe from every break.
   claim if result is :over(carriers) {
-    carriers == segments and (carriers.size > 0 or not crosses_sea)
+    carriers == record.segments and (carriers.size > 0 or (record.says_land and not crosses_sea))
   }
 
-  if crosses_sea and segments.is_empty() { :unknown } else { :over(segments) }
+  is_on_land = record.says_land and not crosses_sea
+  if record.segments.is_empty() and not is_on_land { :unknown } else { :over(record.segments) }
 }
 
 // `records.parse` refuses two records with the same ends.

@@ -24,9 +24,14 @@ test "a record matches its link from either end, in any case" {
   expect found.links[1].record_name is none and found.links[1].route == :unknown
 }
 
-test "a record with no segments documents only a link within an island" {
-  found = compare_with(["sea,nev,e0,sab,e0,,", "land,sab,e1,sab2,e0,,"])
+test "a record of land documents only a link within an island" {
+  found = compare_with(["sea,nev,e0,sab,e0,land,", "patch,sab,e1,sab2,e0,land,"])
   expect found.links.map(link => link.route) == [:unknown, :over([])]
+}
+
+test "a record that names nothing documents no link" {
+  found = compare_with(["sea,nev,e0,sab,e0,,", "patch,sab,e1,sab2,e0,,"])
+  expect found.links.map(link => link.route) == [:unknown, :unknown]
 }
 
 test "a stale record says what became of its ends, and gives no link its route" {
