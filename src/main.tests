@@ -1689,3 +1689,47 @@ test "a listed segment can't be named land" with scenarios {
       == refusal("list: line 5: \"Land\" means a route over land, so no segment can have that name")
   })
 }
+
+fn swallowed(file: Str, line: Int) -> CommandResult {
+  reason = "two lines of this row each have enough commas for a whole row"
+  refusal("{file}: line {line}: a quote may have swallowed a row, since {reason}")
+}
+
+test "ditto marks in the notes don't swallow an interface" with scenarios {
+  with_tool(() => {
+    rows: [Str] = [
+      "island,device,interface,address,notes",
+      "Antigua,anu-r1,xe-0,10.20.0.0/31,",
+      "St Kitts,skb-r1,xe-0,10.20.0.1/31,",
+      "Antigua,anu-r1,xe-1,10.20.0.5/30,checked",
+      "St Kitts,skb-r1,xe-1,10.20.0.6/30,\"",
+      "Nevis,nev-r1,xe-0,10.20.0.6/30,\"",
+    ]
+    write_file("in", rows.join("\n"))
+    write_records(sound_records)
+    expect run_command("in records") == swallowed("in", 5)
+  })
+}
+
+test "ditto marks don't turn a record into segments" with scenarios {
+  with_tool(() => {
+    write_interfaces(
+      sound_links + ["Antigua,anu-r1,xe-2,10.20.2.0/31", "St Kitts,skb-r1,xe-2,10.20.2.1/31"]
+    )
+    write_records([
+      "Main,anu-r1,xe-0,skb-r1,xe-0,North,",
+      "Spare,anu-r1,xe-1,skb-r1,xe-1,\",Main",
+      "Third,anu-r1,xe-2,skb-r1,xe-2,\",Main",
+    ])
+    expect run_command("in records") == swallowed("records", 3)
+  })
+}
+
+test "ditto marks don't swallow a listed segment" with scenarios {
+  with_tool(() => {
+    write_interfaces(sound_links)
+    write_records(sound_records)
+    write_list(["North,Antigua,St Kitts", "South,\",St Kitts", "West,\",Nevis"])
+    expect run_command("--segments list in records") == swallowed("list", 3)
+  })
+}
