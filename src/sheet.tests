@@ -126,3 +126,52 @@ test "a header inside a quoted cell is just text" {
   found = rows("a,b\n\"1\n\u{feff}\"\"a\"\",b\n2\",3\n\u{feff}\"a\",b\n4,5\n", ["a", "b"])
   expect found.map(row => "{row.line}:{row.cell("a")}") == ["2:1\n\u{feff}\"a\",b\n2", "6:4"]
 }
+
+// What someone might type in a cell, without knowing what a quote means in CSV.
+table Typed | written: Str {
+  nothing   | ""
+  word      | "x"
+  ditto     | "\""
+  opening   | "\"x"
+  closing   | "x\""
+  quoted    | "\"x\""
+}
+
+type Column = Int where 0 <= it <= 2
+type Notes = List<(Typed, Column)> where 1 <= it.size <= 5
+
+// The first line is the header, so a quote may open there too. The last is a plain row, which shows
+// how many columns the header was meant to have.
+test "each line that's a whole row is read as one, or the file is refused" (notes: Notes) {
+  var lines = List<Text>()
+  for at, (typed, column) in notes + [(:nothing, 0)] {
+    var cells: List<Text> = [if at == 0 { "a" } else { "{at + 1}" }, "", "", ""]
+    cells[1 + column] = typed.written
+    lines.push(cells.join(","))
+  }
+
+  found = rows(lines.join(each("\n", "\r\n")), ["a"]) catch _ {
+    expect notes.any(note => note.0 is :ditto | :opening | :closing)
+    return
+  }
+
+  expect found.map(row => "{row.cell("a")}") == List.filled_by(notes.size, at => "{at + 2}")
+}
+
+type Commas = Int where 0 <= it <= 4
+type NoteLines = List<Commas> where 1 <= it.size <= 4
+
+test "a real note is refused exactly when two of its row's lines have enough commas" (
+  note_lines: NoteLines,
+  column: Column,
+) {
+  ending = each("\n", "\r\n")
+  note = note_lines.map(commas => "x{",x".repeat(commas)}").join(ending)
+  row = "1{",".repeat(1 + column)}\"{note}\"{",".repeat(2 - column)}"
+  text = "a,b,c,d{ending}{ending}{row}{ending}2,,,"
+  if row.lines().count(line => line.count(",") >= 3) >= 2 {
+    expect rows(text, ["a"]) fails Invalid { line: 3, .. }
+  } else {
+    expect rows(text, ["a"]).map(found => found.line) == [3, 3 + note_lines.size]
+  }
+}
