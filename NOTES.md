@@ -26,6 +26,7 @@
     segment, and not without it.
 11. Ignoring never takes a link out of the report.
 12. A link is documented only if its record names a segment, or says `land` within one island.
+13. A line with enough commas for a row is never silently merged with another such line.
 
 ## Other rules
 Pairing:
@@ -95,6 +96,8 @@ The list of segments:
 Refused, with exit code 2:
 - A needed column that's missing or repeated, or a row that isn't blank and has too many or too few
   cells.
+- A row that may have swallowed another, even if it's a header. Its lines end at line feeds, as they do
+  for line numbers. A quote that's never closed, or has text after it, is refused as broken CSV.
 - A byte order mark before the opening quote of a row that isn't a header.
 - An empty name or a device on two islands, even in a row that `--ignore` matches, or a file with no
   interfaces.

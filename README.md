@@ -37,6 +37,11 @@ compared without regard to case, typography or invisible characters.
 Either file may be several exports joined end to end. A repeated header is skipped, even if it's quoted
 or begins with a byte order mark. One that has the needed headings in other columns is refused.
 
+Two ditto marks (`"`) would make one cell of all that's between them. So a row that runs over several
+lines is refused if two of those lines each have enough commas for a whole row, quoted or not. Enough is
+one fewer than the header has columns. A real note with that many commas is refused too, so take some
+out, or put the note on one line.
+
 **Interfaces** has a row for each address, so an interface that runs IPv4 and IPv6 has two. Ends are
 paired on a /30, /31, /126 or /127.
 
@@ -202,6 +207,7 @@ The exit code:
 - Which names `--ignore` matches or refuses, and that the rest of the report is as if the ignored rows
   had been deleted. On generated files, the links and faults are compared with those of a file that
   does have them deleted.
+- That a stray quote never swallows a row. Quotes and notes are drawn in every column.
 - That repeating a header changes neither the report nor the exit code.
 - Refusing stand-ins such as "TBD", and finding the addresses in a cell that can't be read whole, even
   those that are padded with zeros.

@@ -32,10 +32,12 @@ fn read_rows(text: Str, columns: [Str]) -> List<Row> {
   (unmarked, marked_lines) = without_marks(text)
   var reader = csv.reader(unmarked, ',')
   headings: List<Text> = if reader.next() { reader.row.map(cell => names.key(cell)) } else { [] }
+  refuse_swallowed_row(reader, headings.size)
   positions = columns.map(column => position_of(column, headings, reader.line))
 
   var found = List<Row>()
   while reader.next() {
+    refuse_swallowed_row(reader, headings.size)
     is_header = has_every_heading(reader.row, columns)
     if marked_lines.has(reader.line) and not is_header {
       fail csv.ParseError { line: reader.line, kind: :bare_quote }
@@ -58,6 +60,15 @@ fn read_rows(text: Str, columns: [Str]) -> List<Row> {
   }
 
   found
+}
+
+// Two ditto marks are valid CSV for one cell, which holds all that's between them.
+fn refuse_swallowed_row(reader: csv.Reader, column_count: Size) {
+  if not reader.row.any(cell => cell.has('\n')) { return }
+  if reader.row.join(",").lines().count(line => line.count(",") >= column_count - 1) >= 2 {
+    reason = "two lines of this row each have enough commas for a whole row"
+    fail Invalid { line: reader.line, message: "a quote may have swallowed a row, since {reason}" }
+  }
 }
 
 // Each export may begin with a byte order mark, but csv allows a quote after one only on line 1.

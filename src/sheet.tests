@@ -123,8 +123,9 @@ test "a repeated header needs as many cells as any row" {
 }
 
 test "a header inside a quoted cell is just text" {
-  found = rows("a,b\n\"1\n\u{feff}\"\"a\"\",b\n2\",3\n\u{feff}\"a\",b\n4,5\n", ["a", "b"])
-  expect found.map(row => "{row.line}:{row.cell("a")}") == ["2:1\n\u{feff}\"a\",b\n2", "6:4"]
+  text = "c,a,b\nx,\"1\n\u{feff}\"\"c\"\",a,b\n2\",3\n\u{feff}\"c\",a,b\nx,4,5\n"
+  found = rows(text, ["a", "b"])
+  expect found.map(row => "{row.line}:{row.cell("a")}") == ["2:1\n\u{feff}\"c\",a,b\n2", "6:4"]
 }
 
 // What someone might type in a cell, without knowing what a quote means in CSV.
