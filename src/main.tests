@@ -1733,3 +1733,24 @@ test "ditto marks don't swallow a listed segment" with scenarios {
     expect run_command("--segments list in records") == swallowed("list", 3)
   })
 }
+
+test "a backup isn't checked against the parts of a link's name" with scenarios {
+  with_tool(() => {
+    write_interfaces(
+      sound_links + [
+        "Antigua,anu-r1,xe-2,10.20.2.0/31",
+        "St Kitts,skb-r1,xe-2,10.20.2.1/31",
+        "Antigua,anu-r1,xe-3,10.20.3.0/31",
+        "St Kitts,skb-r1,xe-3,10.20.3.1/31",
+      ]
+    )
+    write_records([
+      "Main,anu-r1,xe-0,skb-r1,xe-0,North,",
+      "Old,anu-r1,xe-1,skb-r1,xe-1,South,",
+      "\"Main, old\",anu-r1,xe-2,skb-r1,xe-2,West,",
+      "Spare,anu-r1,xe-3,skb-r1,xe-3,West,\"Main, old\"",
+    ])
+    expect run_command("in records")
+      == refusal("records: line 4: \"Main, old\" has a separator, so no record could name it")
+  })
+}
