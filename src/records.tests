@@ -50,6 +50,53 @@ test "every form of a comma or a semicolon in Unicode separates names" {
   }
 }
 
+// What's between the two words of a link's name.
+table Joint  | written: Str | is_separator: Bool {
+  space      | " "          | false
+  slash      | "/"          | false
+  comma      | ", "         | true
+  semicolon  | ";"          | true
+  wide_comma | "\u{ff0c}"   | true
+  greek      | "\u{37e}"    | true
+  line_feed  | " 1\n"       | true
+  paragraph  | " 2\u{2029}" | true
+}
+
+// A link, and whether the backup's record names it.
+type Links = List<(Joint, Bool)> where it.size <= 3
+
+test "a backup protects just the links that it names, unless a name is refused" (links: Links) {
+  var rows = List<Text>(), wanted = List<Text>()
+  for at, (joint, is_named) in links {
+    name = "main{joint.written}old {at}"
+    rows.push("\"{name}\",a,e{at},b,e{at},S1,")
+    if is_named { wanted.push(name) }
+  }
+
+  // A name's parts may be links too.
+  parts: List<Text> = each([], ["main", "main 1", "main 2", "old 0", "old 1", "old 2"])
+  rows += parts.map(name => "{name},c,{name},d,{name},S1,")
+  rows.push("spare,a,e9,b,e9,S2,\"{wanted.join(";")}\"")
+  if links.find_where(link => link.0.is_separator) is some(at) {
+    expect parse_rows(rows.map(row => row[..])) fails sheet.Invalid { line: at + 2, .. }
+  } else {
+    found = parse_rows(rows.map(row => row[..]))
+    expect found[found.size - 1].protects.map(at => found[at].name) == wanted
+  }
+}
+
+test "no link's name can have a character that protects splits on" {
+  for code in 0..=0x10ffff {
+    c = Char.of(u32(code)) else continue
+    if listed("a{c}b").size > 1 {
+      expect parse_rows([
+        "spare,a,e1,b,e1,S2,\"a{c}b\"",
+        "\"a{c}b\",a,e0,b,e0,S1,",
+      ]) fails sheet.Invalid { line: 3 + Int(c == '\n'), .. }
+    }
+  }
+}
+
 type Dress = plain | capitals | full_stop | round | square | invisible
 
 table dressed(dress: Dress, name: Str) -> Text {
