@@ -27,6 +27,7 @@
 11. Ignoring never takes a link out of the report.
 12. A link is documented only if its record names a segment, or says `land` within one island.
 13. A line with enough commas for a row is never silently merged with another such line.
+14. A backup is checked against exactly the links that its record names.
 
 ## Other rules
 Pairing:
@@ -102,6 +103,8 @@ Refused, with exit code 2:
 - An empty name or a device on two islands, even in a row that `--ignore` matches, or a file with no
   interfaces.
 - Two records with the same name or the same two ends.
+- A separator in a link's name, whether or not the link is protected. A line break before or after the
+  name is trimmed, as a space is.
 - A stand-in for a segment: a name with a question mark, one with no letter or digit, or a word such
   as "TBD", "unknown", "none" or "NA". src/records.stet lists the words.
 - In the list: a stand-in in any column, even for an end that's an island of the interfaces file, a

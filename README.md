@@ -54,9 +54,10 @@ in decimal, so 010.000.000.006 still counts as an end at 10.0.0.6, and spoils a 
 mistyping is guessed at: 10.0.0.6x or 10.0.06 is a fault of its own, and isn't seen as a third end.
 
 **Records** has a row for each link on the drawings. `segments` lists all that carry it, and
-`protects` lists the links that it's a backup for, each with semicolons between the names. If a route
-isn't fully known, leave `segments` empty. The usual stand-ins, such as "TBD", "unknown" and "?", are
-refused, but any other word there except `land` is taken as a segment's name.
+`protects` lists the links that it's a backup for, each with semicolons between the names. Commas and
+line breaks separate names too, so a link's name that has any of the three is refused. If a route isn't
+fully known, leave `segments` empty. The usual stand-ins, such as "TBD", "unknown" and "?", are refused,
+but any other word there except `land` is taken as a segment's name.
 
     link,a_device,a_interface,b_device,b_interface,segments,protects
     ANU-MNI,anu-r1,xe-2,mni-r1,xe-0,East 1; Montserrat spur,
@@ -207,6 +208,8 @@ The exit code:
 - Which names `--ignore` matches or refuses, and that the rest of the report is as if the ignored rows
   had been deleted. On generated files, the links and faults are compared with those of a file that
   does have them deleted.
+- That a backup is checked against exactly the links that its record names. Every separator is tried
+  in a link's name.
 - That a stray quote never swallows a row. Quotes and notes are drawn in every column.
 - That repeating a header changes neither the report nor the exit code.
 - Refusing stand-ins such as "TBD", and finding the addresses in a cell that can't be read whole, even

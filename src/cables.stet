@@ -23,10 +23,7 @@ pub fn SegmentList.parse(text: Str) -> SegmentList {
   var segments = List<Segment>(), positions = Map<Text, Size>(), first_lines = List<Int>()
   for row in sheet.rows(text, ["segment", "a_end", "b_end"]) {
     name = real_name(row, "segment")
-    if name.chars.any(c => records.is_separator(c)) {
-      fail row.invalid("\"{name}\" has a separator, so no record could name it")
-    }
-
+    records.refuse_separators(row, name)
     if records.is_land(name) {
       fail row.invalid("\"{name}\" means a route over land, so no segment can have that name")
     }

@@ -75,6 +75,7 @@ fn positions_by_name(rows: [Row]) -> Map<Text, Size> {
   var positions = Map<Text, Size>()
   for at, row in rows {
     name = row.required("link")
+    refuse_separators(row, name)
     first = positions.get_or_insert(names.key(name), at)
     if first != at {
       fail row.invalid("line {rows[first].line} is also named {name}")
@@ -113,8 +114,15 @@ fn listed(cell: Str) -> List<Text> {
   found
 }
 
+// `listed` would split such a name, and its parts might name something else.
+pub fn refuse_separators(row: Row, name: Str) {
+  if name.chars.any(c => is_separator(c)) {
+    fail row.invalid("\"{name}\" has a separator, so no record could name it")
+  }
+}
+
 // Every kind counts, or two segments would be read as one that no other link uses.
-pub fn is_separator(c: Char) -> Bool {
+fn is_separator(c: Char) -> Bool {
   is_semicolon = c is ';' | '\u{37e}' | '\u{fe14}' | '\u{fe54}' | '\u{ff1b}'
   is_comma = c is ',' | '\u{fe10}' | '\u{fe50}' | '\u{ff0c}'
   is_line_break = c is '\n' | '\u{b}' | '\u{c}' | '\r' | '\u{85}' | '\u{2028}' | '\u{2029}'
