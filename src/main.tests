@@ -1754,3 +1754,64 @@ test "a backup isn't checked against the parts of a link's name" with scenarios 
       == refusal("records: line 4: \"Main, old\" has a separator, so no record could name it")
   })
 }
+
+test "every --ignore counts, and notes may have quotes and line breaks" with scenarios {
+  with_tool(() => {
+    rows: [Str] = [
+      "island,device,interface,address,notes",
+      "Antigua,anu-r1,xe-0,10.20.0.0/31,\"Rack 4, shelf 2\nchecked, relabeled, sealed, signed\"",
+      `St Kitts,skb-r1,xe-0,10.20.0.1/31,""""`,
+      `Antigua,anu-r1,xe-1,10.20.0.5/30,""""`,
+      "St Kitts,skb-r1,xe-1,10.20.0.6/30,",
+      "Antigua,anu-r1,lo0,10.255.0.1/32,",
+      "Antigua,anu-r1,mgmt0,192.168.1.1/24,",
+      "St Kitts,skb-r1,vlan10,192.168.10.1/24,",
+    ]
+    write_file("in", rows.join("\n"))
+    write_records(sound_records)
+    expected = """
+      Documented links: 2
+        Main over North
+          anu-r1 xe-0 (Antigua) - skb-r1 xe-0 (St Kitts) on 10.20.0.0/31
+        Spare over South
+          anu-r1 xe-1 (Antigua) - skb-r1 xe-1 (St Kitts) on 10.20.0.4/30
+
+      Undocumented links: none
+
+      Faults: none
+
+      Stale records: none
+
+      Backups that can't be relied on: none
+
+      Islands with no documented way to Antigua: none
+
+      Breaks that cut islands off from Antigua: none
+
+      Ignored interfaces: 3
+        anu-r1 lo0 (Antigua)
+        anu-r1 mgmt0 (Antigua)
+        skb-r1 vlan10 (St Kitts)
+
+      """
+    expect run_command("--ignore lo0 --ignore 'mgmt*,vlan10' in records")
+      == CommandResult { exit_code: 0, stdout: expected }
+  })
+}
+
+test "a second --hub or --segments is refused, even with the same value" with scenarios {
+  (option, first, second) = each(
+    ("--hub", "Antigua", "Antigua"),
+    ("--hub", "Antigua", "'St Kitts'"),
+    ("--segments", "list", "list"),
+    ("--segments", "missing", "list"),
+  )
+  with_tool(() => {
+    write_interfaces(sound_links)
+    write_records(sound_records)
+    write_list(["North,Antigua,St Kitts", "South,Antigua,St Kitts", "Festoon,Antigua,Antigua"])
+    result = run_command("{option} {first} {option} {second} in records")
+    expect result.exit_code == 2 and result.stdout == ""
+    expect result.stderr.contains("{option} was given twice")
+  })
+}
