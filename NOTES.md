@@ -1,11 +1,7 @@
 # Notes
 
 ## Open questions
-- Should `--ignore` be able to make a pair out of three ends? Its ticket says that the report is as if
-  the ignored rows had been deleted, which would pair the other two. SPEC.md says that three ends are
-  never guessed into a pair, and the ticket doesn't lift that. So rule 2 is kept: the third end is
-  ignored, but the other two stay a fault. A name doesn't show which two are cabled together, since a
-  port named mgmt0 can be the end of a link.
+None.
 
 ## Rules that must always hold
 1. Every interface appears exactly once: in a link, in a fault, or among the ignored interfaces.
@@ -60,8 +56,7 @@ Ignoring:
 - Two ends that are left of three or more are a fault for that reason only where they'd otherwise be a
   link on that subnet, or on a /31 or /127 inside it. If something else is wrong, the fault is just that.
 - A space before the last star counts, so `port *` matches "port 1", but not "port1" or "port".
-- A full-width comma or star in `--ignore` is a comma or a star. If the option is repeated, only the
-  last counts.
+- A full-width comma or star in `--ignore` is a comma or a star.
 - A file whose interfaces are all ignored still has islands, so it gets a report.
 
 Records:

@@ -121,7 +121,8 @@ A loopback or a management port is a fault, since it has no far end. `--ignore` 
 
 The names have commas between, apply on every device, and are compared as other names are. One that
 ends in `*` matches each interface whose name begins with the rest. Any other star is an ordinary
-character. A name may match nothing, but an empty one or a lone `*` is refused.
+character. A name may match nothing, but an empty one or a lone `*` is refused. The option may be
+repeated, and all of its names count. A second `--hub` or `--segments` is refused.
 
 An interface that's in a link without the option stays in it, whatever its name. Any other that matches
 is ignored, even if its address is missing or unreadable. The report and the exit code are then as if
@@ -211,6 +212,7 @@ The exit code:
 - That a backup is checked against exactly the links that its record names. Every separator is tried
   in a link's name.
 - That a stray quote never swallows a row. Quotes and notes are drawn in every column.
+- That every `--ignore` counts, and that the other options can't be repeated.
 - That repeating a header changes neither the report nor the exit code.
 - Refusing stand-ins such as "TBD", and finding the addresses in a cell that can't be read whole, even
   those that are padded with zeros.

@@ -1,4 +1,4 @@
-// cablelinks [--hub ISLAND] [--segments FILE] [--ignore NAMES] INTERFACES RECORDS
+// cablelinks [--hub ISLAND] [--segments FILE] [--ignore NAMES]... INTERFACES RECORDS
 //
 // Rebuilds a network's links from its addresses, and compares them with its records. It exits with
 // 0 if there's nothing to mend, 1 if there is, 2 for input that it can't use and 3 if output was
@@ -20,7 +20,7 @@ data Options {
   records: cli.File,     // CSV: link,a_device,a_interface,b_device,b_interface,segments,protects
   hub: Text?,            // the island that the others must reach (default: the best connected)
   segments: cli.File?,   // the real segments, to check routes against. CSV: segment,a_end,b_end
-  ignore: Text?,         // interfaces to leave out unless they're in a link, such as 'lo0,mgmt*'
+  ignore: List<Text>,    // interfaces to leave out unless they're in a link, such as 'lo0,mgmt*'
 }
 
 Options is cli.Cli {
@@ -41,7 +41,8 @@ fn load<T: Owned>(file: cli.File, parse: fn(Str) -> T fails sheet.Invalid) -> T 
 }
 
 fn examine(options: Options) -> Audit {
-  ignore = options.ignore.map(text => Patterns.parse(text)) catch e {
+  names: Text? = if options.ignore.is_empty() { none } else { options.ignore.join(",") }
+  ignore = names.map(text => Patterns.parse(text)) catch e {
     fail BadInput { message: "--ignore: {e.message}" }
   }
 
@@ -68,7 +69,7 @@ fn main() -> u8 {
     any examine(_) returned findings { findings.is_clean() }
   }
 
-  options = cli.read<Options>("cablelinks") catch e { return cli.report(e) }
+  options = cli.read<Options>("cablelinks", reject_repeats: true) catch e { return cli.report(e) }
   found = examine(options) catch e { return complain(2, e.message) }
   io.with_stdout(add => add(report.text(found))) catch e {
     return complain(3, "the report is incomplete: {e}")

@@ -1799,6 +1799,17 @@ test "every --ignore counts, and notes may have quotes and line breaks" with sce
   })
 }
 
+test "two --ignore options are as one with their names joined" with scenarios {
+  choices: [Str] = ["lo0", "mgmt*,vlan10", "", "*"]
+  (first, second) = (choices[each(0..4)], choices[each(0..4)])
+  with_tool(() => {
+    write_interfaces(sound_links + ["Antigua,anu-r1,lo0,", "Antigua,anu-r1,mgmt0,"])
+    write_records(sound_records)
+    expect run_command("--ignore '{first}' in records --ignore='{second}'")
+      == run_command("--ignore '{first},{second}' in records")
+  })
+}
+
 test "a second --hub or --segments is refused, even with the same value" with scenarios {
   (option, first, second) = each(
     ("--hub", "Antigua", "Antigua"),
