@@ -35,3 +35,20 @@ expect_quick_pass() {
 
 expect_quick_pass
 expect_quick_pass --segments segments
+
+# Other shapes, from thick rings to grids that are rolled into tubes. Each island is linked to those
+# that are these numbers of steps on, so no two links are alike. Every link is a backup.
+for steps in '1 2 3 4 5 6' '1 3 5 7' '1 4' '1 2 9 10' '1 40'; do
+  awk -v n=3000 -v steps="$steps" 'BEGIN {
+    print "island,device,interface,address" > "interfaces"
+    print "link,a_device,a_interface,b_device,b_interface,segments,protects" > "records"
+    links = n * split(steps, step)
+    for (k = 0; k < links; k++) {
+      a = k % n; b = (a + step[1 + int(k / n)]) % n
+      printf "I%d,r%d,a%d,fd00::%x:0/127\n", a, a, k, k > "interfaces"
+      printf "I%d,r%d,b%d,fd00::%x:1/127\n", b, b, k, k > "interfaces"
+      printf "L%d,r%d,a%d,r%d,b%d,S%d,L%d\n", k, a, k, b, k, a, (a + n / 2) % n > "records"
+    }
+  }'
+  expect_quick_pass
+done
