@@ -227,6 +227,13 @@ The exit code:
   other exit codes.
 - Size: test/large.sh runs 100,000 interfaces on 1,000 segments in a few seconds, with a list and
   without, and with 50,000 more to ignore. It also runs a mesh of 100 islands whose 1,000 links are all
-  backups for each other. The time for breaks and for ways grows with the number of segments times the
-  total length of the routes, and the time for isolated islands with the square of the number of listed
-  segments.
+  backups for each other. test/backups.sh runs a ring of 1,000 islands, with 50,000 links and 1,000
+  backups across it, in a few seconds too, and other shapes in which every link is a backup.
+
+## How the time grows
+This is measured, and not proved.
+- Each segment is broken in turn. So the time for breaks and for ways grows roughly with the number of
+  segments times the size of the network: its islands, its links and the total length of their routes.
+- Each backup is then checked against each segment of each link that it protects. One check takes at
+  most a step for each island, and one for each segment of the backup's own route.
+- The time for isolated islands grows with the square of the number of listed segments.

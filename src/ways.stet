@@ -155,7 +155,7 @@ fn stranded_by(
 // The blocks of the documented links that survive a break. An island's label names the block of its
 // link to its parent.
 type Blocks { spans: [Span], broken: Text?, forest: List<Node>, labels: List<Size> }
-  claim is_forest(@forest) and follows_links(@forest, @spans, @broken)
+  claim is_forest(@forest) and has_roots(@forest) and follows_links(@forest, @spans, @broken)
   claim are_blocks(@labels, @forest, @spans, @broken)
 
 fn Blocks.of(island_count: Size, spans: [Span], broken: Text?) -> Blocks {
@@ -181,8 +181,19 @@ fn Blocks.of(island_count: Size, spans: [Span], broken: Text?) -> Blocks {
 
     // A hop between two islands closes a ring, unless the forest already has it.
     if a == b or forest[a].parent == b or forest[b].parent == a { continue }
-    ring = links_between(forest, a, b)
-    first = ring.first() else panic("the ends of a hop are in one tree")
+    if forest[a].root != forest[b].root { panic("the ends of a hop are in one tree") }
+    proof one_root_meets(forest, a, b)
+
+    // Once both sides of the ring are in one block, so is the rest of it. Each step before that is
+    // beside a link whose block is about to double at least, so n islands take some n log n of them
+    // in all, however many rings there are.
+    ring = links_between(forest, a, b, (one, other) => {
+      invariant merges_only_alike(sets, forest, spans, broken)
+
+      sets.find(one) == sets.find(other)
+    })
+
+    first = deeper(forest, a, b)
     prove every island in ring {
       are_alike(a, b, island, above(forest, island), spans, broken)
     } by {
@@ -207,10 +218,12 @@ fn Blocks.has_way(self, pair: Pair) -> Bool {
   backup = @spans[pair.backup]
   primary = @spans[pair.primary]
   if backup.a == backup.b or not reach.works(backup, @broken, unknown_works: false) { return false }
+  if @forest[primary.a].root != @forest[primary.b].root { return false }
+  proof one_root_meets(@forest, primary.a, primary.b)
 
   // The backup is on a ring with the link from the deeper of its islands, or is that link.
   block = @labels[deeper(@forest, backup.a, backup.b)]
-  path = links_between(@forest, primary.a, primary.b)
+  path = links_between(@forest, primary.a, primary.b, (_, _) => false)
   prove every island in path {
     can_pass(primary.a, primary.b, island, above(@forest, island), @spans, @broken)
   } by {
@@ -228,19 +241,21 @@ fn Blocks.has_way(self, pair: Pair) -> Bool {
 }
 
 // An island's place in a tree. A root has no parent.
-data Node { parent: Size?, depth: Size }
+data Node { root: Size, parent: Size?, depth: Size }
 
 // Returns a node for each island, with a tree for each group that the hops join. The search is
 // breadth first, to keep the trees' paths short.
 fn spanning_forest(island_count: Size, hops: [(Int, Int)]) -> List<Node> {
   claim result.size == island_count and is_forest(result) and has_only_hops(result, hops)
+  claim has_roots(result)
 
   neighbors = graph.Graph.from_edges(island_count, hops + hops.map(((a, b)) => (b, a)))
     else panic("every link's islands are numbered")
-  var forest = List.filled(island_count, Node { parent: none, depth: 0 })
+  var forest = List.filled_by(island_count, root => Node { root, parent: none, depth: 0 })
   var is_seen = List.filled(island_count, false)
   for root in 0..island_count {
     invariant is_growing(forest, is_seen) and is_forest(forest) and has_only_hops(forest, hops)
+    invariant has_roots(forest)
 
     if is_seen[root] { continue }
     is_seen[root] = true
@@ -253,7 +268,7 @@ fn spanning_forest(island_count: Size, hops: [(Int, Int)]) -> List<Node> {
       for island in neighbors.successors(parent) {
         if is_seen[island] { continue }
         is_seen[island] = true
-        forest[island] = Node { parent, depth: forest[parent].depth + 1 }
+        forest[island] = Node { root: forest[parent].root, parent, depth: forest[parent].depth + 1 }
         queue.push(island)
       }
     }
@@ -266,19 +281,21 @@ fn deeper(forest: [Node], a: Size, b: Size) -> Size {
   if forest[a].depth >= forest[b].depth { a } else { b }
 }
 
-// The forest's path between two islands, as each island whose link to its parent is on that path.
-// It's empty if they're in different trees.
-fn links_between(forest: [Node], start: Size, goal: Size) -> List<Size> {
+// The path between two islands of one tree, as each island whose link to its parent is on that
+// path. It's climbed from both ends, and takes just one more link once `is_far_enough` holds of the
+// two.
+fn links_between(
+  forest: [Node],
+  start: Size,
+  goal: Size,
+  is_far_enough: fn(Size, Size) -> Bool,
+) -> List<Size> {
   proved require is_forest(forest)
-  claim every child in result {
-    do_meet(forest, start, goal) and is_between(forest, start, goal, child)
-  }
-
-  claim result.is_empty() or result[0] == lower(forest, start, goal)
+  claim every child in result { is_between(forest, start, goal, child) }
+  claim start == goal or result.first() == lower(forest, start, goal)
 
   var a = start, b = goal, children = List<Size>()
   while a != b {
-    invariant do_meet(forest, a, b) == do_meet(forest, start, goal)
     invariant every island: Size {
       if children.has(island) or is_between(forest, a, b, island) {
         is_between(forest, start, goal, island)
@@ -292,8 +309,9 @@ fn links_between(forest: [Node], start: Size, goal: Size) -> List<Size> {
     }
 
     child = deeper(forest, a, b)
-    parent = forest[child].parent else return []
+    parent = forest[child].parent else panic("the islands are in one tree")
     children.push(child)
+    if is_far_enough(a, b) { break }
     if child == a { a = parent } else { b = parent }
   }
 

@@ -1,3 +1,5 @@
+import random
+
 fn over(a: Size, b: Size, segments: Str) -> Span {
   Span { a, b, route: :over(segments.words().map(word => "{word}")) }
 }
@@ -64,6 +66,23 @@ test "blocks agree with trying every path, in every network of five islands" {
       for backup in 0..spans.size {
         expect blocks.has_way(Pair { backup, primary: spans.size + number }) == expected.has(backup)
       }
+    }
+  }
+}
+
+// Five islands are too few for a ring to run into a block that earlier rings have made.
+test "blocks agree with trying every path, in long and thin networks" (seed: u64) {
+  var rng = random.new(seed), spans = List<Span>()
+  for _ in 0..12 + rng.below(10) {
+    a = rng.below(14)
+    spans.push(over(a, (a + 1 + rng.below(3)) % 14, "S"))
+  }
+
+  blocks = Blocks.of(14, spans, none)
+  for primary, span in spans {
+    expected = on_paths(spans, [span.a], span.b) else Set()
+    for backup in 0..spans.size {
+      expect blocks.has_way(Pair { backup, primary }) == expected.has(backup)
     }
   }
 }

@@ -180,6 +180,16 @@ spec fn is_forest(forest: [Node]) -> Bool {
   }
 }
 
+// Every node names the top of its tree.
+spec fn has_roots(forest: [Node]) -> Bool {
+  every island, node in forest {
+    match node.parent {
+      some(parent) => parent < forest.size and forest[parent].root == node.root
+      none => node.root == island and node.depth == 0
+    }
+  }
+}
+
 spec fn follows_links(forest: [Node], spans: [Span], broken: Text?) -> Bool {
   every island, node in forest {
     if node.parent is some(parent) { are_joined(island, parent, spans, broken) }
@@ -217,6 +227,20 @@ spec fn do_meet(forest: [Node], a: Int, b: Int) -> Bool {
     do_meet(forest, above(forest, a), b)
   } else {
     do_meet(forest, a, above(forest, b))
+  }
+}
+
+proof fn one_root_meets(forest: [Node], a: Size, b: Size) {
+  require is_forest(forest), has_roots(forest)
+  require a < forest.size, b < forest.size, forest[a].root == forest[b].root
+  decreases depth(forest, a) + depth(forest, b)
+  claim do_meet(forest, a, b)
+
+  if not can_climb(forest, a, b) { return }
+  if lower(forest, a, b) == a {
+    one_root_meets(forest, above(forest, a), b)
+  } else {
+    one_root_meets(forest, a, above(forest, b))
   }
 }
 
