@@ -234,11 +234,7 @@ fn group_labels(interface_count: Size, all_subnets: [Subnet]) -> List<Size> {
     invariant every done in all_subnets[..next] { is_united(sets, done.ends) }
     invariant keeps_pairs_apart(sets, all_subnets, interface_count)
 
-    for end in subnet.ends {
-      invariant keeps_pairs_apart(sets, all_subnets, interface_count)
-
-      _ = sets.union(subnet.ends[0].interface, end.interface)
-    }
+    for end in subnet.ends { _ = sets.union(subnet.ends[0].interface, end.interface) }
   }
 
   sets.labels(interface_count)

@@ -231,6 +231,8 @@ fn Blocks.has_way(self, pair: Pair) -> Bool {
   }
 
   prove are_alike(backup.a, backup.b, block, above(@forest, block), @spans, @broken)
+
+  // So a path that has any link of the block can be led through the backup.
   prove every island in path {
     if @labels.get(island) == block {
       can_pass(primary.a, primary.b, block, above(@forest, block), @spans, @broken)
@@ -255,7 +257,6 @@ fn spanning_forest(island_count: Size, hops: [(Int, Int)]) -> List<Node> {
   var is_seen = List.filled(island_count, false)
   for root in 0..island_count {
     invariant is_growing(forest, is_seen) and is_forest(forest) and has_only_hops(forest, hops)
-    invariant has_roots(forest)
 
     if is_seen[root] { continue }
     is_seen[root] = true

@@ -79,10 +79,6 @@ proof fn break_never_helps(
   prove every span in spans {
     not (reach.is_spared(span.route, segment) and reach.leaves(span, unsafe))
   }
-
-  prove every at in 0..intact.size {
-    if unsafe.has(at) { broken[at] is not :safe }
-  }
 }
 
 // Listing a break, unless it's empty, gives its segment's reaches and changes no other's.

@@ -172,7 +172,6 @@ proof fn group_is_pair(
   claim face_each_other(ends, a, b)
 
   pair_has_one_mask(ends, own_subnets[0], a, b)
-  prove ends.has(own_subnets[0].ends[0])
   prove every definer in ends {
     every own in ends {
       if subnets.is_point_to_point(definer.address)

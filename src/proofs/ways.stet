@@ -18,16 +18,6 @@ spec fn is_ring(ring: [Int], spans: [Span], broken: Text?) -> Bool {
     and are_joined(ring[0], ring[ring.size - 1], spans, broken)
 }
 
-proof fn paths_join(one: [Int], other: [Int], spans: [Span], broken: Text?) {
-  require is_path(one, spans, broken), is_path(other, spans, broken)
-  require every a in one {
-    every b in other { a != b }
-  }
-
-  require one.size == 0 or other.size == 0 or are_joined(one[one.size - 1], other[0], spans, broken)
-  claim is_path(one + other, spans, broken)
-}
-
 // The side of a ring, from one position to another, that has the hop between the ring's ends.
 spec fn arc(ring: [Int], from: Int, to: Int) -> [Int] {
   opaque
@@ -63,8 +53,6 @@ proof fn detour_passes(
   require detour[0] == path[first], detour[detour.size - 1] == path[last]
   require every at, island in path { first <= at <= last or not detour.has(island) }
   claim can_pass(path[0], path[path.size - 1], a, b, spans, broken)
-
-  paths_join(path[..first] + detour, path[last + 1..], spans, broken)
 
   // This is the new path.
   path_passes(path[..first] + detour + path[last + 1..], a, b, spans, broken)
