@@ -211,7 +211,8 @@ The exit code:
   does have them deleted.
 - That a backup is checked against exactly the links that its record names. Every separator is tried
   in a link's name.
-- That a stray quote never swallows a row. Quotes and notes are drawn in every column.
+- That two lines with enough commas for a row are never read as one row. Stray quotes and long notes
+  are tried on generated files.
 - That every `--ignore` counts, and that the other options can't be repeated.
 - That repeating a header changes neither the report nor the exit code.
 - Refusing stand-ins such as "TBD", and finding the addresses in a cell that can't be read whole, even
