@@ -1,5 +1,6 @@
 // These tests run the real main, and the real Go code, on a simulated machine.
 import server/scenarios { CommandResult, read_file, run_command, write_file }
+import ./testing/reports { Report }
 
 fn with_tool(scene: fn()) { scenarios.run(main, autostart: false, scene) }
 
@@ -32,6 +33,11 @@ fn write_three_links() {
   write_interfaces(two_links + ["Nevis,nev,e2,fd00::/127", "Saba,sab,e2,fd00::1/127"])
 }
 
+// Checks all that the command prints, so a section that `expected` leaves out has to be empty.
+fn expect_report(arguments: Str, exit_code: u8, expected: Report) {
+  expect run_command(arguments) == CommandResult { exit_code, stdout: expected.text() }
+}
+
 fn expect_finding(expected: Str) {
   result = run_command("in records")
   expect result.exit_code == 1 and result.stdout.contains(expected)
@@ -49,27 +55,13 @@ test "a network with nothing to mend exits with 0" with scenarios {
   with_tool(() => {
     write_two_links()
     write_records(["main,nev,e0,sab,e0,S1;S2,", "spare,nev,e1,sab,e1,S3,main"])
-    expected = """
-      Documented links: 2
-        main over S1, S2
-          nev e0 (Nevis) - sab e0 (Saba) on 10.0.0.0/31
-        spare over S3
-          nev e1 (Nevis) - sab e1 (Saba) on 10.0.0.4/30
-
-      Undocumented links: none
-
-      Faults: none
-
-      Stale records: none
-
-      Backups that can't be relied on: none
-
-      Islands with no documented way to Nevis: none
-
-      Breaks that cut islands off from Nevis: none
-
-      """
-    expect run_command("in records") == CommandResult { stdout: expected }
+    expect_report("in records", 0, Report {
+      hub: "Nevis",
+      documented: [
+        ["main over S1, S2", "nev e0 (Nevis) - sab e0 (Saba) on 10.0.0.0/31"],
+        ["spare over S3", "nev e1 (Nevis) - sab e1 (Saba) on 10.0.0.4/30"],
+      ],
+    })
   })
 }
 
@@ -131,30 +123,15 @@ test "a patch within one island is no backup for a link between two" with scenar
       "Other,anu,e1,nev,e1,West,",
       "Patch,anu,e2,anu2,e0,land,Main",
     ])
-    expected = """
-      Documented links: 3
-        Main over East
-          anu e0 (Antigua) - nev e0 (Nevis) on 10.0.0.0/31
-        Other over West
-          anu e1 (Antigua) - nev e1 (Nevis) on 10.0.0.4/30
-        Patch over land
-          anu e2 (Antigua) - anu2 e0 (Antigua) on 10.0.0.8/31
-
-      Undocumented links: none
-
-      Faults: none
-
-      Stale records: none
-
-      Backups that can't be relied on: 1
-        Patch, for Main: it's on no documented way between Antigua and Nevis
-
-      Islands with no documented way to Antigua: none
-
-      Breaks that cut islands off from Antigua: none
-
-      """
-    expect run_command("in records") == CommandResult { exit_code: 1, stdout: expected }
+    expect_report("in records", 1, Report {
+      hub: "Antigua",
+      backups: ["Patch, for Main: it's on no documented way between Antigua and Nevis"],
+      documented: [
+        ["Main over East", "anu e0 (Antigua) - nev e0 (Nevis) on 10.0.0.0/31"],
+        ["Other over West", "anu e1 (Antigua) - nev e1 (Nevis) on 10.0.0.4/30"],
+        ["Patch over land", "anu e2 (Antigua) - anu2 e0 (Antigua) on 10.0.0.8/31"],
+      ],
+    })
   })
 }
 
@@ -176,32 +153,16 @@ test "a dead end is no backup" with scenarios {
       "Spare,anu,e2,sab,e0,North,Main",
       "Return,sab,e1,anu,e3,Bank,",
     ])
-    expected = """
-      Documented links: 4
-        Main over East
-          anu e0 (Antigua) - nev e0 (Nevis) on 10.0.0.0/31
-        Other over West
-          anu e1 (Antigua) - nev e1 (Nevis) on 10.0.0.4/30
-        Spare over North
-          anu e2 (Antigua) - sab e0 (Saba) on 10.0.0.8/31
-        Return over Bank
-          anu e3 (Antigua) - sab e1 (Saba) on 10.0.0.10/31
-
-      Undocumented links: none
-
-      Faults: none
-
-      Stale records: none
-
-      Backups that can't be relied on: 1
-        Spare, for Main: it's on no documented way between Antigua and Nevis
-
-      Islands with no documented way to Antigua: none
-
-      Breaks that cut islands off from Antigua: none
-
-      """
-    expect run_command("in records") == CommandResult { exit_code: 1, stdout: expected }
+    expect_report("in records", 1, Report {
+      hub: "Antigua",
+      backups: ["Spare, for Main: it's on no documented way between Antigua and Nevis"],
+      documented: [
+        ["Main over East", "anu e0 (Antigua) - nev e0 (Nevis) on 10.0.0.0/31"],
+        ["Other over West", "anu e1 (Antigua) - nev e1 (Nevis) on 10.0.0.4/30"],
+        ["Spare over North", "anu e2 (Antigua) - sab e0 (Saba) on 10.0.0.8/31"],
+        ["Return over Bank", "anu e3 (Antigua) - sab e1 (Saba) on 10.0.0.10/31"],
+      ],
+    })
   })
 }
 
@@ -223,32 +184,16 @@ test "a backup fails if its only onward leg shares the segment" with scenarios {
       "Spare,anu,e2,sab,e0,North,Main",
       "Onward,sab,e1,nev,e2,Bank; East,",
     ])
-    expected = """
-      Documented links: 4
-        Main over East
-          anu e0 (Antigua) - nev e0 (Nevis) on 10.0.0.0/31
-        Other over West
-          anu e1 (Antigua) - nev e1 (Nevis) on 10.0.0.4/30
-        Spare over North
-          anu e2 (Antigua) - sab e0 (Saba) on 10.0.0.8/31
-        Onward over Bank, East
-          sab e1 (Saba) - nev e2 (Nevis) on 10.0.0.10/31
-
-      Undocumented links: none
-
-      Faults: none
-
-      Stale records: none
-
-      Backups that can't be relied on: 1
-        Spare, for Main: every documented way through it runs over East
-
-      Islands with no documented way to Antigua: none
-
-      Breaks that cut islands off from Antigua: none
-
-      """
-    expect run_command("in records") == CommandResult { exit_code: 1, stdout: expected }
+    expect_report("in records", 1, Report {
+      hub: "Antigua",
+      backups: ["Spare, for Main: every documented way through it runs over East"],
+      documented: [
+        ["Main over East", "anu e0 (Antigua) - nev e0 (Nevis) on 10.0.0.0/31"],
+        ["Other over West", "anu e1 (Antigua) - nev e1 (Nevis) on 10.0.0.4/30"],
+        ["Spare over North", "anu e2 (Antigua) - sab e0 (Saba) on 10.0.0.8/31"],
+        ["Onward over Bank, East", "sab e1 (Saba) - nev e2 (Nevis) on 10.0.0.10/31"],
+      ],
+    })
   })
 }
 
@@ -269,35 +214,20 @@ test "each segment on every documented way is named, in the record's order" with
       "Spare,anu,e2,sab,e0,North,Main",
       "Onward,sab,e1,nev,e2,Bank; East; Shore,",
     ])
-    expected = """
-      Documented links: 3
-        Main over Shore, Deep, East
-          anu e0 (Antigua) - nev e0 (Nevis) on 10.0.0.0/31
-        Spare over North
-          anu e2 (Antigua) - sab e0 (Saba) on 10.0.0.8/31
-        Onward over Bank, East, Shore
-          sab e1 (Saba) - nev e2 (Nevis) on 10.0.0.10/31
-
-      Undocumented links: 1
-        sab e2 (Saba) - nev e3 (Nevis) on 10.0.0.12/31
-
-      Faults: none
-
-      Stale records: none
-
-      Backups that can't be relied on: 1
-        Spare, for Main: every documented way through it runs over Shore, East
-
-      Islands with no documented way to Antigua: none
-
-      Breaks that cut islands off from Antigua: 2
-        Shore
-          may cut off Nevis, leaving only undocumented ways
-        East
-          may cut off Nevis, leaving only undocumented ways
-
-      """
-    expect run_command("in records") == CommandResult { exit_code: 1, stdout: expected }
+    expect_report("in records", 1, Report {
+      hub: "Antigua",
+      undocumented: [["sab e2 (Saba) - nev e3 (Nevis) on 10.0.0.12/31"]],
+      backups: ["Spare, for Main: every documented way through it runs over Shore, East"],
+      breaks: [
+        ["Shore", "may cut off Nevis, leaving only undocumented ways"],
+        ["East", "may cut off Nevis, leaving only undocumented ways"],
+      ],
+      documented: [
+        ["Main over Shore, Deep, East", "anu e0 (Antigua) - nev e0 (Nevis) on 10.0.0.0/31"],
+        ["Spare over North", "anu e2 (Antigua) - sab e0 (Saba) on 10.0.0.8/31"],
+        ["Onward over Bank, East, Shore", "sab e1 (Saba) - nev e2 (Nevis) on 10.0.0.10/31"],
+      ],
+    })
   })
 }
 
@@ -319,31 +249,15 @@ test "different ways may avoid different segments" with scenarios {
       "Onward 1,sab,e1,nev,e2,Bank; East,",
       "Onward 2,sab,e2,nev,e3,Bank; Shore,",
     ])
-    expected = """
-      Documented links: 4
-        Main over East, Shore
-          anu e0 (Antigua) - nev e0 (Nevis) on 10.0.0.0/31
-        Spare over North
-          anu e2 (Antigua) - sab e0 (Saba) on 10.0.0.8/31
-        Onward 1 over Bank, East
-          sab e1 (Saba) - nev e2 (Nevis) on 10.0.0.10/31
-        Onward 2 over Bank, Shore
-          sab e2 (Saba) - nev e3 (Nevis) on 10.0.0.12/31
-
-      Undocumented links: none
-
-      Faults: none
-
-      Stale records: none
-
-      Backups that can't be relied on: none
-
-      Islands with no documented way to Antigua: none
-
-      Breaks that cut islands off from Antigua: none
-
-      """
-    expect run_command("in records") == CommandResult { stdout: expected }
+    expect_report("in records", 0, Report {
+      hub: "Antigua",
+      documented: [
+        ["Main over East, Shore", "anu e0 (Antigua) - nev e0 (Nevis) on 10.0.0.0/31"],
+        ["Spare over North", "anu e2 (Antigua) - sab e0 (Saba) on 10.0.0.8/31"],
+        ["Onward 1 over Bank, East", "sab e1 (Saba) - nev e2 (Nevis) on 10.0.0.10/31"],
+        ["Onward 2 over Bank, Shore", "sab e2 (Saba) - nev e3 (Nevis) on 10.0.0.12/31"],
+      ],
+    })
   })
 }
 
@@ -531,38 +445,26 @@ test "a third end spoils a pair even if it's padded with zeros" with scenarios {
       "Saba,sab,e1,010.000.000.010/31",
     ])
     write_records(["Main,anu,e0,nev,e0,East,", "Other,anu,e1,nev,e1,West,"])
-    expected = """
-      Documented links: 1
-        Main over East
-          anu e0 (Antigua) - nev e0 (Nevis) on 10.0.0.0/31
-
-      Undocumented links: none
-
-      Faults: 2
-        "10.0.0.06/30" isn't an address and a mask length; more than two ends on 10.0.0.4/30
-          anu e1 (Antigua) 10.0.0.5/30
-          nev e1 (Nevis) 10.0.0.6/30
-          sab e0 (Saba) 10.0.0.6
-        "010.000.000.010/31" isn't an address and a mask length; an end with an unknown mask on 10.0.0.10/31
-          anu e2 (Antigua) 10.0.0.11/31
-          sab e1 (Saba) 10.0.0.10
-
-      Stale records: 1
-        Other
-          anu e1 is in a fault
-          nev e1 is in a fault
-
-      Backups that can't be relied on: none
-
-      Islands with no documented way to Antigua: 1
-        Saba is cut off already
-
-      Breaks that cut islands off from Antigua: 1
-        East
-          cuts off Nevis
-
-      """
-    expect run_command("in records") == CommandResult { exit_code: 1, stdout: expected }
+    expect_report("in records", 1, Report {
+      hub: "Antigua",
+      faults: [
+        [
+          "\"10.0.0.06/30\" isn't an address and a mask length; more than two ends on 10.0.0.4/30",
+          "anu e1 (Antigua) 10.0.0.5/30",
+          "nev e1 (Nevis) 10.0.0.6/30",
+          "sab e0 (Saba) 10.0.0.6",
+        ],
+        [
+          "\"010.000.000.010/31\" isn't an address and a mask length; an end with an unknown mask on 10.0.0.10/31",
+          "anu e2 (Antigua) 10.0.0.11/31",
+          "sab e1 (Saba) 10.0.0.10",
+        ],
+      ],
+      stale: [["Other", "anu e1 is in a fault", "nev e1 is in a fault"]],
+      stranded: ["Saba is cut off already"],
+      breaks: [["East", "cuts off Nevis"]],
+      documented: [["Main over East", "anu e0 (Antigua) - nev e0 (Nevis) on 10.0.0.0/31"]],
+    })
   })
 }
 
@@ -580,27 +482,13 @@ test "joined exports are read as one, though each has its header" with scenarios
       "link,a_device,a_interface,b_device,b_interface,segments,protects",
       "Other,anu,e1,nev,e1,West,Main",
     ])
-    expected = """
-      Documented links: 2
-        Main over East
-          anu e0 (Antigua) - nev e0 (Nevis) on 10.0.0.0/31
-        Other over West
-          anu e1 (Antigua) - nev e1 (Nevis) on 10.0.0.4/30
-
-      Undocumented links: none
-
-      Faults: none
-
-      Stale records: none
-
-      Backups that can't be relied on: none
-
-      Islands with no documented way to Antigua: none
-
-      Breaks that cut islands off from Antigua: none
-
-      """
-    expect run_command("in records") == CommandResult { stdout: expected }
+    expect_report("in records", 0, Report {
+      hub: "Antigua",
+      documented: [
+        ["Main over East", "anu e0 (Antigua) - nev e0 (Nevis) on 10.0.0.0/31"],
+        ["Other over West", "anu e1 (Antigua) - nev e1 (Nevis) on 10.0.0.4/30"],
+      ],
+    })
   })
 }
 
