@@ -652,37 +652,20 @@ test "a backup over a misspelled segment doesn't pass" with scenarios {
     ])
     write_records(["Main,anu-r1,e0,nev-r1,e0,ECFS 1,", "Spare,nev-r1,e1,anu-r1,e1,ECFS-1,Main"])
     write_list(["ECFS 1,Antigua,Nevis"])
-    expected = """
-      Documented links: 1
-        Main over ECFS 1
-          anu-r1 e0 (Antigua) - nev-r1 e0 (Nevis) on 10.0.0.0/31
-
-      Undocumented links: 1
-        anu-r1 e1 (Antigua) - nev-r1 e1 (Nevis) on 10.0.0.2/31
-          its record, Spare, names segments that aren't listed: ECFS-1
-
-      Faults: none
-
-      Stale records: none
-
-      Backups that can't be relied on: 1
-        Spare, for Main: the route of Spare is unknown
-
-      Islands with no documented way to Antigua: none
-
-      Breaks that cut islands off from Antigua: 1
-        ECFS 1
-          may cut off Nevis, leaving only undocumented ways
-
-      Breaks that leave no cable to Antigua: 1
-        ECFS 1
-          isolates Nevis
-
-      Segments with no documented link: none
-
-      """
-    expect run_command("--segments list in records")
-      == CommandResult { exit_code: 1, stdout: expected }
+    expect_report("--segments list in records", 1, Report {
+      hub: "Antigua",
+      undocumented: [
+        [
+          "anu-r1 e1 (Antigua) - nev-r1 e1 (Nevis) on 10.0.0.2/31",
+          "its record, Spare, names segments that aren't listed: ECFS-1",
+        ],
+      ],
+      backups: ["Spare, for Main: the route of Spare is unknown"],
+      breaks: [["ECFS 1", "may cut off Nevis, leaving only undocumented ways"]],
+      isolations: [["ECFS 1", "isolates Nevis"]],
+      unused: [],
+      documented: [["Main over ECFS 1", "anu-r1 e0 (Antigua) - nev-r1 e0 (Nevis) on 10.0.0.0/31"]],
+    })
   })
 }
 
@@ -707,44 +690,30 @@ test "a backup whose record forgets the shared spur doesn't pass" with scenarios
       "Montserrat spur,BU 1,Montserrat",
       "West,Antigua,Guadeloupe",
     ])
-    expected = """
-      Documented links: 2
-        Main over East 1, Montserrat spur
-          anu-r1 e0 (Antigua) - mni-r1 e0 (Montserrat) on 10.0.0.0/31
-        Trunk over West
-          anu-r1 e2 (Antigua) - ptp-r1 e2 (Guadeloupe) on 10.0.0.4/31
-
-      Undocumented links: 1
-        ptp-r1 e1 (Guadeloupe) - mni-r1 e1 (Montserrat) on 10.0.0.2/31
-          its record, Spare, doesn't lead from Guadeloupe to Montserrat
-
-      Faults: none
-
-      Stale records: none
-
-      Backups that can't be relied on: 1
-        Spare, for Main: the route of Spare is unknown
-
-      Islands with no documented way to Antigua: none
-
-      Breaks that cut islands off from Antigua: 3
-        East 1
-          may cut off Montserrat, leaving only undocumented ways
-        Montserrat spur
-          may cut off Montserrat, leaving only undocumented ways
-        West
-          may cut off Guadeloupe, leaving only undocumented ways
-
-      Breaks that leave no cable to Antigua: 1
-        Montserrat spur
-          isolates Montserrat
-
-      Segments with no documented link: 1
-        East 2
-
-      """
-    expect run_command("--segments list in records")
-      == CommandResult { exit_code: 1, stdout: expected }
+    expect_report("--segments list in records", 1, Report {
+      hub: "Antigua",
+      undocumented: [
+        [
+          "ptp-r1 e1 (Guadeloupe) - mni-r1 e1 (Montserrat) on 10.0.0.2/31",
+          "its record, Spare, doesn't lead from Guadeloupe to Montserrat",
+        ],
+      ],
+      backups: ["Spare, for Main: the route of Spare is unknown"],
+      breaks: [
+        ["East 1", "may cut off Montserrat, leaving only undocumented ways"],
+        ["Montserrat spur", "may cut off Montserrat, leaving only undocumented ways"],
+        ["West", "may cut off Guadeloupe, leaving only undocumented ways"],
+      ],
+      isolations: [["Montserrat spur", "isolates Montserrat"]],
+      unused: ["East 2"],
+      documented: [
+        [
+          "Main over East 1, Montserrat spur",
+          "anu-r1 e0 (Antigua) - mni-r1 e0 (Montserrat) on 10.0.0.0/31",
+        ],
+        ["Trunk over West", "anu-r1 e2 (Antigua) - ptp-r1 e2 (Guadeloupe) on 10.0.0.4/31"],
+      ],
+    })
   })
 }
 
@@ -778,36 +747,20 @@ test "a branch, a festoon and a spare cable are nothing to mend" with scenarios 
       Guadeloupe,30,Festoon,Guadeloupe
       """
     write_file("list", list)
-    expected = """
-      Documented links: 4
-        Main over East 2, Montserrat spur, East 1
-          anu-r1 e0 (Antigua) - ptp-r1 e0 (Guadeloupe) on 10.0.0.0/31
-        Spare over West
-          anu-r1 e1 (Antigua) - ptp-r1 e1 (Guadeloupe) on 10.0.0.2/31
-        Patch over land
-          anu-r1 e2 (Antigua) - anu-r2 e2 (Antigua) on 10.0.0.4/31
-        Coast over Festoon
-          ptp-r1 e3 (Guadeloupe) - ptp-r2 e3 (Guadeloupe) on 10.0.0.6/31
-
-      Undocumented links: none
-
-      Faults: none
-
-      Stale records: none
-
-      Backups that can't be relied on: none
-
-      Islands with no documented way to Antigua: none
-
-      Breaks that cut islands off from Antigua: none
-
-      Breaks that leave no cable to Antigua: none
-
-      Segments with no documented link: 1
-        Old Line
-
-      """
-    expect run_command("--segments list in records") == CommandResult { stdout: expected }
+    expect_report("--segments list in records", 0, Report {
+      hub: "Antigua",
+      isolations: [],
+      unused: ["Old Line"],
+      documented: [
+        [
+          "Main over East 2, Montserrat spur, East 1",
+          "anu-r1 e0 (Antigua) - ptp-r1 e0 (Guadeloupe) on 10.0.0.0/31",
+        ],
+        ["Spare over West", "anu-r1 e1 (Antigua) - ptp-r1 e1 (Guadeloupe) on 10.0.0.2/31"],
+        ["Patch over land", "anu-r1 e2 (Antigua) - anu-r2 e2 (Antigua) on 10.0.0.4/31"],
+        ["Coast over Festoon", "ptp-r1 e3 (Guadeloupe) - ptp-r2 e3 (Guadeloupe) on 10.0.0.6/31"],
+      ],
+    })
   })
 }
 
@@ -838,44 +791,32 @@ test "each link gets the first reason that applies, even within one island" with
       "West,Nevis,Antigua",
       "South,Guadeloupe,Dominica",
     ])
-    expected = """
-      Documented links: 1
-        Main over North
-          anu-r1 e0 (Antigua) - nev-r1 e0 (Nevis) on 10.0.0.0/31
-
-      Undocumented links: 4
-        anu-r1 e1 (Antigua) - nev-r1 e1 (Nevis) on 10.0.0.2/31
-          its record, Spare, has stray segments: South, Reef
-        anu-r1 e2 (Antigua) - anu-r2 e2 (Antigua) on 10.0.0.4/31
-          its record, Patch, has stray segments: South
-        nev-r1 e3 (Nevis) - anu-r1 e3 (Antigua) on 10.0.0.6/31
-          its record, Third, names segments that aren't listed: Zed, Alpha
-        nev-r1 e4 (Nevis) - anu-r1 e4 (Antigua) on 10.0.0.8/31
-          its record, Fourth, doesn't lead from Nevis to Antigua
-
-      Faults: none
-
-      Stale records: none
-
-      Backups that can't be relied on: 1
-        Spare, for Main: the route of Spare is unknown
-
-      Islands with no documented way to Antigua: none
-
-      Breaks that cut islands off from Antigua: 1
-        North
-          may cut off Nevis, leaving only undocumented ways
-
-      Breaks that leave no cable to Antigua: none
-
-      Segments with no documented link: 3
-        Reef
-        West
-        South
-
-      """
-    expect run_command("--segments list in records")
-      == CommandResult { exit_code: 1, stdout: expected }
+    expect_report("--segments list in records", 1, Report {
+      hub: "Antigua",
+      undocumented: [
+        [
+          "anu-r1 e1 (Antigua) - nev-r1 e1 (Nevis) on 10.0.0.2/31",
+          "its record, Spare, has stray segments: South, Reef",
+        ],
+        [
+          "anu-r1 e2 (Antigua) - anu-r2 e2 (Antigua) on 10.0.0.4/31",
+          "its record, Patch, has stray segments: South",
+        ],
+        [
+          "nev-r1 e3 (Nevis) - anu-r1 e3 (Antigua) on 10.0.0.6/31",
+          "its record, Third, names segments that aren't listed: Zed, Alpha",
+        ],
+        [
+          "nev-r1 e4 (Nevis) - anu-r1 e4 (Antigua) on 10.0.0.8/31",
+          "its record, Fourth, doesn't lead from Nevis to Antigua",
+        ],
+      ],
+      backups: ["Spare, for Main: the route of Spare is unknown"],
+      breaks: [["North", "may cut off Nevis, leaving only undocumented ways"]],
+      isolations: [],
+      unused: ["Reef", "West", "South"],
+      documented: [["Main over North", "anu-r1 e0 (Antigua) - nev-r1 e0 (Nevis) on 10.0.0.0/31"]],
+    })
   })
 }
 
@@ -899,46 +840,34 @@ test "a doubted link is on no way, but its unlisted segment is still shared" wit
       "Gone,anu-r1,e8,nev-r1,e8,Lost,",
     ])
     write_list(["North,Antigua,Nevis", "Bank,Antigua,Saba", "Channel,Saba,Nevis"])
-    expected = """
-      Documented links: 2
-        Main over North
-          anu-r1 e0 (Antigua) - nev-r1 e0 (Nevis) on 10.0.0.0/31
-        Hop over Bank
-          anu-r1 e1 (Antigua) - sab-r1 e1 (Saba) on 10.0.0.2/31
-
-      Undocumented links: 2
-        sab-r1 e2 (Saba) - nev-r1 e2 (Nevis) on 10.0.0.4/31
-          its record, Onward, names segments that aren't listed: Chanel
-        sab-r1 e3 (Saba) - nev-r1 e3 (Nevis) on 10.0.0.6/31
-          its record, Twin, names segments that aren't listed: Chanel
-
-      Faults: none
-
-      Stale records: 1
-        Gone
-          anu-r1 e8 isn't on the equipment
-          nev-r1 e8 isn't on the equipment
-
-      Backups that can't be relied on: 2
-        Hop, for Main: it's on no documented way between Antigua and Nevis
-        Twin, for Onward: both run over Chanel
-
-      Islands with no documented way to Antigua: none
-
-      Breaks that cut islands off from Antigua: 2
-        North
-          may cut off Nevis, leaving only undocumented ways
-        Bank
-          may cut off Saba, leaving only undocumented ways
-
-      Breaks that leave no cable to Antigua: none
-
-      Segments with no documented link: 1
-        Channel
-
-      """
-    expect run_command("--segments list in records")
-      == CommandResult { exit_code: 1, stdout: expected }
+    expect_report("--segments list in records", 1, Report {
+      hub: "Antigua",
+      undocumented: [
+        [
+          "sab-r1 e2 (Saba) - nev-r1 e2 (Nevis) on 10.0.0.4/31",
+          "its record, Onward, names segments that aren't listed: Chanel",
+        ],
+        [
+          "sab-r1 e3 (Saba) - nev-r1 e3 (Nevis) on 10.0.0.6/31",
+          "its record, Twin, names segments that aren't listed: Chanel",
+        ],
+      ],
+      stale: [["Gone", "anu-r1 e8 isn't on the equipment", "nev-r1 e8 isn't on the equipment"]],
+      backups: [
+        "Hop, for Main: it's on no documented way between Antigua and Nevis",
+        "Twin, for Onward: both run over Chanel",
+      ],
+      breaks: [
+        ["North", "may cut off Nevis, leaving only undocumented ways"],
+        ["Bank", "may cut off Saba, leaving only undocumented ways"],
+      ],
+      isolations: [],
+      unused: ["Channel"],
+      documented: [
+        ["Main over North", "anu-r1 e0 (Antigua) - nev-r1 e0 (Nevis) on 10.0.0.0/31"],
+        ["Hop over Bank", "anu-r1 e1 (Antigua) - sab-r1 e1 (Saba) on 10.0.0.2/31"],
+      ],
+    })
   })
 }
 
@@ -986,64 +915,53 @@ test "isolation is from the chosen hub, and names no junction or unlisted island
       "Montserrat spur,BU 1,Montserrat",
       "Stub,BU 1,BU 2",
     ])
-    expected = """
-      Documented links: 6
-        ANU-SKB over North
-          anu-r1 xe-0 (Antigua) - skb-r1 xe-0 (St Kitts) on 10.20.0.0/31
-        SKB-PTP over West
-          skb-r1 xe-1 (St Kitts) - ptp-r1 xe-0 (Guadeloupe) on 10.20.0.2/31
-        ANU-PTP over East 1, East 2
-          anu-r1 xe-1 (Antigua) - ptp-r1 xe-1 (Guadeloupe) on 10.20.0.4/30, 2001:db8:20::4/127
-        ANU-MNI over East 1, Montserrat spur
-          anu-r1 xe-2 (Antigua) - mni-r1 xe-0 (Montserrat) on 10.20.0.8/31
-        PTP-MNI over East 2, Montserrat spur
-          ptp-r1 xe-2 (Guadeloupe) - mni-r1 xe-1 (Montserrat) on 10.20.0.10/31
-        SKB-NEV over Narrows
-          skb-r1 xe-2 (St Kitts) - nev-r1 xe-0 (Nevis) on 10.20.0.12/31
-
-      Undocumented links: 1
-        anu-r1 xe-3 (Antigua) - nev-r1 xe-1 (Nevis) on 10.20.0.14/31
-
-      Faults: 3
-        mismatched masks on 10.20.0.16/30
-          ptp-r1 xe-3 (Guadeloupe) 10.20.0.17/30
-          dom-r1 xe-0 (Dominica) 10.20.0.18/29
-        orphaned end on 10.20.0.20/30
-          skb-r1 xe-3 (St Kitts) 10.20.0.21/30
-        more than two ends on 10.20.0.24/30
-          anu-r1 xe-4 (Antigua) 10.20.0.25/30
-          dom-r1 xe-1 (Dominica) 10.20.0.26/30
-          nev-r1 xe-2 (Nevis) 10.20.0.26/30
-
-      Stale records: 1
-        PTP-DOM
-          ptp-r1 xe-3 is in a fault
-          dom-r1 xe-0 is in a fault
-
-      Backups that can't be relied on: 1
-        PTP-MNI, for ANU-MNI: both run over Montserrat spur
-
-      Islands with no documented way to Montserrat: 1
-        Dominica is cut off already
-
-      Breaks that cut islands off from Montserrat: 2
-        Montserrat spur
-          cuts off Antigua, St Kitts, Guadeloupe, Nevis
-        Narrows
-          may cut off Nevis, leaving only undocumented ways
-
-      Breaks that leave no cable to Montserrat: 2
-        NARROWS
-          isolates Nevis
-        Montserrat spur
-          isolates Antigua, St Kitts, Guadeloupe, Nevis
-
-      Segments with no documented link: 1
-        Stub
-
-      """
-    expect run_command("--hub Montserrat --segments list in records")
-      == CommandResult { exit_code: 1, stdout: expected }
+    expect_report("--hub Montserrat --segments list in records", 1, Report {
+      hub: "Montserrat",
+      undocumented: [["anu-r1 xe-3 (Antigua) - nev-r1 xe-1 (Nevis) on 10.20.0.14/31"]],
+      faults: [
+        [
+          "mismatched masks on 10.20.0.16/30",
+          "ptp-r1 xe-3 (Guadeloupe) 10.20.0.17/30",
+          "dom-r1 xe-0 (Dominica) 10.20.0.18/29",
+        ],
+        ["orphaned end on 10.20.0.20/30", "skb-r1 xe-3 (St Kitts) 10.20.0.21/30"],
+        [
+          "more than two ends on 10.20.0.24/30",
+          "anu-r1 xe-4 (Antigua) 10.20.0.25/30",
+          "dom-r1 xe-1 (Dominica) 10.20.0.26/30",
+          "nev-r1 xe-2 (Nevis) 10.20.0.26/30",
+        ],
+      ],
+      stale: [["PTP-DOM", "ptp-r1 xe-3 is in a fault", "dom-r1 xe-0 is in a fault"]],
+      backups: ["PTP-MNI, for ANU-MNI: both run over Montserrat spur"],
+      stranded: ["Dominica is cut off already"],
+      breaks: [
+        ["Montserrat spur", "cuts off Antigua, St Kitts, Guadeloupe, Nevis"],
+        ["Narrows", "may cut off Nevis, leaving only undocumented ways"],
+      ],
+      isolations: [
+        ["NARROWS", "isolates Nevis"],
+        ["Montserrat spur", "isolates Antigua, St Kitts, Guadeloupe, Nevis"],
+      ],
+      unused: ["Stub"],
+      documented: [
+        ["ANU-SKB over North", "anu-r1 xe-0 (Antigua) - skb-r1 xe-0 (St Kitts) on 10.20.0.0/31"],
+        ["SKB-PTP over West", "skb-r1 xe-1 (St Kitts) - ptp-r1 xe-0 (Guadeloupe) on 10.20.0.2/31"],
+        [
+          "ANU-PTP over East 1, East 2",
+          "anu-r1 xe-1 (Antigua) - ptp-r1 xe-1 (Guadeloupe) on 10.20.0.4/30, 2001:db8:20::4/127",
+        ],
+        [
+          "ANU-MNI over East 1, Montserrat spur",
+          "anu-r1 xe-2 (Antigua) - mni-r1 xe-0 (Montserrat) on 10.20.0.8/31",
+        ],
+        [
+          "PTP-MNI over East 2, Montserrat spur",
+          "ptp-r1 xe-2 (Guadeloupe) - mni-r1 xe-1 (Montserrat) on 10.20.0.10/31",
+        ],
+        ["SKB-NEV over Narrows", "skb-r1 xe-2 (St Kitts) - nev-r1 xe-0 (Nevis) on 10.20.0.12/31"],
+      ],
+    })
   })
 }
 
@@ -1102,6 +1020,14 @@ const sound_records: [Str] = [
   "Spare,anu-r1,xe-1,skb-r1,xe-1,South,Main",
 ]
 
+const sound_report = Report {
+  hub: "Antigua",
+  documented: [
+    ["Main over North", "anu-r1 xe-0 (Antigua) - skb-r1 xe-0 (St Kitts) on 10.20.0.0/31"],
+    ["Spare over South", "anu-r1 xe-1 (Antigua) - skb-r1 xe-1 (St Kitts) on 10.20.0.4/30"],
+  ],
+}
+
 test "a sound network exits with 0 once its loopbacks and LAN ports are ignored" with scenarios {
   with_tool(() => {
     write_interfaces(
@@ -1118,35 +1044,16 @@ test "a sound network exits with 0 once its loopbacks and LAN ports are ignored"
         ]
     )
     write_records(sound_records)
-    expected = """
-      Documented links: 2
-        Main over North
-          anu-r1 xe-0 (Antigua) - skb-r1 xe-0 (St Kitts) on 10.20.0.0/31
-        Spare over South
-          anu-r1 xe-1 (Antigua) - skb-r1 xe-1 (St Kitts) on 10.20.0.4/30
-
-      Undocumented links: none
-
-      Faults: none
-
-      Stale records: none
-
-      Backups that can't be relied on: none
-
-      Islands with no documented way to Antigua: none
-
-      Breaks that cut islands off from Antigua: none
-
-      Ignored interfaces: 5
-        anu-r1 lo0 (Antigua)
-        anu-r1 mgmt0 (Antigua)
-        skb-r1 Lo0 (St Kitts)
-        skb-r1 MGMT (St Kitts)
-        skb-r1 mgmt1 (St Kitts)
-
-      """
-    expect run_command("--ignore 'lo0,mgmt*' in records")
-      == CommandResult { exit_code: 0, stdout: expected }
+    expect_report("--ignore 'lo0,mgmt*' in records", 0, Report {
+      ..sound_report,
+      ignored: [
+        "anu-r1 lo0 (Antigua)",
+        "anu-r1 mgmt0 (Antigua)",
+        "skb-r1 Lo0 (St Kitts)",
+        "skb-r1 MGMT (St Kitts)",
+        "skb-r1 mgmt1 (St Kitts)",
+      ],
+    })
   })
 }
 
@@ -1161,37 +1068,15 @@ test "a fault whose name doesn't match is still reported" with scenarios {
       ]
     )
     write_records(sound_records)
-    expected = """
-      Documented links: 2
-        Main over North
-          anu-r1 xe-0 (Antigua) - skb-r1 xe-0 (St Kitts) on 10.20.0.0/31
-        Spare over South
-          anu-r1 xe-1 (Antigua) - skb-r1 xe-1 (St Kitts) on 10.20.0.4/30
-
-      Undocumented links: none
-
-      Faults: 3
-        not on a point-to-point subnet
-          anu-r1 lo0.1 (Antigua) 10.255.1.1/32
-        not on a point-to-point subnet
-          anu-r1 vlan10 (Antigua) 192.168.10.1/24
-        orphaned end on 10.20.0.8/30
-          skb-r1 xe-2 (St Kitts) 10.20.0.9/30
-
-      Stale records: none
-
-      Backups that can't be relied on: none
-
-      Islands with no documented way to Antigua: none
-
-      Breaks that cut islands off from Antigua: none
-
-      Ignored interfaces: 1
-        anu-r1 lo0 (Antigua)
-
-      """
-    expect run_command("--ignore 'v*10, LO0' in records")
-      == CommandResult { exit_code: 1, stdout: expected }
+    expect_report("--ignore 'v*10, LO0' in records", 1, Report {
+      ..sound_report,
+      faults: [
+        ["not on a point-to-point subnet", "anu-r1 lo0.1 (Antigua) 10.255.1.1/32"],
+        ["not on a point-to-point subnet", "anu-r1 vlan10 (Antigua) 192.168.10.1/24"],
+        ["orphaned end on 10.20.0.8/30", "skb-r1 xe-2 (St Kitts) 10.20.0.9/30"],
+      ],
+      ignored: ["anu-r1 lo0 (Antigua)"],
+    })
   })
 }
 
@@ -1205,32 +1090,11 @@ test "a link stays in the report, though its interfaces match" with scenarios {
       ]
     )
     write_records(sound_records)
-    expected = """
-      Documented links: 2
-        Main over North
-          anu-r1 xe-0 (Antigua) - skb-r1 xe-0 (St Kitts) on 10.20.0.0/31
-        Spare over South
-          anu-r1 xe-1 (Antigua) - skb-r1 xe-1 (St Kitts) on 10.20.0.4/30
-
-      Undocumented links: 1
-        anu-r1 mgmt0 (Antigua) - anu-r2 mgmt0 (Antigua) on 10.30.0.0/31
-
-      Faults: none
-
-      Stale records: none
-
-      Backups that can't be relied on: none
-
-      Islands with no documented way to Antigua: none
-
-      Breaks that cut islands off from Antigua: none
-
-      Ignored interfaces: 1
-        skb-r1 mgmt0 (St Kitts)
-
-      """
-    expect run_command("--ignore 'mgmt*,xe-0' in records")
-      == CommandResult { exit_code: 1, stdout: expected }
+    expect_report("--ignore 'mgmt*,xe-0' in records", 1, Report {
+      ..sound_report,
+      undocumented: [["anu-r1 mgmt0 (Antigua) - anu-r2 mgmt0 (Antigua) on 10.30.0.0/31"]],
+      ignored: ["skb-r1 mgmt0 (St Kitts)"],
+    })
   })
 }
 
@@ -1243,36 +1107,12 @@ test "an ignored end leaves an orphan, and its record is stale" with scenarios {
       ]
     )
     write_records(sound_records + ["Office,anu-r1,mgmt0,anu-r2,ge-0,,"])
-    expected = """
-      Documented links: 2
-        Main over North
-          anu-r1 xe-0 (Antigua) - skb-r1 xe-0 (St Kitts) on 10.20.0.0/31
-        Spare over South
-          anu-r1 xe-1 (Antigua) - skb-r1 xe-1 (St Kitts) on 10.20.0.4/30
-
-      Undocumented links: none
-
-      Faults: 1
-        orphaned end on 10.30.0.0/30
-          anu-r2 ge-0 (Antigua) 10.30.0.2/30
-
-      Stale records: 1
-        Office
-          anu-r1 mgmt0 is ignored
-          anu-r2 ge-0 is in a fault
-
-      Backups that can't be relied on: none
-
-      Islands with no documented way to Antigua: none
-
-      Breaks that cut islands off from Antigua: none
-
-      Ignored interfaces: 1
-        anu-r1 mgmt0 (Antigua)
-
-      """
-    expect run_command("--ignore mgmt0 in records")
-      == CommandResult { exit_code: 1, stdout: expected }
+    expect_report("--ignore mgmt0 in records", 1, Report {
+      ..sound_report,
+      faults: [["orphaned end on 10.30.0.0/30", "anu-r2 ge-0 (Antigua) 10.30.0.2/30"]],
+      stale: [["Office", "anu-r1 mgmt0 is ignored", "anu-r2 ge-0 is in a fault"]],
+      ignored: ["anu-r1 mgmt0 (Antigua)"],
+    })
   })
 }
 
@@ -1283,40 +1123,17 @@ test "ignored rows still give the islands, their order and the spellings" with s
     )
     write_records(sound_records)
     write_list(["North,Antigua,St Kitts", "South,Antigua,St Kitts", "Narrows,St Kitts,Nevis"])
-    expected = """
-      Documented links: 2
-        Main over North
-          anu-r1 xe-0 (Antigua) - SKB-R1 xe-0 (ST KITTS) on 10.20.0.0/31
-        Spare over South
-          anu-r1 xe-1 (Antigua) - SKB-R1 xe-1 (ST KITTS) on 10.20.0.4/30
-
-      Undocumented links: none
-
-      Faults: none
-
-      Stale records: none
-
-      Backups that can't be relied on: none
-
-      Islands with no documented way to ST KITTS: 1
-        Nevis is cut off already
-
-      Breaks that cut islands off from ST KITTS: none
-
-      Breaks that leave no cable to ST KITTS: 1
-        Narrows
-          isolates Nevis
-
-      Segments with no documented link: 1
-        Narrows
-
-      Ignored interfaces: 2
-        nev-r1 lo0 (Nevis)
-        SKB-R1 lo0 (ST KITTS)
-
-      """
-    expect run_command("--ignore lo0 --segments list in records")
-      == CommandResult { exit_code: 1, stdout: expected }
+    expect_report("--ignore lo0 --segments list in records", 1, Report {
+      hub: "ST KITTS",
+      stranded: ["Nevis is cut off already"],
+      isolations: [["Narrows", "isolates Nevis"]],
+      unused: ["Narrows"],
+      ignored: ["nev-r1 lo0 (Nevis)", "SKB-R1 lo0 (ST KITTS)"],
+      documented: [
+        ["Main over North", "anu-r1 xe-0 (Antigua) - SKB-R1 xe-0 (ST KITTS) on 10.20.0.0/31"],
+        ["Spare over South", "anu-r1 xe-1 (Antigua) - SKB-R1 xe-1 (ST KITTS) on 10.20.0.4/30"],
+      ],
+    })
   })
 }
 
@@ -1324,30 +1141,7 @@ test "a name that matches nothing leaves the last section empty" with scenarios 
   with_tool(() => {
     write_interfaces(sound_links)
     write_records(sound_records)
-    expected = """
-      Documented links: 2
-        Main over North
-          anu-r1 xe-0 (Antigua) - skb-r1 xe-0 (St Kitts) on 10.20.0.0/31
-        Spare over South
-          anu-r1 xe-1 (Antigua) - skb-r1 xe-1 (St Kitts) on 10.20.0.4/30
-
-      Undocumented links: none
-
-      Faults: none
-
-      Stale records: none
-
-      Backups that can't be relied on: none
-
-      Islands with no documented way to Antigua: none
-
-      Breaks that cut islands off from Antigua: none
-
-      Ignored interfaces: none
-
-      """
-    expect run_command("--ignore lo0 in records")
-      == CommandResult { exit_code: 0, stdout: expected }
+    expect_report("--ignore lo0 in records", 0, Report { ..sound_report, ignored: [] })
   })
 }
 
@@ -1369,32 +1163,18 @@ test "an unknown route within one island doesn't pass as land" with scenarios {
       "Coast,anu-r1,ge-0,anu-r2,ge-0,Festoon,",
       "Coast 2,anu-r1,ge-1,anu-r2,ge-1,,Coast",
     ])
-    expected = """
-      Documented links: 3
-        Main over North
-          anu-r1 xe-0 (Antigua) - skb-r1 xe-0 (St Kitts) on 10.20.0.0/31
-        Spare over South
-          anu-r1 xe-1 (Antigua) - skb-r1 xe-1 (St Kitts) on 10.20.0.4/30
-        Coast over Festoon
-          anu-r1 ge-0 (Antigua) - anu-r2 ge-0 (Antigua) on 10.21.0.0/31
-
-      Undocumented links: 1
-        anu-r1 ge-1 (Antigua) - anu-r2 ge-1 (Antigua) on 10.21.0.2/31
-          its record, Coast 2, has no segments, and doesn't say "land"
-
-      Faults: none
-
-      Stale records: none
-
-      Backups that can't be relied on: 1
-        Coast 2, for Coast: the route of Coast 2 is unknown
-
-      Islands with no documented way to Antigua: none
-
-      Breaks that cut islands off from Antigua: none
-
-      """
-    expect run_command("in records") == CommandResult { exit_code: 1, stdout: expected }
+    expect_report("in records", 1, Report {
+      hub: "Antigua",
+      undocumented: [
+        [
+          "anu-r1 ge-1 (Antigua) - anu-r2 ge-1 (Antigua) on 10.21.0.2/31",
+          "its record, Coast 2, has no segments, and doesn't say \"land\"",
+        ],
+      ],
+      backups: ["Coast 2, for Coast: the route of Coast 2 is unknown"],
+      documented: sound_report.documented
+        + [["Coast over Festoon", "anu-r1 ge-0 (Antigua) - anu-r2 ge-0 (Antigua) on 10.21.0.0/31"]],
+    })
   })
 }
 
@@ -1423,41 +1203,23 @@ test "land is never a segment, and is a route only within one island" with scena
       "Bridge,anu-r1,xe-2,skb-r1,xe-2,land,",
     ])
     write_list(["North,Antigua,St Kitts", "South,Antigua,St Kitts", "Festoon,Antigua,Antigua"])
-    expected = """
-      Documented links: 5
-        Main over North
-          anu-r1 xe-0 (Antigua) - skb-r1 xe-0 (St Kitts) on 10.20.0.0/31
-        Spare over South
-          anu-r1 xe-1 (Antigua) - skb-r1 xe-1 (St Kitts) on 10.20.0.4/30
-        Coast over Festoon
-          anu-r1 ge-0 (Antigua) - anu-r2 ge-0 (Antigua) on 10.21.0.0/31
-        Road over land
-          anu-r1 ge-1 (Antigua) - anu-r2 ge-1 (Antigua) on 10.21.0.2/31
-        Patch over land
-          anu-r1 ge-2 (Antigua) - anu-r2 ge-2 (Antigua) on 10.21.0.4/31
-
-      Undocumented links: 1
-        anu-r1 xe-2 (Antigua) - skb-r1 xe-2 (St Kitts) on 10.20.2.0/31
-          its record, Bridge, has no segments
-
-      Faults: none
-
-      Stale records: none
-
-      Backups that can't be relied on: 1
-        Patch, for Main: it's on no documented way between Antigua and St Kitts
-
-      Islands with no documented way to Antigua: none
-
-      Breaks that cut islands off from Antigua: none
-
-      Breaks that leave no cable to Antigua: none
-
-      Segments with no documented link: none
-
-      """
-    expect run_command("--segments list in records")
-      == CommandResult { exit_code: 1, stdout: expected }
+    expect_report("--segments list in records", 1, Report {
+      hub: "Antigua",
+      undocumented: [
+        [
+          "anu-r1 xe-2 (Antigua) - skb-r1 xe-2 (St Kitts) on 10.20.2.0/31",
+          "its record, Bridge, has no segments",
+        ],
+      ],
+      backups: ["Patch, for Main: it's on no documented way between Antigua and St Kitts"],
+      isolations: [],
+      unused: [],
+      documented: sound_report.documented + [
+        ["Coast over Festoon", "anu-r1 ge-0 (Antigua) - anu-r2 ge-0 (Antigua) on 10.21.0.0/31"],
+        ["Road over land", "anu-r1 ge-1 (Antigua) - anu-r2 ge-1 (Antigua) on 10.21.0.2/31"],
+        ["Patch over land", "anu-r1 ge-2 (Antigua) - anu-r2 ge-2 (Antigua) on 10.21.0.4/31"],
+      ],
+    })
   })
 }
 
@@ -1476,30 +1238,20 @@ test "a patch that doesn't say land has an unknown route" with scenarios {
       "Other,anu,e1,nev,e1,West,",
       "Patch,anu,e2,anu2,e0,,Main",
     ])
-    expected = """
-      Documented links: 2
-        Main over East
-          anu e0 (Antigua) - nev e0 (Nevis) on 10.0.0.0/31
-        Other over West
-          anu e1 (Antigua) - nev e1 (Nevis) on 10.0.0.4/30
-
-      Undocumented links: 1
-        anu e2 (Antigua) - anu2 e0 (Antigua) on 10.0.0.8/31
-          its record, Patch, has no segments, and doesn't say "land"
-
-      Faults: none
-
-      Stale records: none
-
-      Backups that can't be relied on: 1
-        Patch, for Main: the route of Patch is unknown
-
-      Islands with no documented way to Antigua: none
-
-      Breaks that cut islands off from Antigua: none
-
-      """
-    expect run_command("in records") == CommandResult { exit_code: 1, stdout: expected }
+    expect_report("in records", 1, Report {
+      hub: "Antigua",
+      undocumented: [
+        [
+          "anu e2 (Antigua) - anu2 e0 (Antigua) on 10.0.0.8/31",
+          "its record, Patch, has no segments, and doesn't say \"land\"",
+        ],
+      ],
+      backups: ["Patch, for Main: the route of Patch is unknown"],
+      documented: [
+        ["Main over East", "anu e0 (Antigua) - nev e0 (Nevis) on 10.0.0.0/31"],
+        ["Other over West", "anu e1 (Antigua) - nev e1 (Nevis) on 10.0.0.4/30"],
+      ],
+    })
   })
 }
 
@@ -1529,37 +1281,25 @@ test "a list doesn't make an empty route land" with scenarios {
       "West,Antigua,Guadeloupe",
       "Festoon,Guadeloupe,Guadeloupe",
     ])
-    expected = """
-      Documented links: 3
-        Main over East 2, Montserrat spur, East 1
-          anu-r1 e0 (Antigua) - ptp-r1 e0 (Guadeloupe) on 10.0.0.0/31
-        Spare over West
-          anu-r1 e1 (Antigua) - ptp-r1 e1 (Guadeloupe) on 10.0.0.2/31
-        Coast over Festoon
-          ptp-r1 e3 (Guadeloupe) - ptp-r2 e3 (Guadeloupe) on 10.0.0.6/31
-
-      Undocumented links: 1
-        anu-r1 e2 (Antigua) - anu-r2 e2 (Antigua) on 10.0.0.4/31
-          its record, Patch, has no segments, and doesn't say "land"
-
-      Faults: none
-
-      Stale records: none
-
-      Backups that can't be relied on: none
-
-      Islands with no documented way to Antigua: none
-
-      Breaks that cut islands off from Antigua: none
-
-      Breaks that leave no cable to Antigua: none
-
-      Segments with no documented link: 1
-        Old Line
-
-      """
-    expect run_command("--segments list in records")
-      == CommandResult { exit_code: 1, stdout: expected }
+    expect_report("--segments list in records", 1, Report {
+      hub: "Antigua",
+      undocumented: [
+        [
+          "anu-r1 e2 (Antigua) - anu-r2 e2 (Antigua) on 10.0.0.4/31",
+          "its record, Patch, has no segments, and doesn't say \"land\"",
+        ],
+      ],
+      isolations: [],
+      unused: ["Old Line"],
+      documented: [
+        [
+          "Main over East 2, Montserrat spur, East 1",
+          "anu-r1 e0 (Antigua) - ptp-r1 e0 (Guadeloupe) on 10.0.0.0/31",
+        ],
+        ["Spare over West", "anu-r1 e1 (Antigua) - ptp-r1 e1 (Guadeloupe) on 10.0.0.2/31"],
+        ["Coast over Festoon", "ptp-r1 e3 (Guadeloupe) - ptp-r2 e3 (Guadeloupe) on 10.0.0.6/31"],
+      ],
+    })
   })
 }
 
@@ -1657,33 +1397,10 @@ test "every --ignore counts, and notes may have quotes and line breaks" with sce
     ]
     write_file("in", rows.join("\n"))
     write_records(sound_records)
-    expected = """
-      Documented links: 2
-        Main over North
-          anu-r1 xe-0 (Antigua) - skb-r1 xe-0 (St Kitts) on 10.20.0.0/31
-        Spare over South
-          anu-r1 xe-1 (Antigua) - skb-r1 xe-1 (St Kitts) on 10.20.0.4/30
-
-      Undocumented links: none
-
-      Faults: none
-
-      Stale records: none
-
-      Backups that can't be relied on: none
-
-      Islands with no documented way to Antigua: none
-
-      Breaks that cut islands off from Antigua: none
-
-      Ignored interfaces: 3
-        anu-r1 lo0 (Antigua)
-        anu-r1 mgmt0 (Antigua)
-        skb-r1 vlan10 (St Kitts)
-
-      """
-    expect run_command("--ignore lo0 --ignore 'mgmt*,vlan10' in records")
-      == CommandResult { exit_code: 0, stdout: expected }
+    expect_report("--ignore lo0 --ignore 'mgmt*,vlan10' in records", 0, Report {
+      ..sound_report,
+      ignored: ["anu-r1 lo0 (Antigua)", "anu-r1 mgmt0 (Antigua)", "skb-r1 vlan10 (St Kitts)"],
+    })
   })
 }
 
