@@ -19,18 +19,41 @@ fn write_records(rows: [Str]) {
 
 fn write_list(rows: [Str]) { write_file("list", "segment,a_end,b_end\n{rows.join("\n")}") }
 
-// Two links from Nevis to Saba, on the interfaces e0 and e1.
-const two_links: [Str] = [
-  "Nevis,nev,e0,10.0.0.0/31",
-  "Saba,sab,e0,10.0.0.1/31",
-  "Nevis,nev,e1,10.0.0.5/30",
-  "Saba,sab,e1,10.0.0.6/30",
+// A link from Antigua to St Kitts and its backup, with nothing to mend.
+const sound_links: [Str] = [
+  "Antigua,anu-r1,xe-0,10.20.0.0/31",
+  "St Kitts,skb-r1,xe-0,10.20.0.1/31",
+  "Antigua,anu-r1,xe-1,10.20.0.5/30",
+  "St Kitts,skb-r1,xe-1,10.20.0.6/30",
 ]
 
-fn write_two_links() { write_interfaces(two_links) }
+const sound_records: [Str] = [
+  "Main,anu-r1,xe-0,skb-r1,xe-0,North,",
+  "Spare,anu-r1,xe-1,skb-r1,xe-1,South,Main",
+]
 
-fn write_three_links() {
-  write_interfaces(two_links + ["Nevis,nev,e2,fd00::/127", "Saba,sab,e2,fd00::1/127"])
+const sound_report = Report {
+  hub: "Antigua",
+  documented: [
+    ["Main over North", "anu-r1 xe-0 (Antigua) - skb-r1 xe-0 (St Kitts) on 10.20.0.0/31"],
+    ["Spare over South", "anu-r1 xe-1 (Antigua) - skb-r1 xe-1 (St Kitts) on 10.20.0.4/30"],
+  ],
+}
+
+const third_link: [Str] = ["Antigua,anu-r1,xe-2,fd00::/127", "St Kitts,skb-r1,xe-2,fd00::1/127"]
+
+fn write_sound_network() {
+  write_interfaces(sound_links)
+  write_records(sound_records)
+}
+
+// The sound network, but with these in its records' segments cells.
+fn write_rerouted_network(main_route: Str, spare_route: Str) {
+  write_interfaces(sound_links)
+  write_records([
+    "Main,anu-r1,xe-0,skb-r1,xe-0,{main_route},",
+    "Spare,anu-r1,xe-1,skb-r1,xe-1,{spare_route},Main",
+  ])
 }
 
 // Checks all that the command prints, so a section that `expected` leaves out has to be empty.
@@ -53,13 +76,12 @@ fn expect_only_finding(expected: Str) {
 
 test "a network with nothing to mend exits with 0" with scenarios {
   with_tool(() => {
-    write_two_links()
-    write_records(["main,nev,e0,sab,e0,S1;S2,", "spare,nev,e1,sab,e1,S3,main"])
+    write_rerouted_network("S1;S2", "S3")
     expect_report("in records", 0, Report {
-      hub: "Nevis",
+      hub: "Antigua",
       documented: [
-        ["main over S1, S2", "nev e0 (Nevis) - sab e0 (Saba) on 10.0.0.0/31"],
-        ["spare over S3", "nev e1 (Nevis) - sab e1 (Saba) on 10.0.0.4/30"],
+        ["Main over S1, S2", "anu-r1 xe-0 (Antigua) - skb-r1 xe-0 (St Kitts) on 10.20.0.0/31"],
+        ["Spare over S3", "anu-r1 xe-1 (Antigua) - skb-r1 xe-1 (St Kitts) on 10.20.0.4/30"],
       ],
     })
   })
@@ -67,13 +89,13 @@ test "a network with nothing to mend exits with 0" with scenarios {
 
 test "a link is undocumented if it has no record, or no segments" with scenarios {
   with_tool(() => {
-    write_two_links()
-    write_records(["spare,nev,e1,sab,e1,,"])
+    write_interfaces(sound_links)
+    write_records(["Spare,anu-r1,xe-1,skb-r1,xe-1,,"])
     expected = """
       Undocumented links: 2
-        nev e0 (Nevis) - sab e0 (Saba) on 10.0.0.0/31
-        nev e1 (Nevis) - sab e1 (Saba) on 10.0.0.4/30
-          its record, spare, has no segments
+        anu-r1 xe-0 (Antigua) - skb-r1 xe-0 (St Kitts) on 10.20.0.0/31
+        anu-r1 xe-1 (Antigua) - skb-r1 xe-1 (St Kitts) on 10.20.0.4/30
+          its record, Spare, has no segments
 
       """
     expect_finding(expected)
@@ -82,13 +104,17 @@ test "a link is undocumented if it has no record, or no segments" with scenarios
 
 test "a stale record says what became of its ends" with scenarios {
   with_tool(() => {
-    write_two_links()
-    write_records(["main,nev,e0,sab,e0,S1,", "spare,nev,e1,sab,e1,S2,", "old,nev,e0,sab,e7,S1,"])
+    write_interfaces(sound_links)
+    write_records([
+      "Main,anu-r1,xe-0,skb-r1,xe-0,S1,",
+      "Spare,anu-r1,xe-1,skb-r1,xe-1,S2,",
+      "Old,anu-r1,xe-0,skb-r1,xe-7,S1,",
+    ])
     expected = """
       Stale records: 1
-        old
-          nev e0 is linked to sab e0
-          sab e7 isn't on the equipment
+        Old
+          anu-r1 xe-0 is linked to skb-r1 xe-0
+          skb-r1 xe-7 isn't on the equipment
 
       """
     expect_finding(expected)
@@ -97,14 +123,14 @@ test "a stale record says what became of its ends" with scenarios {
 
 test "a backup that can't be relied on is reported with the reason" with scenarios {
   (spare, reason) = each(
-    ("spare,nev,e1,sab,e1,S3;s2,main", "both run over S2"),
-    ("spare,nev,e1,sab,e7,S3,main", "the equipment has no link spare"),
-    ("spare,nev,e1,sab,e1,,main", "the route of spare is unknown"),
+    ("Spare,anu-r1,xe-1,skb-r1,xe-1,S3;s2,Main", "both run over S2"),
+    ("Spare,anu-r1,xe-1,skb-r1,xe-7,S3,Main", "the equipment has no link Spare"),
+    ("Spare,anu-r1,xe-1,skb-r1,xe-1,,Main", "the route of Spare is unknown"),
   )
   with_tool(() => {
-    write_two_links()
-    write_records(["main,nev,e0,sab,e0,S1;S2,", spare])
-    expect_finding("Backups that can't be relied on: 1\n  spare, for main: {reason}\n")
+    write_interfaces(sound_links)
+    write_records(["Main,anu-r1,xe-0,skb-r1,xe-0,S1;S2,", spare])
+    expect_finding("Backups that can't be relied on: 1\n  Spare, for Main: {reason}\n")
   })
 }
 
@@ -264,10 +290,9 @@ test "different ways may avoid different segments" with scenarios {
 test "a shared segment isn't hidden by characters that can't be seen" with scenarios {
   route = each("East\u{a0}1", "East 1\u{200b}", "\"West\rEast 1\"")
   with_tool(() => {
-    write_two_links()
-    write_records(["main,nev,e0,sab,e0,East 1,", "spare,nev,e1,sab,e1,{route},main"])
-    expect_finding("  spare, for main: both run over East 1\n")
-    expect_finding("  East 1\n    cuts off Saba\n")
+    write_rerouted_network("East 1", route)
+    expect_finding("  Spare, for Main: both run over East 1\n")
+    expect_finding("  East 1\n    cuts off St Kitts\n")
   })
 }
 
@@ -279,27 +304,24 @@ test "a shared segment isn't hidden by typography" with scenarios {
     ("East 1", "West\u{ff1b}East 1"),
   )
   with_tool(() => {
-    write_two_links()
-    write_records(["main,nev,e0,sab,e0,{route},", "spare,nev,e1,sab,e1,{retyped},main"])
-    expect_finding("  spare, for main: both run over {route}\n")
-    expect_finding("  {route}\n    cuts off Saba\n")
+    write_rerouted_network(route, retyped)
+    expect_finding("  Spare, for Main: both run over {route}\n")
+    expect_finding("  {route}\n    cuts off St Kitts\n")
   })
 }
 
 test "a route that only looks empty is unknown too" with scenarios {
   with_tool(() => {
-    write_two_links()
-    write_records(["main,nev,e0,sab,e0,S1,", "spare,nev,e1,sab,e1,\u{200b},main"])
-    expect_finding("  spare, for main: the route of spare is unknown\n")
-    expect_finding("  S1\n    may cut off Saba, leaving only undocumented ways\n")
+    write_rerouted_network("S1", "\u{200b}")
+    expect_finding("  Spare, for Main: the route of Spare is unknown\n")
+    expect_finding("  S1\n    may cut off St Kitts, leaving only undocumented ways\n")
   })
 }
 
 test "a word that stands in for a route isn't taken for a segment" with scenarios {
   word = each("TBD", "unknown", "?")
   with_tool(() => {
-    write_two_links()
-    write_records(["main,nev,e0,sab,e0,S1,", "spare,nev,e1,sab,e1,{word},main"])
+    write_rerouted_network("S1", word)
     advice = "If a route isn't fully known, leave its cell empty"
     expect run_command("in records")
       == refusal("records: line 3: \"{word}\" isn't a segment. {advice}")
@@ -308,44 +330,48 @@ test "a word that stands in for a route isn't taken for a segment" with scenario
 
 test "a break is reported from the hub's side, with no backup declared" with scenarios {
   with_tool(() => {
-    write_two_links()
-    write_records(["main,nev,e0,sab,e0,S1;S2,", "other,nev,e1,sab,e1,S2;S3,"])
-    expect_finding("Breaks that cut islands off from Nevis: 1\n  S2\n    cuts off Saba\n")
-    expect run_command("--hub saba in records").stdout
-      .ends_with("Saba: 1\n  S2\n    cuts off Nevis\n")
+    write_interfaces(sound_links)
+    write_records(["Main,anu-r1,xe-0,skb-r1,xe-0,S1;S2,", "Other,anu-r1,xe-1,skb-r1,xe-1,S2;S3,"])
+    expect_finding("Breaks that cut islands off from Antigua: 1\n  S2\n    cuts off St Kitts\n")
+    expect run_command("--hub 'st kitts' in records").stdout
+      .ends_with("St Kitts: 1\n  S2\n    cuts off Antigua\n")
     expect run_command("--hub Cuba in records") == refusal("--hub: no interface is on Cuba")
   })
 }
 
 test "an undocumented link isn't trusted to survive a break" with scenarios {
   with_tool(() => {
-    write_two_links()
-    write_records(["main,nev,e0,sab,e0,S1,"])
-    expect_finding("  S1\n    may cut off Saba, leaving only undocumented ways\n")
+    write_interfaces(sound_links)
+    write_records(["Main,anu-r1,xe-0,skb-r1,xe-0,S1,"])
+    expect_finding("  S1\n    may cut off St Kitts, leaving only undocumented ways\n")
     write_records([])
-    expect_finding("  Saba depends on undocumented links, so any break may cut it off\n")
+    expect_finding("  St Kitts depends on undocumented links, so any break may cut it off\n")
   })
 }
 
 test "a backup that shares a segment isn't all well, even if no island is at risk" with scenarios {
   with_tool(() => {
-    write_three_links()
+    write_interfaces(sound_links + third_link)
     write_records([
-      "main,nev,e0,sab,e0,S1,", "other,nev,e1,sab,e1,S2,", "spare,nev,e2,sab,e2,S2,main",
+      "Main,anu-r1,xe-0,skb-r1,xe-0,S1,",
+      "Other,anu-r1,xe-1,skb-r1,xe-1,S2,",
+      "Spare,anu-r1,xe-2,skb-r1,xe-2,S2,Main",
     ])
     expect run_command("in records").exit_code == 0
     write_records([
-      "main,nev,e0,sab,e0,S1,", "other,nev,e1,sab,e1,S2,", "spare,nev,e2,sab,e2,S2,main;other",
+      "Main,anu-r1,xe-0,skb-r1,xe-0,S1,",
+      "Other,anu-r1,xe-1,skb-r1,xe-1,S2,",
+      "Spare,anu-r1,xe-2,skb-r1,xe-2,S2,Main;Other",
     ])
-    expect_only_finding("  spare, for other: both run over S2\n")
+    expect_only_finding("  Spare, for Other: both run over S2\n")
   })
 }
 
 test "an undocumented link isn't all well, even if no island needs it" with scenarios {
-  third = each("", "third,nev,e2,sab,e2,,")
+  third = each("", "Third,anu-r1,xe-2,skb-r1,xe-2,,")
   with_tool(() => {
-    write_three_links()
-    write_records(["main,nev,e0,sab,e0,S1,", "spare,nev,e1,sab,e1,S2,", third])
+    write_interfaces(sound_links + third_link)
+    write_records(["Main,anu-r1,xe-0,skb-r1,xe-0,S1,", "Spare,anu-r1,xe-1,skb-r1,xe-1,S2,", third])
     expect_only_finding("Undocumented links: 1\n")
   })
 }
@@ -423,13 +449,13 @@ test "a fault lists its problems and its interfaces" with scenarios {
 }
 
 test "a third end spoils a pair even if its mask can't be read" with scenarios {
-  third = each("10.0.0.6", "10.0.0.6 255.255.255.252")
+  third = each("10.20.0.6", "10.20.0.6 255.255.255.252")
   with_tool(() => {
-    write_interfaces(two_links + ["Saba,sab2,e0,{third}"])
-    write_records(["main,nev,e0,sab,e0,S1,", "spare,nev,e1,sab,e1,S2,main"])
+    write_interfaces(sound_links + ["St Kitts,skb-r2,xe-0,{third}"])
+    write_records(sound_records)
     expect_finding("Documented links: 1\n")
-    expect_finding("more than two ends on 10.0.0.4/30\n")
-    expect_finding("  S1\n    cuts off Saba\n")
+    expect_finding("more than two ends on 10.20.0.4/30\n")
+    expect_finding("  North\n    cuts off St Kitts\n")
   })
 }
 
@@ -532,10 +558,13 @@ test "repeating a header changes neither the report nor the exit code" (
   is_sound: Bool,
 ) with scenarios {
   with_tool(() => {
-    write_two_links()
+    write_interfaces(sound_links)
     route = if is_sound { "S2" } else { "S1" }
-    write_records(["spare,nev,e1,sab,e1,{route},main", "main,nev,e0,sab,e0,S1,"])
-    write_list(["S1,Nevis,Saba", "S2,Nevis,Saba"])
+    write_records([
+      "Spare,anu-r1,xe-1,skb-r1,xe-1,{route},Main",
+      "Main,anu-r1,xe-0,skb-r1,xe-0,S1,",
+    ])
+    write_list(["S1,Antigua,St Kitts", "S2,Antigua,St Kitts"])
     expected = run_command("in records")
     expected_with_list = run_command("--segments list in records")
     repeat_header("in", in_interfaces)
@@ -551,9 +580,9 @@ test "a file that can't be understood is refused, with its name" with scenarios 
     expect run_command("in records") == refusal("in: no such file or folder")
     write_file("in", "island,device,interface\n")
     expect run_command("in records") == refusal("in: line 1: there's no column named address")
-    write_two_links()
-    write_records(["spare,nev,e1,sab,e1,S2,main"])
-    expect run_command("in records") == refusal("records: line 2: no link is named main")
+    write_interfaces(sound_links)
+    write_records(["Spare,anu-r1,xe-1,skb-r1,xe-1,S2,Main"])
+    expect run_command("in records") == refusal("records: line 2: no link is named Main")
   })
 }
 
@@ -570,27 +599,31 @@ test "the help names each file's columns" with scenarios {
 test "a route that the list doesn't bear out is unknown, and the report says why" with scenarios {
   (route, reason) = each(
     ("S-2;S1 b", "names segments that aren't listed: S-2, S1 b"),
-    ("Far", "doesn't lead from Nevis to Saba"),
+    ("Far", "doesn't lead from Antigua to St Kitts"),
     ("far;S2", "has stray segments: far"),
     ("", "has no segments"),
   )
   with_tool(() => {
-    write_two_links()
-    write_records(["main,nev,e0,sab,e0,S1,", "spare,sab,e1,nev,e1,{route},main"])
-    write_list(["S1,Nevis,Saba", "S2,Nevis,Saba", "Far,Cuba,Aruba"])
+    write_interfaces(sound_links)
+    write_records([
+      "Main,anu-r1,xe-0,skb-r1,xe-0,S1,",
+      "Spare,skb-r1,xe-1,anu-r1,xe-1,{route},Main",
+    ])
+    write_list(["S1,Antigua,St Kitts", "S2,Antigua,St Kitts", "Far,Cuba,Aruba"])
     result = run_command("--segments list in records")
     expect result.exit_code == 1
-    expect result.stdout.contains("    its record, spare, {reason}\n")
-    expect result.stdout.contains("  spare, for main: the route of spare is unknown\n")
-    expect result.stdout.contains("  S1\n    may cut off Saba, leaving only undocumented ways\n")
+    expect result.stdout.contains("    its record, Spare, {reason}\n")
+    expect result.stdout.contains("  Spare, for Main: the route of Spare is unknown\n")
+    expect result.stdout.contains(
+      "  S1\n    may cut off St Kitts, leaving only undocumented ways\n"
+    )
   })
 }
 
 test "a list that can't be used is refused, with its name and the line" with scenarios {
   with_tool(() => {
     command = "--segments list in records"
-    write_two_links()
-    write_records(["main,nev,e0,sab,e0,East,", "spare,nev,e1,sab,e1,West,main"])
+    write_sound_network()
     expect run_command(command) == refusal("list: no such file or folder")
     write_list(["East,Antigua,Nevis", "West,Antigua,Nevis", "east,Antigua,Saba"])
     expect run_command(command) == refusal("list: line 4: line 2 lists east with other ends")
@@ -602,21 +635,25 @@ test "a list that can't be used is refused, with its name and the line" with sce
 
 test "the last two sections spell segments as the list does, and islands as today" with scenarios {
   with_tool(() => {
-    write_interfaces(two_links + ["Cuba,cub,e0,", "Aruba,aru,e0,", "Bonaire,bon,e0,"])
-    write_records(["main,nev,e0,sab,e0,s1,", "old,nev,e7,sab,e7,Tail,"])
+    write_interfaces(sound_links + ["Cuba,cub,xe-0,", "Aruba,aru,xe-0,", "Bonaire,bon,xe-0,"])
+    write_records(["Main,anu-r1,xe-0,skb-r1,xe-0,s1,", "Old,anu-r1,xe-7,skb-r1,xe-7,Tail,"])
     write_list([
-      "Tail,ARUBA,cuba", "S1,saba,NEVIS", "Far,Bonaire,BU 2", "Stub,BU 1,Nevis", "S2,Saba,Aruba",
+      "Tail,ARUBA,cuba",
+      "S1,st kitts,ANTIGUA",
+      "Far,Bonaire,BU 2",
+      "Stub,BU 1,Antigua",
+      "S2,St Kitts,Aruba",
     ])
     expected = """
-      Breaks that cut islands off from Nevis: 1
+      Breaks that cut islands off from Antigua: 1
         s1
-          may cut off Saba, leaving only undocumented ways
+          may cut off St Kitts, leaving only undocumented ways
 
-      Breaks that leave no cable to Nevis: 3
+      Breaks that leave no cable to Antigua: 3
         Tail
           isolates Cuba
         S1
-          isolates Saba, Cuba, Aruba
+          isolates St Kitts, Cuba, Aruba
         S2
           isolates Cuba, Aruba
 
@@ -967,8 +1004,7 @@ test "isolation is from the chosen hub, and names no junction or unlisted island
 
 test "--ignore refuses an empty name and a lone star" with scenarios {
   with_tool(() => {
-    write_two_links()
-    write_records(["main,nev,e0,sab,e0,S1,", "spare,nev,e1,sab,e1,S2,main"])
+    write_sound_network()
     expect run_command("--ignore lo0,,mgmt0 in records") == refusal("--ignore: a name is empty")
     expect run_command("--ignore '' in records") == refusal("--ignore: a name is empty")
     expect run_command("--ignore 'lo0,*' in records")
@@ -978,25 +1014,25 @@ test "--ignore refuses an empty name and a lone star" with scenarios {
 
 test "a third end spoils a pair even if it's ignored" with scenarios {
   with_tool(() => {
-    write_interfaces(two_links + ["Saba,sab2,mgmt0,10.0.0.6/30"])
-    write_records(["main,nev,e0,sab,e0,S1,", "spare,nev,e1,sab,e1,S2,main"])
+    write_interfaces(sound_links + ["St Kitts,skb-r2,mgmt0,10.20.0.6/30"])
+    write_records(sound_records)
     expected = """
       Faults: 1
-        more than two ends on 10.0.0.4/30, counting ignored interfaces
-          nev e1 (Nevis) 10.0.0.5/30
-          sab e1 (Saba) 10.0.0.6/30
+        more than two ends on 10.20.0.4/30, counting ignored interfaces
+          anu-r1 xe-1 (Antigua) 10.20.0.5/30
+          skb-r1 xe-1 (St Kitts) 10.20.0.6/30
 
       Stale records: 1
       """
     result = run_command("--ignore mgmt0 in records")
     expect result.exit_code == 1 and result.stdout.contains(expected)
-    expect result.stdout.ends_with("Ignored interfaces: 1\n  sab2 mgmt0 (Saba)\n")
+    expect result.stdout.ends_with("Ignored interfaces: 1\n  skb-r2 mgmt0 (St Kitts)\n")
   })
 }
 
 test "an island whose interfaces are all ignored can be the hub" with scenarios {
   with_tool(() => {
-    write_interfaces(two_links + ["Statia,eux,lo0,10.9.0.1/32"])
+    write_interfaces(sound_links + ["Statia,eux,lo0,10.9.0.1/32"])
     write_records([])
     chosen = run_command("--ignore lo0 --hub Statia in records")
     expect chosen.exit_code == 1 and chosen.stdout.contains("no documented way to Statia: 2")
@@ -1005,27 +1041,6 @@ test "an island whose interfaces are all ignored can be the hub" with scenarios 
     alone = run_command("--ignore lo0 in records")
     expect alone.exit_code == 0 and alone.stdout.contains("no documented way to Statia: none")
   })
-}
-
-// A link from Antigua to St Kitts and its backup, with nothing to mend.
-const sound_links: [Str] = [
-  "Antigua,anu-r1,xe-0,10.20.0.0/31",
-  "St Kitts,skb-r1,xe-0,10.20.0.1/31",
-  "Antigua,anu-r1,xe-1,10.20.0.5/30",
-  "St Kitts,skb-r1,xe-1,10.20.0.6/30",
-]
-
-const sound_records: [Str] = [
-  "Main,anu-r1,xe-0,skb-r1,xe-0,North,",
-  "Spare,anu-r1,xe-1,skb-r1,xe-1,South,Main",
-]
-
-const sound_report = Report {
-  hub: "Antigua",
-  documented: [
-    ["Main over North", "anu-r1 xe-0 (Antigua) - skb-r1 xe-0 (St Kitts) on 10.20.0.0/31"],
-    ["Spare over South", "anu-r1 xe-1 (Antigua) - skb-r1 xe-1 (St Kitts) on 10.20.0.4/30"],
-  ],
 }
 
 test "a sound network exits with 0 once its loopbacks and LAN ports are ignored" with scenarios {
@@ -1139,8 +1154,7 @@ test "ignored rows still give the islands, their order and the spellings" with s
 
 test "a name that matches nothing leaves the last section empty" with scenarios {
   with_tool(() => {
-    write_interfaces(sound_links)
-    write_records(sound_records)
+    write_sound_network()
     expect_report("--ignore lo0 in records", 0, Report { ..sound_report, ignored: [] })
   })
 }
@@ -1305,8 +1319,7 @@ test "a list doesn't make an empty route land" with scenarios {
 
 test "a listed segment can't be named land" with scenarios {
   with_tool(() => {
-    write_interfaces(sound_links)
-    write_records(sound_records)
+    write_sound_network()
     write_list([
       "North,Antigua,St Kitts",
       "South,Antigua,St Kitts",
@@ -1355,8 +1368,7 @@ test "ditto marks don't turn a record into segments" with scenarios {
 
 test "ditto marks don't swallow a listed segment" with scenarios {
   with_tool(() => {
-    write_interfaces(sound_links)
-    write_records(sound_records)
+    write_sound_network()
     write_list(["North,Antigua,St Kitts", "South,\",St Kitts", "West,\",Nevis"])
     expect run_command("--segments list in records") == swallowed("list", 3)
   })
@@ -1423,8 +1435,7 @@ test "a second --hub or --segments is refused, even with the same value" with sc
     ("--segments", "missing", "list"),
   )
   with_tool(() => {
-    write_interfaces(sound_links)
-    write_records(sound_records)
+    write_sound_network()
     write_list(["North,Antigua,St Kitts", "South,Antigua,St Kitts", "Festoon,Antigua,Antigua"])
     result = run_command("{option} {first} {option} {second} in records")
     expect result.exit_code == 2 and result.stdout == ""
