@@ -1,6 +1,6 @@
 // These tests run the real main, and the real Go code, on a simulated machine.
 import server/scenarios { CommandResult, read_file, run_command, write_file }
-import ./testing/reports { Report }
+import ./testing/reports { Entry, Report }
 
 fn with_tool(scene: fn()) { scenarios.run(main, autostart: false, scene) }
 
@@ -134,7 +134,8 @@ test "a backup that can't be relied on is reported with the reason" with scenari
   })
 }
 
-test "a patch within one island is no backup for a link between two" with scenarios {
+test "a patch is no backup for a link between islands, and has no route unless it says land"
+    with scenarios {
   with_tool(() => {
     write_interfaces([
       "Antigua,anu,e0,10.0.0.0/31",
@@ -144,19 +145,26 @@ test "a patch within one island is no backup for a link between two" with scenar
       "Antigua,anu,e2,10.0.0.8/31",
       "Antigua,anu2,e0,10.0.0.9/31",
     ])
-    write_records([
-      "Main,anu,e0,nev,e0,East,",
-      "Other,anu,e1,nev,e1,West,",
-      "Patch,anu,e2,anu2,e0,land,Main",
-    ])
+    others: [Str] = ["Main,anu,e0,nev,e0,East,", "Other,anu,e1,nev,e1,West,"]
+    documented: List<Entry> = [
+      ["Main over East", "anu e0 (Antigua) - nev e0 (Nevis) on 10.0.0.0/31"],
+      ["Other over West", "anu e1 (Antigua) - nev e1 (Nevis) on 10.0.0.4/30"],
+    ]
+    patch = "anu e2 (Antigua) - anu2 e0 (Antigua) on 10.0.0.8/31"
+
+    write_records(others + ["Patch,anu,e2,anu2,e0,land,Main"])
     expect_report("in records", 1, Report {
       hub: "Antigua",
       backups: ["Patch, for Main: it's on no documented way between Antigua and Nevis"],
-      documented: [
-        ["Main over East", "anu e0 (Antigua) - nev e0 (Nevis) on 10.0.0.0/31"],
-        ["Other over West", "anu e1 (Antigua) - nev e1 (Nevis) on 10.0.0.4/30"],
-        ["Patch over land", "anu e2 (Antigua) - anu2 e0 (Antigua) on 10.0.0.8/31"],
-      ],
+      documented: documented + [["Patch over land", patch]],
+    })
+
+    write_records(others + ["Patch,anu,e2,anu2,e0,,Main"])
+    expect_report("in records", 1, Report {
+      hub: "Antigua",
+      undocumented: [[patch, "its record, Patch, has no segments, and doesn't say \"land\""]],
+      backups: ["Patch, for Main: the route of Patch is unknown"],
+      documented,
     })
   })
 }
@@ -754,7 +762,8 @@ test "a backup whose record forgets the shared spur doesn't pass" with scenarios
   })
 }
 
-test "a branch, a festoon and a spare cable are nothing to mend" with scenarios {
+test "a branch, a festoon and a spare cable are nothing to mend, but an empty route is"
+    with scenarios {
   with_tool(() => {
     write_interfaces([
       "Antigua,anu-r1,e0,10.0.0.0/31",
@@ -766,12 +775,11 @@ test "a branch, a festoon and a spare cable are nothing to mend" with scenarios 
       "Guadeloupe,ptp-r1,e3,10.0.0.6/31",
       "Guadeloupe,ptp-r2,e3,10.0.0.7/31",
     ])
-    write_records([
+    others: [Str] = [
       "Main,anu-r1,e0,ptp-r1,e0,East 2; Montserrat spur; East 1,",
       "Spare,ptp-r1,e1,anu-r1,e1,West,Main",
-      "Patch,anu-r1,e2,anu-r2,e2,land,",
       "Coast,ptp-r2,e3,ptp-r1,e3,Festoon,",
-    ])
+    ]
     list = """
       b_end,km,segment,a_end
       BU 1,40,EAST 1,antigua
@@ -784,7 +792,8 @@ test "a branch, a festoon and a spare cable are nothing to mend" with scenarios 
       Guadeloupe,30,Festoon,Guadeloupe
       """
     write_file("list", list)
-    expect_report("--segments list in records", 0, Report {
+    patch = "anu-r1 e2 (Antigua) - anu-r2 e2 (Antigua) on 10.0.0.4/31"
+    clean = Report {
       hub: "Antigua",
       isolations: [],
       unused: ["Old Line"],
@@ -794,9 +803,19 @@ test "a branch, a festoon and a spare cable are nothing to mend" with scenarios 
           "anu-r1 e0 (Antigua) - ptp-r1 e0 (Guadeloupe) on 10.0.0.0/31",
         ],
         ["Spare over West", "anu-r1 e1 (Antigua) - ptp-r1 e1 (Guadeloupe) on 10.0.0.2/31"],
-        ["Patch over land", "anu-r1 e2 (Antigua) - anu-r2 e2 (Antigua) on 10.0.0.4/31"],
+        ["Patch over land", patch],
         ["Coast over Festoon", "ptp-r1 e3 (Guadeloupe) - ptp-r2 e3 (Guadeloupe) on 10.0.0.6/31"],
       ],
+    }
+
+    write_records(others + ["Patch,anu-r1,e2,anu-r2,e2,land,"])
+    expect_report("--segments list in records", 0, clean)
+
+    write_records(others + ["Patch,anu-r1,e2,anu-r2,e2,,"])
+    expect_report("--segments list in records", 1, Report {
+      ..clean,
+      undocumented: [[patch, "its record, Patch, has no segments, and doesn't say \"land\""]],
+      documented: clean.documented.filter(entry => not entry.has(patch)),
     })
   })
 }
@@ -1232,86 +1251,6 @@ test "land is never a segment, and is a route only within one island" with scena
         ["Coast over Festoon", "anu-r1 ge-0 (Antigua) - anu-r2 ge-0 (Antigua) on 10.21.0.0/31"],
         ["Road over land", "anu-r1 ge-1 (Antigua) - anu-r2 ge-1 (Antigua) on 10.21.0.2/31"],
         ["Patch over land", "anu-r1 ge-2 (Antigua) - anu-r2 ge-2 (Antigua) on 10.21.0.4/31"],
-      ],
-    })
-  })
-}
-
-test "a patch that doesn't say land has an unknown route" with scenarios {
-  with_tool(() => {
-    write_interfaces([
-      "Antigua,anu,e0,10.0.0.0/31",
-      "Nevis,nev,e0,10.0.0.1/31",
-      "Antigua,anu,e1,10.0.0.5/30",
-      "Nevis,nev,e1,10.0.0.6/30",
-      "Antigua,anu,e2,10.0.0.8/31",
-      "Antigua,anu2,e0,10.0.0.9/31",
-    ])
-    write_records([
-      "Main,anu,e0,nev,e0,East,",
-      "Other,anu,e1,nev,e1,West,",
-      "Patch,anu,e2,anu2,e0,,Main",
-    ])
-    expect_report("in records", 1, Report {
-      hub: "Antigua",
-      undocumented: [
-        [
-          "anu e2 (Antigua) - anu2 e0 (Antigua) on 10.0.0.8/31",
-          "its record, Patch, has no segments, and doesn't say \"land\"",
-        ],
-      ],
-      backups: ["Patch, for Main: the route of Patch is unknown"],
-      documented: [
-        ["Main over East", "anu e0 (Antigua) - nev e0 (Nevis) on 10.0.0.0/31"],
-        ["Other over West", "anu e1 (Antigua) - nev e1 (Nevis) on 10.0.0.4/30"],
-      ],
-    })
-  })
-}
-
-test "a list doesn't make an empty route land" with scenarios {
-  with_tool(() => {
-    write_interfaces([
-      "Antigua,anu-r1,e0,10.0.0.0/31",
-      "Guadeloupe,ptp-r1,e0,10.0.0.1/31",
-      "Antigua,anu-r1,e1,10.0.0.2/31",
-      "Guadeloupe,ptp-r1,e1,10.0.0.3/31",
-      "Antigua,anu-r1,e2,10.0.0.4/31",
-      "Antigua,anu-r2,e2,10.0.0.5/31",
-      "Guadeloupe,ptp-r1,e3,10.0.0.6/31",
-      "Guadeloupe,ptp-r2,e3,10.0.0.7/31",
-    ])
-    write_records([
-      "Main,anu-r1,e0,ptp-r1,e0,East 2; Montserrat spur; East 1,",
-      "Spare,ptp-r1,e1,anu-r1,e1,West,Main",
-      "Patch,anu-r1,e2,anu-r2,e2,,",
-      "Coast,ptp-r2,e3,ptp-r1,e3,Festoon,",
-    ])
-    write_list([
-      "EAST 1,antigua,BU 1",
-      "East 2,Guadeloupe,bu  1",
-      "Montserrat spur,BU 1,Montserrat",
-      "Old Line,Guadeloupe,Antigua",
-      "West,Antigua,Guadeloupe",
-      "Festoon,Guadeloupe,Guadeloupe",
-    ])
-    expect_report("--segments list in records", 1, Report {
-      hub: "Antigua",
-      undocumented: [
-        [
-          "anu-r1 e2 (Antigua) - anu-r2 e2 (Antigua) on 10.0.0.4/31",
-          "its record, Patch, has no segments, and doesn't say \"land\"",
-        ],
-      ],
-      isolations: [],
-      unused: ["Old Line"],
-      documented: [
-        [
-          "Main over East 2, Montserrat spur, East 1",
-          "anu-r1 e0 (Antigua) - ptp-r1 e0 (Guadeloupe) on 10.0.0.0/31",
-        ],
-        ["Spare over West", "anu-r1 e1 (Antigua) - ptp-r1 e1 (Guadeloupe) on 10.0.0.2/31"],
-        ["Coast over Festoon", "ptp-r1 e3 (Guadeloupe) - ptp-r2 e3 (Guadeloupe) on 10.0.0.6/31"],
       ],
     })
   })
