@@ -1,70 +1,14 @@
 // These tests run the real main, and the real Go code, on a simulated machine.
-import server/scenarios { CommandResult, read_file, run_command, write_file }
+import server/scenarios { CommandResult, run_command, write_file }
 import ./testing/reports { Entry, Report }
-
-fn with_tool(scene: fn()) { scenarios.run(main, autostart: false, scene) }
-
-fn refusal(message: Str) -> CommandResult {
-  CommandResult { exit_code: 2, stderr: "cablelinks: {message}\n" }
+import ./testing/tool {
+  expect_finding, expect_report, refusal, sound_links, sound_records, sound_report, with_tool,
+  write_interfaces, write_list, write_records, write_rerouted_network, write_sound_network,
 }
 
-fn write_interfaces(rows: [Str]) {
-  write_file("in", "island,device,interface,address\n{rows.join("\n")}")
-}
-
-fn write_records(rows: [Str]) {
-  header = "link,a_device,a_interface,b_device,b_interface,segments,protects"
-  write_file("records", "{header}\n{rows.join("\n")}")
-}
-
-fn write_list(rows: [Str]) { write_file("list", "segment,a_end,b_end\n{rows.join("\n")}") }
-
-// A link from Antigua to St Kitts and its backup, with nothing to mend.
-const sound_links: [Str] = [
-  "Antigua,anu-r1,xe-0,10.20.0.0/31",
-  "St Kitts,skb-r1,xe-0,10.20.0.1/31",
-  "Antigua,anu-r1,xe-1,10.20.0.5/30",
-  "St Kitts,skb-r1,xe-1,10.20.0.6/30",
-]
-
-const sound_records: [Str] = [
-  "Main,anu-r1,xe-0,skb-r1,xe-0,North,",
-  "Spare,anu-r1,xe-1,skb-r1,xe-1,South,Main",
-]
-
-const sound_report = Report {
-  hub: "Antigua",
-  documented: [
-    ["Main over North", "anu-r1 xe-0 (Antigua) - skb-r1 xe-0 (St Kitts) on 10.20.0.0/31"],
-    ["Spare over South", "anu-r1 xe-1 (Antigua) - skb-r1 xe-1 (St Kitts) on 10.20.0.4/30"],
-  ],
-}
+with scenarios
 
 const third_link: [Str] = ["Antigua,anu-r1,xe-2,fd00::/127", "St Kitts,skb-r1,xe-2,fd00::1/127"]
-
-fn write_sound_network() {
-  write_interfaces(sound_links)
-  write_records(sound_records)
-}
-
-// The sound network, but with these in its records' segments cells.
-fn write_rerouted_network(main_route: Str, spare_route: Str) {
-  write_interfaces(sound_links)
-  write_records([
-    "Main,anu-r1,xe-0,skb-r1,xe-0,{main_route},",
-    "Spare,anu-r1,xe-1,skb-r1,xe-1,{spare_route},Main",
-  ])
-}
-
-// Checks all that the command prints, so a section that `expected` leaves out has to be empty.
-fn expect_report(arguments: Str, exit_code: u8, expected: Report) {
-  expect run_command(arguments) == CommandResult { exit_code, stdout: expected.text() }
-}
-
-fn expect_finding(expected: Str) {
-  result = run_command("in records")
-  expect result.exit_code == 1 and result.stdout.contains(expected)
-}
 
 // The report has six sections for findings, and the other five have to be empty.
 fn expect_only_finding(expected: Str) {
@@ -74,7 +18,7 @@ fn expect_only_finding(expected: Str) {
   expect findings?.count(": none\n") == 5
 }
 
-test "a network with nothing to mend exits with 0" with scenarios {
+test "a network with nothing to mend exits with 0" {
   with_tool(() => {
     write_rerouted_network("S1;S2", "S3")
     expect_report("in records", 0, Report {
@@ -87,7 +31,7 @@ test "a network with nothing to mend exits with 0" with scenarios {
   })
 }
 
-test "a link is undocumented if it has no record, or no segments" with scenarios {
+test "a link is undocumented if it has no record, or no segments" {
   with_tool(() => {
     write_interfaces(sound_links)
     write_records(["Spare,anu-r1,xe-1,skb-r1,xe-1,,"])
@@ -102,7 +46,7 @@ test "a link is undocumented if it has no record, or no segments" with scenarios
   })
 }
 
-test "a stale record says what became of its ends" with scenarios {
+test "a stale record says what became of its ends" {
   with_tool(() => {
     write_interfaces(sound_links)
     write_records([
@@ -121,7 +65,7 @@ test "a stale record says what became of its ends" with scenarios {
   })
 }
 
-test "a backup that can't be relied on is reported with the reason" with scenarios {
+test "a backup that can't be relied on is reported with the reason" {
   (spare, reason) = each(
     ("Spare,anu-r1,xe-1,skb-r1,xe-1,S3;s2,Main", "both run over S2"),
     ("Spare,anu-r1,xe-1,skb-r1,xe-7,S3,Main", "the equipment has no link Spare"),
@@ -134,8 +78,7 @@ test "a backup that can't be relied on is reported with the reason" with scenari
   })
 }
 
-test "a patch is no backup for a link between islands, and has no route unless it says land"
-    with scenarios {
+test "a patch is no backup for a link between islands, and has no route unless it says land" {
   with_tool(() => {
     write_interfaces([
       "Antigua,anu,e0,10.0.0.0/31",
@@ -169,7 +112,7 @@ test "a patch is no backup for a link between islands, and has no route unless i
   })
 }
 
-test "a dead end is no backup" with scenarios {
+test "a dead end is no backup" {
   with_tool(() => {
     write_interfaces([
       "Antigua,anu,e0,10.0.0.0/31",
@@ -200,7 +143,7 @@ test "a dead end is no backup" with scenarios {
   })
 }
 
-test "a backup fails if its only onward leg shares the segment" with scenarios {
+test "a backup fails if its only onward leg shares the segment" {
   with_tool(() => {
     write_interfaces([
       "Antigua,anu,e0,10.0.0.0/31",
@@ -231,7 +174,7 @@ test "a backup fails if its only onward leg shares the segment" with scenarios {
   })
 }
 
-test "each segment on every documented way is named, in the record's order" with scenarios {
+test "each segment on every documented way is named, in the record's order" {
   with_tool(() => {
     write_interfaces([
       "Antigua,anu,e0,10.0.0.0/31",
@@ -265,7 +208,7 @@ test "each segment on every documented way is named, in the record's order" with
   })
 }
 
-test "different ways may avoid different segments" with scenarios {
+test "different ways may avoid different segments" {
   with_tool(() => {
     write_interfaces([
       "Antigua,anu,e0,10.0.0.0/31",
@@ -295,7 +238,7 @@ test "different ways may avoid different segments" with scenarios {
   })
 }
 
-test "a shared segment isn't hidden by characters that can't be seen" with scenarios {
+test "a shared segment isn't hidden by characters that can't be seen" {
   route = each("East\u{a0}1", "East 1\u{200b}", "\"West\rEast 1\"")
   with_tool(() => {
     write_rerouted_network("East 1", route)
@@ -304,7 +247,7 @@ test "a shared segment isn't hidden by characters that can't be seen" with scena
   })
 }
 
-test "a shared segment isn't hidden by typography" with scenarios {
+test "a shared segment isn't hidden by typography" {
   (route, retyped) = each(
     ("St John's spur", "St John´s spur"),
     ("Spur 'B'", "Spur «\u{a0}B\u{a0}»"),
@@ -318,7 +261,7 @@ test "a shared segment isn't hidden by typography" with scenarios {
   })
 }
 
-test "a route that only looks empty is unknown too" with scenarios {
+test "a route that only looks empty is unknown too" {
   with_tool(() => {
     write_rerouted_network("S1", "\u{200b}")
     expect_finding("  Spare, for Main: the route of Spare is unknown\n")
@@ -326,7 +269,7 @@ test "a route that only looks empty is unknown too" with scenarios {
   })
 }
 
-test "a word that stands in for a route isn't taken for a segment" with scenarios {
+test "a word that stands in for a route isn't taken for a segment" {
   word = each("TBD", "unknown", "?")
   with_tool(() => {
     write_rerouted_network("S1", word)
@@ -336,7 +279,7 @@ test "a word that stands in for a route isn't taken for a segment" with scenario
   })
 }
 
-test "a break is reported from the hub's side, with no backup declared" with scenarios {
+test "a break is reported from the hub's side, with no backup declared" {
   with_tool(() => {
     write_interfaces(sound_links)
     write_records(["Main,anu-r1,xe-0,skb-r1,xe-0,S1;S2,", "Other,anu-r1,xe-1,skb-r1,xe-1,S2;S3,"])
@@ -347,7 +290,7 @@ test "a break is reported from the hub's side, with no backup declared" with sce
   })
 }
 
-test "an undocumented link isn't trusted to survive a break" with scenarios {
+test "an undocumented link isn't trusted to survive a break" {
   with_tool(() => {
     write_interfaces(sound_links)
     write_records(["Main,anu-r1,xe-0,skb-r1,xe-0,S1,"])
@@ -357,7 +300,7 @@ test "an undocumented link isn't trusted to survive a break" with scenarios {
   })
 }
 
-test "a backup that shares a segment isn't all well, even if no island is at risk" with scenarios {
+test "a backup that shares a segment isn't all well, even if no island is at risk" {
   with_tool(() => {
     write_interfaces(sound_links + third_link)
     write_records([
@@ -375,7 +318,7 @@ test "a backup that shares a segment isn't all well, even if no island is at ris
   })
 }
 
-test "an undocumented link isn't all well, even if no island needs it" with scenarios {
+test "an undocumented link isn't all well, even if no island needs it" {
   third = each("", "Third,anu-r1,xe-2,skb-r1,xe-2,,")
   with_tool(() => {
     write_interfaces(sound_links + third_link)
@@ -384,8 +327,7 @@ test "an undocumented link isn't all well, even if no island needs it" with scen
   })
 }
 
-test "an island that's cut off already isn't all well, even if its records are right"
-    with scenarios {
+test "an island that's cut off already isn't all well, even if its records are right" {
   with_tool(() => {
     write_interfaces([
       "Nevis,nev,e0,10.0.0.0/31",
@@ -398,7 +340,7 @@ test "an island that's cut off already isn't all well, even if its records are r
   })
 }
 
-test "a fault isn't all well, even on the only island" with scenarios {
+test "a fault isn't all well, even on the only island" {
   with_tool(() => {
     write_interfaces(["Nevis,nev,e0,10.0.0.0/31"])
     write_records([])
@@ -406,7 +348,7 @@ test "a fault isn't all well, even on the only island" with scenarios {
   })
 }
 
-test "a record doesn't connect an island that the equipment doesn't" with scenarios {
+test "a record doesn't connect an island that the equipment doesn't" {
   with_tool(() => {
     write_interfaces(["Nevis,nev,e0,10.0.0.1/30", "Saba,sab,e0,10.0.0.5/30"])
     write_records(["main,nev,e0,sab,e0,S1,"])
@@ -414,15 +356,7 @@ test "a record doesn't connect an island that the equipment doesn't" with scenar
   })
 }
 
-test "an empty export isn't called a healthy network" with scenarios {
-  with_tool(() => {
-    write_interfaces([])
-    write_records([])
-    expect run_command("in records") == refusal("in has no interfaces")
-  })
-}
-
-test "a link within an island needs no segment if it says land" with scenarios {
+test "a link within an island needs no segment if it says land" {
   with_tool(() => {
     write_interfaces(["Nevis,nev,e0,10.0.0.0/31", "Nevis,nev2,e0,10.0.0.1/31"])
     write_records(["patch,nev,e0,nev2,e0,land,"])
@@ -431,170 +365,7 @@ test "a link within an island needs no segment if it says land" with scenarios {
   })
 }
 
-test "a fault lists its problems and its interfaces" with scenarios {
-  with_tool(() => {
-    write_interfaces([
-      "Nevis,nev,e0,10.0.0.1/30",
-      "Nevis,nev,e0,fd00::1",
-      "Saba,sab,e0,10.0.0.2/24",
-      "Saba,sab,e1,",
-      "Saba,sab,\"lo\n0\",10.9.9.9/32",
-    ])
-    expected = """
-      Faults: 3
-        "fd00::1" isn't an address and a mask length; mismatched masks on 10.0.0.0/30
-          nev e0 (Nevis) 10.0.0.1/30 fd00::1
-          sab e0 (Saba) 10.0.0.2/24
-        no address
-          sab e1 (Saba)
-        not on a point-to-point subnet
-          sab lo\u{fffd}0 (Saba) 10.9.9.9/32
-
-      """
-    write_records([])
-    expect_finding(expected)
-  })
-}
-
-test "a third end spoils a pair even if its mask can't be read" with scenarios {
-  third = each("10.20.0.6", "10.20.0.6 255.255.255.252")
-  with_tool(() => {
-    write_interfaces(sound_links + ["St Kitts,skb-r2,xe-0,{third}"])
-    write_records(sound_records)
-    expect_finding("Documented links: 1\n")
-    expect_finding("more than two ends on 10.20.0.4/30\n")
-    expect_finding("  North\n    cuts off St Kitts\n")
-  })
-}
-
-test "a third end spoils a pair even if it's padded with zeros" with scenarios {
-  with_tool(() => {
-    write_interfaces([
-      "Antigua,anu,e0,10.0.0.0/31",
-      "Nevis,nev,e0,10.0.0.1/31",
-      "Antigua,anu,e1,10.0.0.5/30",
-      "Nevis,nev,e1,10.0.0.6/30",
-      "Saba,sab,e0,10.0.0.06/30",
-      "Antigua,anu,e2,10.0.0.11/31",
-      "Saba,sab,e1,010.000.000.010/31",
-    ])
-    write_records(["Main,anu,e0,nev,e0,East,", "Other,anu,e1,nev,e1,West,"])
-    expect_report("in records", 1, Report {
-      hub: "Antigua",
-      faults: [
-        [
-          "\"10.0.0.06/30\" isn't an address and a mask length; more than two ends on 10.0.0.4/30",
-          "anu e1 (Antigua) 10.0.0.5/30",
-          "nev e1 (Nevis) 10.0.0.6/30",
-          "sab e0 (Saba) 10.0.0.6",
-        ],
-        [
-          "\"010.000.000.010/31\" isn't an address and a mask length; an end with an unknown mask on 10.0.0.10/31",
-          "anu e2 (Antigua) 10.0.0.11/31",
-          "sab e1 (Saba) 10.0.0.10",
-        ],
-      ],
-      stale: [["Other", "anu e1 is in a fault", "nev e1 is in a fault"]],
-      stranded: ["Saba is cut off already"],
-      breaks: [["East", "cuts off Nevis"]],
-      documented: [["Main over East", "anu e0 (Antigua) - nev e0 (Nevis) on 10.0.0.0/31"]],
-    })
-  })
-}
-
-test "joined exports are read as one, though each has its header" with scenarios {
-  with_tool(() => {
-    write_interfaces([
-      "Antigua,anu,e0,10.0.0.0/31",
-      "Nevis,nev,e0,10.0.0.1/31",
-      "\u{feff}\"Island\",\"Device\",\"Interface\",\"Address\"",
-      "Antigua,anu,e1,10.0.0.5/30",
-      "Nevis,nev,e1,10.0.0.6/30",
-    ])
-    write_records([
-      "Main,anu,e0,nev,e0,East,",
-      "link,a_device,a_interface,b_device,b_interface,segments,protects",
-      "Other,anu,e1,nev,e1,West,Main",
-    ])
-    expect_report("in records", 0, Report {
-      hub: "Antigua",
-      documented: [
-        ["Main over East", "anu e0 (Antigua) - nev e0 (Nevis) on 10.0.0.0/31"],
-        ["Other over West", "anu e1 (Antigua) - nev e1 (Nevis) on 10.0.0.4/30"],
-      ],
-    })
-  })
-}
-
-test "joined exports are refused if their columns are in different orders" with scenarios {
-  with_tool(() => {
-    write_interfaces([
-      "Antigua,anu,e0,10.0.0.0/31",
-      "Nevis,nev,e0,10.0.0.1/31",
-      "device,island,interface,address",
-      "anu2,Antigua,e1,10.0.0.5/30",
-      "nev2,Nevis,e1,10.0.0.6/30",
-    ])
-    write_records(["Main,anu,e0,nev,e0,East,"])
-    expect run_command("in records")
-      == refusal("in: line 4: the headings are repeated, but in other columns")
-  })
-}
-
-type Header = plain | marked | quoted | marked_and_quoted
-
-// Puts the file's header after each of its lines that `repeats` has one for.
-fn repeat_header(file: Str, repeats: [Header?]) {
-  text = read_file(file) else panic("the file has been written")
-  lines = text.lines()
-  quoted = "\"{lines[0].upper_ascii().replace(",", "\",\"")}\""
-  var joined = ""
-  for at, line in lines {
-    joined.add("{line}\n")
-    header = repeats[at] else continue
-    if header is :marked | :marked_and_quoted { joined.add("\u{feff}") }
-    joined.add(if header is :plain | :marked { "{lines[0]}\n" } else { "{quoted}\r\n" })
-  }
-
-  write_file(file, joined)
-}
-
-test "repeating a header changes neither the report nor the exit code" (
-  in_interfaces: [Header?; 5],
-  in_records: [Header?; 3],
-  in_list: [Header?; 3],
-  is_sound: Bool,
-) with scenarios {
-  with_tool(() => {
-    write_interfaces(sound_links)
-    route = if is_sound { "S2" } else { "S1" }
-    write_records([
-      "Spare,anu-r1,xe-1,skb-r1,xe-1,{route},Main",
-      "Main,anu-r1,xe-0,skb-r1,xe-0,S1,",
-    ])
-    write_list(["S1,Antigua,St Kitts", "S2,Antigua,St Kitts"])
-    expected = run_command("in records")
-    expected_with_list = run_command("--segments list in records")
-    repeat_header("in", in_interfaces)
-    repeat_header("records", in_records)
-    repeat_header("list", in_list)
-    expect run_command("in records") == expected
-    expect run_command("--segments list in records") == expected_with_list
-  })
-}
-
-test "a file that can't be understood is refused, with its name" with scenarios {
-  with_tool(() => {
-    expect run_command("in records") == refusal("in: no such file or folder")
-    write_file("in", "island,device,interface\n")
-    expect run_command("in records") == refusal("in: line 1: there's no column named address")
-    write_interfaces(sound_links)
-    write_records(["Spare,anu-r1,xe-1,skb-r1,xe-1,S2,Main"])
-    expect run_command("in records") == refusal("records: line 2: no link is named Main")
-  })
-}
-
-test "the help names each file's columns" with scenarios {
+test "the help names each file's columns" {
   with_tool(() => {
     lines = run_command("--help").stdout.lines()
     expect lines.any(line => line.contains("INTERFACES") and line.contains("island,device"))
@@ -604,7 +375,7 @@ test "the help names each file's columns" with scenarios {
   })
 }
 
-test "a route that the list doesn't bear out is unknown, and the report says why" with scenarios {
+test "a route that the list doesn't bear out is unknown, and the report says why" {
   (route, reason) = each(
     ("S-2;S1 b", "names segments that aren't listed: S-2, S1 b"),
     ("Far", "doesn't lead from Antigua to St Kitts"),
@@ -628,20 +399,7 @@ test "a route that the list doesn't bear out is unknown, and the report says why
   })
 }
 
-test "a list that can't be used is refused, with its name and the line" with scenarios {
-  with_tool(() => {
-    command = "--segments list in records"
-    write_sound_network()
-    expect run_command(command) == refusal("list: no such file or folder")
-    write_list(["East,Antigua,Nevis", "West,Antigua,Nevis", "east,Antigua,Saba"])
-    expect run_command(command) == refusal("list: line 4: line 2 lists east with other ends")
-    write_list(["East,Antigua,Nevis", "West,Antigua,TBD"])
-    expect run_command(command)
-      == refusal("list: line 3: the b_end cell has \"TBD\", which isn't a name")
-  })
-}
-
-test "the last two sections spell segments as the list does, and islands as today" with scenarios {
+test "the last two sections spell segments as the list does, and islands as today" {
   with_tool(() => {
     write_interfaces(sound_links + ["Cuba,cub,xe-0,", "Aruba,aru,xe-0,", "Bonaire,bon,xe-0,"])
     write_records(["Main,anu-r1,xe-0,skb-r1,xe-0,s1,", "Old,anu-r1,xe-7,skb-r1,xe-7,Tail,"])
@@ -676,7 +434,7 @@ test "the last two sections spell segments as the list does, and islands as toda
   })
 }
 
-test "a list with only a header leaves a link over land documented" with scenarios {
+test "a list with only a header leaves a link over land documented" {
   with_tool(() => {
     write_interfaces(["Nevis,nev,e0,10.0.0.0/31", "Nevis,nev2,e0,10.0.0.1/31"])
     write_records(["patch,nev,e0,nev2,e0,land,"])
@@ -687,7 +445,7 @@ test "a list with only a header leaves a link over land documented" with scenari
   })
 }
 
-test "a backup over a misspelled segment doesn't pass" with scenarios {
+test "a backup over a misspelled segment doesn't pass" {
   with_tool(() => {
     write_interfaces([
       "Antigua,anu-r1,e0,10.0.0.0/31",
@@ -714,7 +472,7 @@ test "a backup over a misspelled segment doesn't pass" with scenarios {
   })
 }
 
-test "a backup whose record forgets the shared spur doesn't pass" with scenarios {
+test "a backup whose record forgets the shared spur doesn't pass" {
   with_tool(() => {
     write_interfaces([
       "Antigua,anu-r1,e0,10.0.0.0/31",
@@ -762,8 +520,7 @@ test "a backup whose record forgets the shared spur doesn't pass" with scenarios
   })
 }
 
-test "a branch, a festoon and a spare cable are nothing to mend, but an empty route is"
-    with scenarios {
+test "a branch, a festoon and a spare cable are nothing to mend, but an empty route is" {
   with_tool(() => {
     write_interfaces([
       "Antigua,anu-r1,e0,10.0.0.0/31",
@@ -820,7 +577,7 @@ test "a branch, a festoon and a spare cable are nothing to mend, but an empty ro
   })
 }
 
-test "each link gets the first reason that applies, even within one island" with scenarios {
+test "each link gets the first reason that applies, even within one island" {
   with_tool(() => {
     write_interfaces([
       "Antigua,anu-r1,e0,10.0.0.0/31",
@@ -876,7 +633,7 @@ test "each link gets the first reason that applies, even within one island" with
   })
 }
 
-test "a doubted link is on no way, but its unlisted segment is still shared" with scenarios {
+test "a doubted link is on no way, but its unlisted segment is still shared" {
   with_tool(() => {
     write_interfaces([
       "Antigua,anu-r1,e0,10.0.0.0/31",
@@ -927,7 +684,7 @@ test "a doubted link is on no way, but its unlisted segment is still shared" wit
   })
 }
 
-test "isolation is from the chosen hub, and names no junction or unlisted island" with scenarios {
+test "isolation is from the chosen hub, and names no junction or unlisted island" {
   with_tool(() => {
     write_interfaces([
       "Antigua,anu-r1,xe-0,10.20.0.0/31",
@@ -1021,7 +778,7 @@ test "isolation is from the chosen hub, and names no junction or unlisted island
   })
 }
 
-test "--ignore refuses an empty name and a lone star" with scenarios {
+test "--ignore refuses an empty name and a lone star" {
   with_tool(() => {
     write_sound_network()
     expect run_command("--ignore lo0,,mgmt0 in records") == refusal("--ignore: a name is empty")
@@ -1031,7 +788,7 @@ test "--ignore refuses an empty name and a lone star" with scenarios {
   })
 }
 
-test "a third end spoils a pair even if it's ignored" with scenarios {
+test "a third end spoils a pair even if it's ignored" {
   with_tool(() => {
     write_interfaces(sound_links + ["St Kitts,skb-r2,mgmt0,10.20.0.6/30"])
     write_records(sound_records)
@@ -1049,7 +806,7 @@ test "a third end spoils a pair even if it's ignored" with scenarios {
   })
 }
 
-test "an island whose interfaces are all ignored can be the hub" with scenarios {
+test "an island whose interfaces are all ignored can be the hub" {
   with_tool(() => {
     write_interfaces(sound_links + ["Statia,eux,lo0,10.9.0.1/32"])
     write_records([])
@@ -1062,7 +819,7 @@ test "an island whose interfaces are all ignored can be the hub" with scenarios 
   })
 }
 
-test "a sound network exits with 0 once its loopbacks and LAN ports are ignored" with scenarios {
+test "a sound network exits with 0 once its loopbacks and LAN ports are ignored" {
   with_tool(() => {
     write_interfaces(
       [
@@ -1091,7 +848,7 @@ test "a sound network exits with 0 once its loopbacks and LAN ports are ignored"
   })
 }
 
-test "a fault whose name doesn't match is still reported" with scenarios {
+test "a fault whose name doesn't match is still reported" {
   with_tool(() => {
     write_interfaces(
       sound_links + [
@@ -1114,7 +871,7 @@ test "a fault whose name doesn't match is still reported" with scenarios {
   })
 }
 
-test "a link stays in the report, though its interfaces match" with scenarios {
+test "a link stays in the report, though its interfaces match" {
   with_tool(() => {
     write_interfaces(
       sound_links + [
@@ -1132,7 +889,7 @@ test "a link stays in the report, though its interfaces match" with scenarios {
   })
 }
 
-test "an ignored end leaves an orphan, and its record is stale" with scenarios {
+test "an ignored end leaves an orphan, and its record is stale" {
   with_tool(() => {
     write_interfaces(
       sound_links + [
@@ -1150,7 +907,7 @@ test "an ignored end leaves an orphan, and its record is stale" with scenarios {
   })
 }
 
-test "ignored rows still give the islands, their order and the spellings" with scenarios {
+test "ignored rows still give the islands, their order and the spellings" {
   with_tool(() => {
     write_interfaces(
       ["Nevis,nev-r1,lo0,10.255.0.3/32", "ST KITTS,SKB-R1,lo0,10.255.0.2/32"] + sound_links
@@ -1171,14 +928,14 @@ test "ignored rows still give the islands, their order and the spellings" with s
   })
 }
 
-test "a name that matches nothing leaves the last section empty" with scenarios {
+test "a name that matches nothing leaves the last section empty" {
   with_tool(() => {
     write_sound_network()
     expect_report("--ignore lo0 in records", 0, Report { ..sound_report, ignored: [] })
   })
 }
 
-test "an unknown route within one island doesn't pass as land" with scenarios {
+test "an unknown route within one island doesn't pass as land" {
   with_tool(() => {
     write_interfaces([
       "Antigua,anu-r1,xe-0,10.20.0.0/31",
@@ -1211,7 +968,7 @@ test "an unknown route within one island doesn't pass as land" with scenarios {
   })
 }
 
-test "land is never a segment, and is a route only within one island" with scenarios {
+test "land is never a segment, and is a route only within one island" {
   with_tool(() => {
     write_interfaces([
       "Antigua,anu-r1,xe-0,10.20.0.0/31",
@@ -1256,7 +1013,7 @@ test "land is never a segment, and is a route only within one island" with scena
   })
 }
 
-test "a listed segment can't be named land" with scenarios {
+test "a listed segment can't be named land" {
   with_tool(() => {
     write_sound_network()
     write_list([
@@ -1270,50 +1027,7 @@ test "a listed segment can't be named land" with scenarios {
   })
 }
 
-fn swallowed(file: Str, line: Int) -> CommandResult {
-  reason = "two lines of this row each have enough commas for a whole row"
-  refusal("{file}: line {line}: a quote may have swallowed a row, since {reason}")
-}
-
-test "ditto marks in the notes don't swallow an interface" with scenarios {
-  with_tool(() => {
-    rows: [Str] = [
-      "island,device,interface,address,notes",
-      "Antigua,anu-r1,xe-0,10.20.0.0/31,",
-      "St Kitts,skb-r1,xe-0,10.20.0.1/31,",
-      "Antigua,anu-r1,xe-1,10.20.0.5/30,checked",
-      "St Kitts,skb-r1,xe-1,10.20.0.6/30,\"",
-      "Nevis,nev-r1,xe-0,10.20.0.6/30,\"",
-    ]
-    write_file("in", rows.join("\n"))
-    write_records(sound_records)
-    expect run_command("in records") == swallowed("in", 5)
-  })
-}
-
-test "ditto marks don't turn a record into segments" with scenarios {
-  with_tool(() => {
-    write_interfaces(
-      sound_links + ["Antigua,anu-r1,xe-2,10.20.2.0/31", "St Kitts,skb-r1,xe-2,10.20.2.1/31"]
-    )
-    write_records([
-      "Main,anu-r1,xe-0,skb-r1,xe-0,North,",
-      "Spare,anu-r1,xe-1,skb-r1,xe-1,\",Main",
-      "Third,anu-r1,xe-2,skb-r1,xe-2,\",Main",
-    ])
-    expect run_command("in records") == swallowed("records", 3)
-  })
-}
-
-test "ditto marks don't swallow a listed segment" with scenarios {
-  with_tool(() => {
-    write_sound_network()
-    write_list(["North,Antigua,St Kitts", "South,\",St Kitts", "West,\",Nevis"])
-    expect run_command("--segments list in records") == swallowed("list", 3)
-  })
-}
-
-test "a backup isn't checked against the parts of a link's name" with scenarios {
+test "a backup isn't checked against the parts of a link's name" {
   with_tool(() => {
     write_interfaces(
       sound_links + [
@@ -1334,7 +1048,7 @@ test "a backup isn't checked against the parts of a link's name" with scenarios 
   })
 }
 
-test "every --ignore counts, and notes may have quotes and line breaks" with scenarios {
+test "every --ignore counts, and notes may have quotes and line breaks" {
   with_tool(() => {
     rows: [Str] = [
       "island,device,interface,address,notes",
@@ -1355,7 +1069,7 @@ test "every --ignore counts, and notes may have quotes and line breaks" with sce
   })
 }
 
-test "two --ignore options are as one with their names joined" with scenarios {
+test "two --ignore options are as one with their names joined" {
   choices: [Str] = ["lo0", "mgmt*,vlan10", "", "*"]
   (first, second) = (choices[each(0..4)], choices[each(0..4)])
   with_tool(() => {
@@ -1366,7 +1080,7 @@ test "two --ignore options are as one with their names joined" with scenarios {
   })
 }
 
-test "a second --hub or --segments is refused, even with the same value" with scenarios {
+test "a second --hub or --segments is refused, even with the same value" {
   (option, first, second) = each(
     ("--hub", "Antigua", "Antigua"),
     ("--hub", "Antigua", "'St Kitts'"),

@@ -1,0 +1,67 @@
+// Helpers for the tests that run the real main, and the real Go code, on a simulated machine. The
+// three files there are named "in", "records" and "list".
+import server/scenarios { CommandResult, run_command, write_file }
+import /src/main
+import ./reports { Report }
+
+pub fn with_tool(scene: fn()) { scenarios.run(main.main, autostart: false, scene) }
+
+pub fn write_interfaces(rows: [Str]) {
+  write_file("in", "island,device,interface,address\n{rows.join("\n")}")
+}
+
+pub fn write_records(rows: [Str]) {
+  header = "link,a_device,a_interface,b_device,b_interface,segments,protects"
+  write_file("records", "{header}\n{rows.join("\n")}")
+}
+
+pub fn write_list(rows: [Str]) { write_file("list", "segment,a_end,b_end\n{rows.join("\n")}") }
+
+// A link from Antigua to St Kitts and its backup, with nothing to mend.
+pub const sound_links: [Str] = [
+  "Antigua,anu-r1,xe-0,10.20.0.0/31",
+  "St Kitts,skb-r1,xe-0,10.20.0.1/31",
+  "Antigua,anu-r1,xe-1,10.20.0.5/30",
+  "St Kitts,skb-r1,xe-1,10.20.0.6/30",
+]
+
+pub const sound_records: [Str] = [
+  "Main,anu-r1,xe-0,skb-r1,xe-0,North,",
+  "Spare,anu-r1,xe-1,skb-r1,xe-1,South,Main",
+]
+
+pub const sound_report = Report {
+  hub: "Antigua",
+  documented: [
+    ["Main over North", "anu-r1 xe-0 (Antigua) - skb-r1 xe-0 (St Kitts) on 10.20.0.0/31"],
+    ["Spare over South", "anu-r1 xe-1 (Antigua) - skb-r1 xe-1 (St Kitts) on 10.20.0.4/30"],
+  ],
+}
+
+pub fn write_sound_network() {
+  write_interfaces(sound_links)
+  write_records(sound_records)
+}
+
+// The sound network, but with these in its records' segments cells.
+pub fn write_rerouted_network(main_route: Str, spare_route: Str) {
+  write_interfaces(sound_links)
+  write_records([
+    "Main,anu-r1,xe-0,skb-r1,xe-0,{main_route},",
+    "Spare,anu-r1,xe-1,skb-r1,xe-1,{spare_route},Main",
+  ])
+}
+
+pub fn refusal(message: Str) -> CommandResult {
+  CommandResult { exit_code: 2, stderr: "cablelinks: {message}\n" }
+}
+
+// Checks all that the command prints, so a section that `expected` leaves out has to be empty.
+pub fn expect_report(arguments: Str, exit_code: u8, expected: Report) {
+  expect run_command(arguments) == CommandResult { exit_code, stdout: expected.text() }
+}
+
+pub fn expect_finding(expected: Str) {
+  result = run_command("in records")
+  expect result.exit_code == 1 and result.stdout.contains(expected)
+}
