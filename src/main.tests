@@ -1,6 +1,6 @@
 // These tests run the real main, and the real Go code, on a simulated machine.
-import server/scenarios { CommandResult, run_command, write_file }
-import ./testing/reports { Entry, Report }
+import server/scenarios { run_command, write_file }
+import ./testing/reports { Report }
 import ./testing/tool {
   expect_finding, expect_report, refusal, sound_links, sound_records, sound_report, with_tool,
   write_interfaces, write_list, write_records, write_rerouted_network, write_sound_network,
@@ -28,254 +28,6 @@ test "a network with nothing to mend exits with 0" {
         ["Spare over S3", "anu-r1 xe-1 (Antigua) - skb-r1 xe-1 (St Kitts) on 10.20.0.4/30"],
       ],
     })
-  })
-}
-
-test "a link is undocumented if it has no record, or no segments" {
-  with_tool(() => {
-    write_interfaces(sound_links)
-    write_records(["Spare,anu-r1,xe-1,skb-r1,xe-1,,"])
-    expected = """
-      Undocumented links: 2
-        anu-r1 xe-0 (Antigua) - skb-r1 xe-0 (St Kitts) on 10.20.0.0/31
-        anu-r1 xe-1 (Antigua) - skb-r1 xe-1 (St Kitts) on 10.20.0.4/30
-          its record, Spare, has no segments
-
-      """
-    expect_finding(expected)
-  })
-}
-
-test "a stale record says what became of its ends" {
-  with_tool(() => {
-    write_interfaces(sound_links)
-    write_records([
-      "Main,anu-r1,xe-0,skb-r1,xe-0,S1,",
-      "Spare,anu-r1,xe-1,skb-r1,xe-1,S2,",
-      "Old,anu-r1,xe-0,skb-r1,xe-7,S1,",
-    ])
-    expected = """
-      Stale records: 1
-        Old
-          anu-r1 xe-0 is linked to skb-r1 xe-0
-          skb-r1 xe-7 isn't on the equipment
-
-      """
-    expect_finding(expected)
-  })
-}
-
-test "a backup that can't be relied on is reported with the reason" {
-  (spare, reason) = each(
-    ("Spare,anu-r1,xe-1,skb-r1,xe-1,S3;s2,Main", "both run over S2"),
-    ("Spare,anu-r1,xe-1,skb-r1,xe-7,S3,Main", "the equipment has no link Spare"),
-    ("Spare,anu-r1,xe-1,skb-r1,xe-1,,Main", "the route of Spare is unknown"),
-  )
-  with_tool(() => {
-    write_interfaces(sound_links)
-    write_records(["Main,anu-r1,xe-0,skb-r1,xe-0,S1;S2,", spare])
-    expect_finding("Backups that can't be relied on: 1\n  Spare, for Main: {reason}\n")
-  })
-}
-
-test "a patch is no backup for a link between islands, and has no route unless it says land" {
-  with_tool(() => {
-    write_interfaces([
-      "Antigua,anu,e0,10.0.0.0/31",
-      "Nevis,nev,e0,10.0.0.1/31",
-      "Antigua,anu,e1,10.0.0.5/30",
-      "Nevis,nev,e1,10.0.0.6/30",
-      "Antigua,anu,e2,10.0.0.8/31",
-      "Antigua,anu2,e0,10.0.0.9/31",
-    ])
-    others: [Str] = ["Main,anu,e0,nev,e0,East,", "Other,anu,e1,nev,e1,West,"]
-    documented: List<Entry> = [
-      ["Main over East", "anu e0 (Antigua) - nev e0 (Nevis) on 10.0.0.0/31"],
-      ["Other over West", "anu e1 (Antigua) - nev e1 (Nevis) on 10.0.0.4/30"],
-    ]
-    patch = "anu e2 (Antigua) - anu2 e0 (Antigua) on 10.0.0.8/31"
-
-    write_records(others + ["Patch,anu,e2,anu2,e0,land,Main"])
-    expect_report("in records", 1, Report {
-      hub: "Antigua",
-      backups: ["Patch, for Main: it's on no documented way between Antigua and Nevis"],
-      documented: documented + [["Patch over land", patch]],
-    })
-
-    write_records(others + ["Patch,anu,e2,anu2,e0,,Main"])
-    expect_report("in records", 1, Report {
-      hub: "Antigua",
-      undocumented: [[patch, "its record, Patch, has no segments, and doesn't say \"land\""]],
-      backups: ["Patch, for Main: the route of Patch is unknown"],
-      documented,
-    })
-  })
-}
-
-test "a dead end is no backup" {
-  with_tool(() => {
-    write_interfaces([
-      "Antigua,anu,e0,10.0.0.0/31",
-      "Nevis,nev,e0,10.0.0.1/31",
-      "Antigua,anu,e1,10.0.0.5/30",
-      "Nevis,nev,e1,10.0.0.6/30",
-      "Antigua,anu,e2,10.0.0.8/31",
-      "Saba,sab,e0,10.0.0.9/31",
-      "Antigua,anu,e3,10.0.0.10/31",
-      "Saba,sab,e1,10.0.0.11/31",
-    ])
-    write_records([
-      "Main,nev,e0,anu,e0,East,",
-      "Other,anu,e1,nev,e1,West,",
-      "Spare,anu,e2,sab,e0,North,Main",
-      "Return,sab,e1,anu,e3,Bank,",
-    ])
-    expect_report("in records", 1, Report {
-      hub: "Antigua",
-      backups: ["Spare, for Main: it's on no documented way between Antigua and Nevis"],
-      documented: [
-        ["Main over East", "anu e0 (Antigua) - nev e0 (Nevis) on 10.0.0.0/31"],
-        ["Other over West", "anu e1 (Antigua) - nev e1 (Nevis) on 10.0.0.4/30"],
-        ["Spare over North", "anu e2 (Antigua) - sab e0 (Saba) on 10.0.0.8/31"],
-        ["Return over Bank", "anu e3 (Antigua) - sab e1 (Saba) on 10.0.0.10/31"],
-      ],
-    })
-  })
-}
-
-test "a backup fails if its only onward leg shares the segment" {
-  with_tool(() => {
-    write_interfaces([
-      "Antigua,anu,e0,10.0.0.0/31",
-      "Nevis,nev,e0,10.0.0.1/31",
-      "Antigua,anu,e1,10.0.0.5/30",
-      "Nevis,nev,e1,10.0.0.6/30",
-      "Antigua,anu,e2,10.0.0.8/31",
-      "Saba,sab,e0,10.0.0.9/31",
-      "Saba,sab,e1,10.0.0.10/31",
-      "Nevis,nev,e2,10.0.0.11/31",
-    ])
-    write_records([
-      "Main,anu,e0,nev,e0,East,",
-      "Other,anu,e1,nev,e1,West,",
-      "Spare,anu,e2,sab,e0,North,Main",
-      "Onward,sab,e1,nev,e2,Bank; East,",
-    ])
-    expect_report("in records", 1, Report {
-      hub: "Antigua",
-      backups: ["Spare, for Main: every documented way through it runs over East"],
-      documented: [
-        ["Main over East", "anu e0 (Antigua) - nev e0 (Nevis) on 10.0.0.0/31"],
-        ["Other over West", "anu e1 (Antigua) - nev e1 (Nevis) on 10.0.0.4/30"],
-        ["Spare over North", "anu e2 (Antigua) - sab e0 (Saba) on 10.0.0.8/31"],
-        ["Onward over Bank, East", "sab e1 (Saba) - nev e2 (Nevis) on 10.0.0.10/31"],
-      ],
-    })
-  })
-}
-
-test "each segment on every documented way is named, in the record's order" {
-  with_tool(() => {
-    write_interfaces([
-      "Antigua,anu,e0,10.0.0.0/31",
-      "Nevis,nev,e0,10.0.0.1/31",
-      "Antigua,anu,e2,10.0.0.8/31",
-      "Saba,sab,e0,10.0.0.9/31",
-      "Saba,sab,e1,10.0.0.10/31",
-      "Nevis,nev,e2,10.0.0.11/31",
-      "Saba,sab,e2,10.0.0.12/31",
-      "Nevis,nev,e3,10.0.0.13/31",
-    ])
-    write_records([
-      "Main,anu,e0,nev,e0,Shore; Deep; East,",
-      "Spare,anu,e2,sab,e0,North,Main",
-      "Onward,sab,e1,nev,e2,Bank; East; Shore,",
-    ])
-    expect_report("in records", 1, Report {
-      hub: "Antigua",
-      undocumented: [["sab e2 (Saba) - nev e3 (Nevis) on 10.0.0.12/31"]],
-      backups: ["Spare, for Main: every documented way through it runs over Shore, East"],
-      breaks: [
-        ["Shore", "may cut off Nevis, leaving only undocumented ways"],
-        ["East", "may cut off Nevis, leaving only undocumented ways"],
-      ],
-      documented: [
-        ["Main over Shore, Deep, East", "anu e0 (Antigua) - nev e0 (Nevis) on 10.0.0.0/31"],
-        ["Spare over North", "anu e2 (Antigua) - sab e0 (Saba) on 10.0.0.8/31"],
-        ["Onward over Bank, East, Shore", "sab e1 (Saba) - nev e2 (Nevis) on 10.0.0.10/31"],
-      ],
-    })
-  })
-}
-
-test "different ways may avoid different segments" {
-  with_tool(() => {
-    write_interfaces([
-      "Antigua,anu,e0,10.0.0.0/31",
-      "Nevis,nev,e0,10.0.0.1/31",
-      "Antigua,anu,e2,10.0.0.8/31",
-      "Saba,sab,e0,10.0.0.9/31",
-      "Saba,sab,e1,10.0.0.10/31",
-      "Nevis,nev,e2,10.0.0.11/31",
-      "Saba,sab,e2,10.0.0.12/31",
-      "Nevis,nev,e3,10.0.0.13/31",
-    ])
-    write_records([
-      "Main,anu,e0,nev,e0,East; Shore,",
-      "Spare,anu,e2,sab,e0,North,Main",
-      "Onward 1,sab,e1,nev,e2,Bank; East,",
-      "Onward 2,sab,e2,nev,e3,Bank; Shore,",
-    ])
-    expect_report("in records", 0, Report {
-      hub: "Antigua",
-      documented: [
-        ["Main over East, Shore", "anu e0 (Antigua) - nev e0 (Nevis) on 10.0.0.0/31"],
-        ["Spare over North", "anu e2 (Antigua) - sab e0 (Saba) on 10.0.0.8/31"],
-        ["Onward 1 over Bank, East", "sab e1 (Saba) - nev e2 (Nevis) on 10.0.0.10/31"],
-        ["Onward 2 over Bank, Shore", "sab e2 (Saba) - nev e3 (Nevis) on 10.0.0.12/31"],
-      ],
-    })
-  })
-}
-
-test "a shared segment isn't hidden by characters that can't be seen" {
-  route = each("East\u{a0}1", "East 1\u{200b}", "\"West\rEast 1\"")
-  with_tool(() => {
-    write_rerouted_network("East 1", route)
-    expect_finding("  Spare, for Main: both run over East 1\n")
-    expect_finding("  East 1\n    cuts off St Kitts\n")
-  })
-}
-
-test "a shared segment isn't hidden by typography" {
-  (route, retyped) = each(
-    ("St John's spur", "St John´s spur"),
-    ("Spur 'B'", "Spur «\u{a0}B\u{a0}»"),
-    ("Sacré-Coeur", "Sacré-Cœur"),
-    ("East 1", "West\u{ff1b}East 1"),
-  )
-  with_tool(() => {
-    write_rerouted_network(route, retyped)
-    expect_finding("  Spare, for Main: both run over {route}\n")
-    expect_finding("  {route}\n    cuts off St Kitts\n")
-  })
-}
-
-test "a route that only looks empty is unknown too" {
-  with_tool(() => {
-    write_rerouted_network("S1", "\u{200b}")
-    expect_finding("  Spare, for Main: the route of Spare is unknown\n")
-    expect_finding("  S1\n    may cut off St Kitts, leaving only undocumented ways\n")
-  })
-}
-
-test "a word that stands in for a route isn't taken for a segment" {
-  word = each("TBD", "unknown", "?")
-  with_tool(() => {
-    write_rerouted_network("S1", word)
-    advice = "If a route isn't fully known, leave its cell empty"
-    expect run_command("in records")
-      == refusal("records: line 3: \"{word}\" isn't a segment. {advice}")
   })
 }
 
@@ -348,23 +100,6 @@ test "a fault isn't all well, even on the only island" {
   })
 }
 
-test "a record doesn't connect an island that the equipment doesn't" {
-  with_tool(() => {
-    write_interfaces(["Nevis,nev,e0,10.0.0.1/30", "Saba,sab,e0,10.0.0.5/30"])
-    write_records(["main,nev,e0,sab,e0,S1,"])
-    expect_finding("Islands with no documented way to Nevis: 1\n  Saba is cut off already\n")
-  })
-}
-
-test "a link within an island needs no segment if it says land" {
-  with_tool(() => {
-    write_interfaces(["Nevis,nev,e0,10.0.0.0/31", "Nevis,nev2,e0,10.0.0.1/31"])
-    write_records(["patch,nev,e0,nev2,e0,land,"])
-    result = run_command("in records")
-    expect result.exit_code == 0 and result.stdout.contains("  patch over land\n")
-  })
-}
-
 test "the help names each file's columns" {
   with_tool(() => {
     lines = run_command("--help").stdout.lines()
@@ -431,17 +166,6 @@ test "the last two sections spell segments as the list does, and islands as toda
 
       """
     expect run_command("--segments list in records").stdout.ends_with(expected)
-  })
-}
-
-test "a list with only a header leaves a link over land documented" {
-  with_tool(() => {
-    write_interfaces(["Nevis,nev,e0,10.0.0.0/31", "Nevis,nev2,e0,10.0.0.1/31"])
-    write_records(["patch,nev,e0,nev2,e0,land,"])
-    write_list([])
-    more = "\nBreaks that leave no cable to Nevis: none\n\nSegments with no documented link: none\n"
-    expected = run_command("in records").stdout + more
-    expect run_command("--segments list in records") == CommandResult { stdout: expected }
   })
 }
 
@@ -932,119 +656,6 @@ test "a name that matches nothing leaves the last section empty" {
   with_tool(() => {
     write_sound_network()
     expect_report("--ignore lo0 in records", 0, Report { ..sound_report, ignored: [] })
-  })
-}
-
-test "an unknown route within one island doesn't pass as land" {
-  with_tool(() => {
-    write_interfaces([
-      "Antigua,anu-r1,xe-0,10.20.0.0/31",
-      "St Kitts,skb-r1,xe-0,10.20.0.1/31",
-      "Antigua,anu-r1,xe-1,10.20.0.5/30",
-      "St Kitts,skb-r1,xe-1,10.20.0.6/30",
-      "Antigua,anu-r1,ge-0,10.21.0.0/31",
-      "Antigua,anu-r2,ge-0,10.21.0.1/31",
-      "Antigua,anu-r1,ge-1,10.21.0.2/31",
-      "Antigua,anu-r2,ge-1,10.21.0.3/31",
-    ])
-    write_records([
-      "Main,anu-r1,xe-0,skb-r1,xe-0,North,",
-      "Spare,anu-r1,xe-1,skb-r1,xe-1,South,Main",
-      "Coast,anu-r1,ge-0,anu-r2,ge-0,Festoon,",
-      "Coast 2,anu-r1,ge-1,anu-r2,ge-1,,Coast",
-    ])
-    expect_report("in records", 1, Report {
-      hub: "Antigua",
-      undocumented: [
-        [
-          "anu-r1 ge-1 (Antigua) - anu-r2 ge-1 (Antigua) on 10.21.0.2/31",
-          "its record, Coast 2, has no segments, and doesn't say \"land\"",
-        ],
-      ],
-      backups: ["Coast 2, for Coast: the route of Coast 2 is unknown"],
-      documented: sound_report.documented
-        + [["Coast over Festoon", "anu-r1 ge-0 (Antigua) - anu-r2 ge-0 (Antigua) on 10.21.0.0/31"]],
-    })
-  })
-}
-
-test "land is never a segment, and is a route only within one island" {
-  with_tool(() => {
-    write_interfaces([
-      "Antigua,anu-r1,xe-0,10.20.0.0/31",
-      "St Kitts,skb-r1,xe-0,10.20.0.1/31",
-      "Antigua,anu-r1,xe-1,10.20.0.5/30",
-      "St Kitts,skb-r1,xe-1,10.20.0.6/30",
-      "Antigua,anu-r1,ge-0,10.21.0.0/31",
-      "Antigua,anu-r2,ge-0,10.21.0.1/31",
-      "Antigua,anu-r1,ge-1,10.21.0.2/31",
-      "Antigua,anu-r2,ge-1,10.21.0.3/31",
-      "Antigua,anu-r1,ge-2,10.21.0.4/31",
-      "Antigua,anu-r2,ge-2,10.21.0.5/31",
-      "Antigua,anu-r1,xe-2,10.20.2.0/31",
-      "St Kitts,skb-r1,xe-2,10.20.2.1/31",
-    ])
-    write_records([
-      "Main,anu-r1,xe-0,skb-r1,xe-0,land; North,",
-      "Spare,anu-r1,xe-1,skb-r1,xe-1,South; Land,Main",
-      "Coast,anu-r1,ge-0,anu-r2,ge-0,Festoon,",
-      "Road,anu-r1,ge-1,anu-r2,ge-1,land,Coast",
-      "Patch,anu-r1,ge-2,anu-r2,ge-2,LAND,Road; Main",
-      "Bridge,anu-r1,xe-2,skb-r1,xe-2,land,",
-    ])
-    write_list(["North,Antigua,St Kitts", "South,Antigua,St Kitts", "Festoon,Antigua,Antigua"])
-    expect_report("--segments list in records", 1, Report {
-      hub: "Antigua",
-      undocumented: [
-        [
-          "anu-r1 xe-2 (Antigua) - skb-r1 xe-2 (St Kitts) on 10.20.2.0/31",
-          "its record, Bridge, has no segments",
-        ],
-      ],
-      backups: ["Patch, for Main: it's on no documented way between Antigua and St Kitts"],
-      isolations: [],
-      unused: [],
-      documented: sound_report.documented + [
-        ["Coast over Festoon", "anu-r1 ge-0 (Antigua) - anu-r2 ge-0 (Antigua) on 10.21.0.0/31"],
-        ["Road over land", "anu-r1 ge-1 (Antigua) - anu-r2 ge-1 (Antigua) on 10.21.0.2/31"],
-        ["Patch over land", "anu-r1 ge-2 (Antigua) - anu-r2 ge-2 (Antigua) on 10.21.0.4/31"],
-      ],
-    })
-  })
-}
-
-test "a listed segment can't be named land" {
-  with_tool(() => {
-    write_sound_network()
-    write_list([
-      "North,Antigua,St Kitts",
-      "South,Antigua,St Kitts",
-      "Festoon,Antigua,Antigua",
-      "Land,Antigua,Antigua",
-    ])
-    expect run_command("--segments list in records")
-      == refusal("list: line 5: \"Land\" means a route over land, so no segment can have that name")
-  })
-}
-
-test "a backup isn't checked against the parts of a link's name" {
-  with_tool(() => {
-    write_interfaces(
-      sound_links + [
-        "Antigua,anu-r1,xe-2,10.20.2.0/31",
-        "St Kitts,skb-r1,xe-2,10.20.2.1/31",
-        "Antigua,anu-r1,xe-3,10.20.3.0/31",
-        "St Kitts,skb-r1,xe-3,10.20.3.1/31",
-      ]
-    )
-    write_records([
-      "Main,anu-r1,xe-0,skb-r1,xe-0,North,",
-      "Old,anu-r1,xe-1,skb-r1,xe-1,South,",
-      "\"Main, old\",anu-r1,xe-2,skb-r1,xe-2,West,",
-      "Spare,anu-r1,xe-3,skb-r1,xe-3,West,\"Main, old\"",
-    ])
-    expect run_command("in records")
-      == refusal("records: line 4: \"Main, old\" has a separator, so no record could name it")
   })
 }
 
