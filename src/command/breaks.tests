@@ -2,8 +2,8 @@
 import server/scenarios { run_command }
 import /src/testing/reports { Report }
 import /src/testing/tool {
-  expect_finding, expect_report, refusal, sound_links, with_tool, write_interfaces, write_list,
-  write_records,
+  expect_finding, expect_report, refusal, sound_links, sound_report, with_tool, write_interfaces,
+  write_list, write_records, write_sound_network,
 }
 
 with scenarios
@@ -120,6 +120,17 @@ test "isolation is from the chosen hub, and names no junction or unlisted island
         ["SKB-NEV over Narrows", "skb-r1 xe-2 (St Kitts) - nev-r1 xe-0 (Nevis) on 10.20.0.12/31"],
       ],
     })
+  })
+}
+
+test "a listed end with no interface is a junction, so it's never isolated, and can't be the hub" {
+  with_tool(() => {
+    write_sound_network()
+    write_list(["North,Antigua,St Kitts", "South,St Kitts,Antigua", "Bank,St Kitts,Saba"])
+    expected = Report { ..sound_report, isolations: [], unused: ["Bank"] }
+    expect_report("--segments list in records", 0, expected)
+    expect run_command("--hub Saba --segments list in records")
+      == refusal("--hub: no interface is on Saba")
   })
 }
 

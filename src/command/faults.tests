@@ -2,8 +2,8 @@
 import server/scenarios
 import /src/testing/reports { Report }
 import /src/testing/tool {
-  expect_finding, expect_report, sound_links, sound_records, with_tool, write_interfaces,
-  write_records,
+  expect_finding, expect_report, report_without_spare, sound_links, sound_records, sound_report,
+  with_tool, write_interfaces, write_records,
 }
 
 with scenarios
@@ -30,6 +30,93 @@ test "a fault lists its problems and its interfaces" {
       """
     write_records([])
     expect_finding(expected)
+  })
+}
+
+test "two ends are a link only on two devices, with two usable addresses" {
+  with_tool(() => {
+    write_interfaces(
+      sound_links + [
+        "Antigua,anu-r1,xe-2,10.20.1.1/30",
+        "St Kitts,skb-r1,xe-2,10.20.1.1/30",
+        "Antigua,anu-r1,xe-3,10.20.1.6/30",
+        "St Kitts,skb-r1,xe-3,10.20.1.7/30",
+        "Antigua,anu-r1,xe-4,2001:db8::6/126",
+        "St Kitts,skb-r1,xe-4,2001:DB8:0::7/126",
+        "Antigua,anu-r1,xe-5,10.20.1.8/31",
+        "Antigua,anu-r1,xe-6,10.20.1.9/31",
+        "St Kitts,skb-r1,xe-5,",
+      ]
+    )
+    write_records(sound_records)
+    expect_report("in records", 1, Report {
+      ..sound_report,
+      undocumented: [["anu-r1 xe-4 (Antigua) - skb-r1 xe-4 (St Kitts) on 2001:db8::4/126"]],
+      faults: [
+        [
+          "same address at both ends on 10.20.1.0/30",
+          "anu-r1 xe-2 (Antigua) 10.20.1.1/30",
+          "skb-r1 xe-2 (St Kitts) 10.20.1.1/30",
+        ],
+        [
+          "reserved address on 10.20.1.4/30",
+          "anu-r1 xe-3 (Antigua) 10.20.1.6/30",
+          "skb-r1 xe-3 (St Kitts) 10.20.1.7/30",
+        ],
+        [
+          "both ends on one device on 10.20.1.8/31",
+          "anu-r1 xe-5 (Antigua) 10.20.1.8/31",
+          "anu-r1 xe-6 (Antigua) 10.20.1.9/31",
+        ],
+        ["no address", "skb-r1 xe-5 (St Kitts)"],
+      ],
+    })
+  })
+}
+
+test "an interface's small subnets must lead to one far end, but its wide ones aren't compared" {
+  with_tool(() => {
+    write_interfaces(
+      sound_links + [
+        "Antigua,anu-r1,xe-0,fe80::1/64",
+        "St Kitts,skb-r1,xe-0,fe80::2/112",
+        "Antigua,anu-r1,xe-1,2001:db8::/127",
+        "Nevis,nev-r1,xe-0,2001:db8::1/127",
+      ]
+    )
+    write_records(sound_records)
+    expect_report("in records", 1, Report {
+      ..report_without_spare,
+      faults: [
+        [
+          "one interface's addresses lead to different far ends",
+          "anu-r1 xe-1 (Antigua) 10.20.0.5/30 2001:db8::/127",
+          "skb-r1 xe-1 (St Kitts) 10.20.0.6/30",
+          "nev-r1 xe-0 (Nevis) 2001:db8::1/127",
+        ],
+      ],
+      stranded: ["Nevis is cut off already"],
+    })
+  })
+}
+
+test "an end with a dotted mask makes no link" {
+  with_tool(() => {
+    write_interfaces(sound_links[..3] + ["St Kitts,skb-r1,xe-1,10.20.0.6 255.255.255.252"])
+    write_records(sound_records)
+    unreadable = "\"10.20.0.6 255.255.255.252\" isn't an address and a mask length"
+    expect_report("--hub 'st  KITTS' in records", 1, Report {
+      ..report_without_spare,
+      hub: "St Kitts",
+      faults: [
+        [
+          "{unreadable}; an end with an unknown mask on 10.20.0.4/30",
+          "anu-r1 xe-1 (Antigua) 10.20.0.5/30",
+          "skb-r1 xe-1 (St Kitts) 10.20.0.6 255.255.255.252",
+        ],
+      ],
+      breaks: [["North", "cuts off Antigua"]],
+    })
   })
 }
 

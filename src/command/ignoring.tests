@@ -2,8 +2,8 @@
 import server/scenarios { run_command }
 import /src/testing/reports { Report }
 import /src/testing/tool {
-  expect_report, sound_links, sound_records, sound_report, with_tool, write_interfaces, write_list,
-  write_records, write_sound_network,
+  expect_report, report_without_spare, sound_links, sound_records, sound_report, with_tool,
+  write_interfaces, write_list, write_records, write_sound_network,
 }
 
 with scenarios
@@ -104,20 +104,21 @@ test "an ignored end leaves an orphan, and its record is stale" {
 }
 
 test "a third end spoils a pair even if it's ignored" {
+  length = each(30, 24)
   with_tool(() => {
-    write_interfaces(sound_links + ["St Kitts,skb-r2,mgmt0,10.20.0.6/30"])
+    write_interfaces(sound_links + ["St Kitts,skb-r2,mgmt0,10.20.0.6/{length}"])
     write_records(sound_records)
-    expected = """
-      Faults: 1
-        more than two ends on 10.20.0.4/30, counting ignored interfaces
-          anu-r1 xe-1 (Antigua) 10.20.0.5/30
-          skb-r1 xe-1 (St Kitts) 10.20.0.6/30
-
-      Stale records: 1
-      """
-    result = run_command("--ignore mgmt0 in records")
-    expect result.exit_code == 1 and result.stdout.contains(expected)
-    expect result.stdout.ends_with("Ignored interfaces: 1\n  skb-r2 mgmt0 (St Kitts)\n")
+    expect_report("--ignore 'mgmt*' in records", 1, Report {
+      ..report_without_spare,
+      faults: [
+        [
+          "more than two ends on 10.20.0.4/30, counting ignored interfaces",
+          "anu-r1 xe-1 (Antigua) 10.20.0.5/30",
+          "skb-r1 xe-1 (St Kitts) 10.20.0.6/30",
+        ],
+      ],
+      ignored: ["skb-r2 mgmt0 (St Kitts)"],
+    })
   })
 }
 

@@ -1,7 +1,8 @@
 // Which links the records document, with no list of segments, and which records are stale.
 import server/scenarios { run_command }
+import /src/testing/reports { Report }
 import /src/testing/tool {
-  expect_finding, refusal, sound_links, with_tool, write_interfaces, write_records,
+  expect_finding, expect_report, refusal, sound_links, with_tool, write_interfaces, write_records,
   write_rerouted_network,
 }
 
@@ -32,8 +33,9 @@ test "a route that only looks empty is unknown too" {
 
 test "a word that stands in for a route isn't taken for a segment" {
   word = each("TBD", "unknown", "?")
+  route = each("{word}", "South; {word}")
   with_tool(() => {
-    write_rerouted_network("S1", word)
+    write_rerouted_network("North", route)
     advice = "If a route isn't fully known, leave its cell empty"
     expect run_command("in records")
       == refusal("records: line 3: \"{word}\" isn't a segment. {advice}")
@@ -56,6 +58,29 @@ test "a stale record says what became of its ends" {
 
       """
     expect_finding(expected)
+  })
+}
+
+test "records whose ends are crossed document no link, but can still share a segment" {
+  with_tool(() => {
+    write_interfaces(sound_links)
+    write_records([
+      "Main,anu-r1,xe-0,skb-r1,xe-1,North,",
+      "Spare,anu-r1,xe-1,skb-r1,xe-0,South; north,Main",
+    ])
+    expect_report("in records", 1, Report {
+      hub: "Antigua",
+      undocumented: [
+        ["anu-r1 xe-0 (Antigua) - skb-r1 xe-0 (St Kitts) on 10.20.0.0/31"],
+        ["anu-r1 xe-1 (Antigua) - skb-r1 xe-1 (St Kitts) on 10.20.0.4/30"],
+      ],
+      stale: [
+        ["Main", "anu-r1 xe-0 is linked to skb-r1 xe-0", "skb-r1 xe-1 is linked to anu-r1 xe-1"],
+        ["Spare", "anu-r1 xe-1 is linked to skb-r1 xe-1", "skb-r1 xe-0 is linked to anu-r1 xe-0"],
+      ],
+      backups: ["Spare, for Main: both run over North"],
+      stranded: ["St Kitts depends on undocumented links, so any break may cut it off"],
+    })
   })
 }
 

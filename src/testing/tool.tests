@@ -2,7 +2,7 @@
 // three files there are named "in", "records" and "list".
 import server/scenarios { CommandResult, run_command, write_file }
 import /src/main
-import ./reports { Report }
+import ./reports { Entry, Report }
 
 pub fn with_tool(scene: fn()) { scenarios.run(main.main, autostart: false, scene) }
 
@@ -30,12 +30,25 @@ pub const sound_records: [Str] = [
   "Spare,anu-r1,xe-1,skb-r1,xe-1,South,Main",
 ]
 
-pub const sound_report = Report {
+const main_entry: Entry = [
+  "Main over North",
+  "anu-r1 xe-0 (Antigua) - skb-r1 xe-0 (St Kitts) on 10.20.0.0/31",
+]
+
+const spare_entry: Entry = [
+  "Spare over South",
+  "anu-r1 xe-1 (Antigua) - skb-r1 xe-1 (St Kitts) on 10.20.0.4/30",
+]
+
+pub const sound_report = Report { hub: "Antigua", documented: [main_entry, spare_entry] }
+
+// What follows from a fault that takes in both of Spare's ends. A test adds the fault itself.
+pub const report_without_spare = Report {
   hub: "Antigua",
-  documented: [
-    ["Main over North", "anu-r1 xe-0 (Antigua) - skb-r1 xe-0 (St Kitts) on 10.20.0.0/31"],
-    ["Spare over South", "anu-r1 xe-1 (Antigua) - skb-r1 xe-1 (St Kitts) on 10.20.0.4/30"],
-  ],
+  documented: [main_entry],
+  stale: [["Spare", "anu-r1 xe-1 is in a fault", "skb-r1 xe-1 is in a fault"]],
+  backups: ["Spare, for Main: the equipment has no link Spare"],
+  breaks: [["North", "cuts off St Kitts"]],
 }
 
 pub fn write_sound_network() {
