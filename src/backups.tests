@@ -1,20 +1,17 @@
 import ./pairing { Link }
+import ./testing/inputs { parse_records }
 
 // A link within one island needs no way, so only the records and their standings count.
-fn judge_on_land(text: Str, standings: [Standing]) -> List<Backup> {
+fn judge_on_land(rows: [Text], standings: [Standing]) -> List<Backup> {
   interfaces = ["a", "b"].map(device => Interface { island: "Nevis", device, name: "e0" })
   link = Link { a: 0, b: 1, subnets: [] }
   links = [RoutedLink { link, record_name: "main", route: :over([]) }]
-  judge_all(records.parse(text), standings, interfaces, links)
+  judge_all(parse_records(rows), standings, interfaces, links)
 }
 
 fn verdict(spare: Str, main: Str, standings: [Standing]) -> Verdict {
-  text = """
-    link,a_device,a_interface,b_device,b_interface,segments,protects
-    spare,a,e1,b,e1,{spare},main
-    main,a,e0,b,e0,{main},
-    """
-  [backup] = judge_on_land(text, standings) else panic("there's one backup")
+  rows: List<Text> = ["spare,a,e1,b,e1,{spare},main", "main,a,e0,b,e0,{main},"]
+  [backup] = judge_on_land(rows, standings) else panic("there's one backup")
   expect backup.name == "spare" and backup.protects == "main"
   backup.verdict
 }
@@ -39,14 +36,13 @@ test "a backup isn't trusted unless both links are there and have routes" {
 }
 
 test "every backup is judged against every link that it protects" {
-  text = """
-    link,a_device,a_interface,b_device,b_interface,segments,protects
-    north,a,e0,b,e0,S1,spare
-    spare,a,e1,b,e1,S2;S3,north;south;old
-    south,a,e2,b,e2,S3,
-    old,a,e3,b,e3,S4,
-    """
-  expect judge_on_land(text, [live, live, live, gone]) == [
+  rows: List<Text> = [
+    "north,a,e0,b,e0,S1,spare",
+    "spare,a,e1,b,e1,S2;S3,north;south;old",
+    "south,a,e2,b,e2,S3,",
+    "old,a,e3,b,e3,S4,",
+  ]
+  expect judge_on_land(rows, [live, live, live, gone]) == [
     Backup { name: "north", protects: "spare", verdict: :separate },
     Backup { name: "spare", protects: "north", verdict: :separate },
     Backup { name: "spare", protects: "south", verdict: :shared(["S3"]) },

@@ -1,6 +1,5 @@
-import ./inventory { Inventory }
 import ./pairing
-import ./records
+import ./testing/inputs { parse_interfaces, parse_records }
 
 type Island = Int where 0 <= it <= 4
 type Segment = s1 | s2 | s3
@@ -12,23 +11,22 @@ type Wires = List<Wire> where it.size <= 9
 
 // Writes the two files for five islands, named 0 to 4, and takes them through every stage.
 fn assess_wires(wires: [Wire], hub_name: Text?) -> Exposure {
-  var settings = "island,device,interface,address\n"
-  var drawings = "link,a_device,a_interface,b_device,b_interface,segments,protects\n"
+  var settings = List<Text>(), drawings = List<Text>()
   for island in 0..5 {
-    settings.add("{island},a{island},loopback,10.9.9.{island}/32\n")
+    settings.push("{island},a{island},loopback,10.9.9.{island}/32")
   }
 
   for at, wire in wires {
-    settings.add("{wire.a},a{wire.a},e{at},10.0.{at}.0/31\n")
-    settings.add("{wire.b},b{wire.b},e{at},10.0.{at}.1/31\n")
+    settings.push("{wire.a},a{wire.a},e{at},10.0.{at}.0/31")
+    settings.push("{wire.b},b{wire.b},e{at},10.0.{at}.1/31")
     segments = wire.segments else continue
     route = segments.map(segment => segment.name).join(";")
-    drawings.add("w{at},a{wire.a},e{at},b{wire.b},e{at},{route},\n")
+    drawings.push("w{at},a{wire.a},e{at},b{wire.b},e{at},{route},")
   }
 
-  equipment = Inventory.parse(settings)
+  equipment = parse_interfaces(settings)
   links = pairing.pair(equipment.interfaces).links
-  routed = routes.compare(equipment, links, records.parse(drawings), none).links
+  routed = routes.compare(equipment, links, parse_records(drawings), none).links
   assess(equipment.interfaces, routed, hub_name)
 }
 

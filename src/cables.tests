@@ -1,15 +1,13 @@
-fn parse_rows(rows: [Str]) -> SegmentList {
-  SegmentList.parse("segment,a_end,b_end\n{rows.join("\n")}")
-}
+import ./testing/inputs { parse_list }
 
 test "a list may have only a header" {
-  expect parse_rows([]).segments == []
+  expect parse_list([]).segments == []
   expect SegmentList.parse("") fails sheet.Invalid { .. }
 }
 
 test "a segment that's listed again with the same ends counts once, as first spelled" {
   again = each("east  1,NEVIS,bu 1", "EAST\u{a0}1,BU 1,Nevis")
-  list = parse_rows(["East 1,Nevis,BU 1", "Loop,Saba,Saba", again])
+  list = parse_list(["East 1,Nevis,BU 1", "Loop,Saba,Saba", again])
   expect list.segments.map(segment => segment.name) == ["East 1", "Loop"]
   expect list.find("east 1") == Segment { name: "East 1", a: "nevis", b: "bu 1" }
   expect list.find("East-1") is none
@@ -17,7 +15,7 @@ test "a segment that's listed again with the same ends counts once, as first spe
 
 test "a segment that's listed again with other ends is refused" {
   ends = each("Nevis,Cuba", "Cuba,Saba", "Nevis,Nevis", "Saba,Saba")
-  expect parse_rows(["West,Nevis,Saba", "", "East,Nevis,Saba", "east,{ends}"]) fails sheet.Invalid {
+  expect parse_list(["West,Nevis,Saba", "", "East,Nevis,Saba", "east,{ends}"]) fails sheet.Invalid {
     line: 5,
     message: "line 4 lists east with other ends",
   }
@@ -26,23 +24,23 @@ test "a segment that's listed again with other ends is refused" {
 test "an empty name or a stand-in is refused in every column" {
   name = each("", " \u{200b}", "TBD", "(Unknown)", "BU 1?", "-")
   row = each("{name},Nevis,Saba", "West,{name},Saba", "West,Nevis,{name}")
-  expect parse_rows(["East,Nevis,Saba", row]) fails sheet.Invalid { line: 3, .. }
+  expect parse_list(["East,Nevis,Saba", row]) fails sheet.Invalid { line: 3, .. }
 }
 
 test "a separator is refused in a segment's name, but not in an end's" {
   name = each("A;B", "A;", "A,B", "A\nB", "A\u{2028}B", "A\u{ff1b}B")
-  expect parse_rows(["\"{name}\",Nevis,Saba"]) fails sheet.Invalid { line: 2, .. }
-  expect parse_rows(["East 1/2,\"{name}\",\"{name}\""]).segments.size == 1
+  expect parse_list(["\"{name}\",Nevis,Saba"]) fails sheet.Invalid { line: 2, .. }
+  expect parse_list(["East 1/2,\"{name}\",\"{name}\""]).segments.size == 1
 }
 
 test "land is refused as a segment's name, but not as an end's or a part of one" {
   name = each("land", " LAND", "ｌa\u{200b}nd")
-  expect parse_rows(["East,Nevis,Saba", "{name},Nevis,Nevis"]) fails sheet.Invalid { line: 3, .. }
-  expect parse_rows(["Land End,{name},{name}"]).segments.size == 1
+  expect parse_list(["East,Nevis,Saba", "{name},Nevis,Nevis"]) fails sheet.Invalid { line: 3, .. }
+  expect parse_list(["Land End,{name},{name}"]).segments.size == 1
 }
 
 fn mismatch_of(route: Str, start: Str, goal: Str) -> Mismatch? {
-  list = parse_rows([
+  list = parse_list([
     "East,Nevis,BU",
     "West,Saba,bu",
     "Spur,BU,Cuba",

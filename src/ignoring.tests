@@ -1,17 +1,17 @@
 import random
 import ./audit { Audit }
-import ./inventory { Inventory }
 import ./report
+import ./testing/inputs { parse_interfaces }
 
 // Each argument is an interface's name and its addresses. Each is on a device of its own.
 fn outcome(interfaces: [Str]) -> List<Text> {
-  var text = "island,device,interface,address\n"
+  var rows = List<Text>()
   for at, interface in interfaces {
     words = interface.words().list()
-    for address in words[1..] { text.add("Nevis,r{at},{words[0]},{address}\n") }
+    for address in words[1..] { rows.push("Nevis,r{at},{words[0]},{address}") }
   }
 
-  (found, ignored) = pair(Inventory.parse(text).interfaces, Patterns.parse("lo"))
+  (found, ignored) = pair(parse_interfaces(rows).interfaces, Patterns.parse("lo"))
   found.links.map(link => "{link.a}-{link.b}")
     + found.faults.map(fault => "{fault.interfaces} {fault.problems.map(p => show(p)).join(" ")}")
     + ["ignored {ignored.keys()}"]
@@ -103,13 +103,9 @@ fn draw(seed: u64) -> List<Row> {
 data Printed { links: List<Text>, faults: List<Text>, ignored: List<Text> }
 
 fn print_report(rows: [Row], ignore: Patterns?) -> Printed {
-  var file = "island,device,interface,address\n"
-  for row in rows {
-    file.add("Nevis,r{row.device},{row.name},10.0.0.{row.host}/{row.length}\n")
-  }
-
-  file.add("Nevis,last,e0,\n")  // A file with no interfaces left would be refused.
-  text = report.text(Audit.of(Inventory.parse(file), [], none, none, ignore))
+  var lines = rows.map(row => "Nevis,r{row.device},{row.name},10.0.0.{row.host}/{row.length}")
+  lines.push("Nevis,last,e0,")  // A file with no interfaces left would be refused.
+  text = report.text(Audit.of(parse_interfaces(lines), [], none, none, ignore))
   Printed {
     links: entries(text, "Undocumented links"),
     faults: entries(text, "Faults"),

@@ -1,9 +1,7 @@
-fn parse(rows: [Str]) -> Inventory {
-  Inventory.parse("island,device,interface,address\n{rows.join("\n")}")
-}
+import ./testing/inputs { parse_interfaces }
 
 test "the rows of one interface are gathered, and a repeated one counts once" {
-  found = parse([
+  found = parse_interfaces([
     "Nevis,nev,e0,10.0.0.1/30",
     "nevis,NEV,e1,junk",
     "Nevis,Nev,E0,2001:db8::1/127",
@@ -17,13 +15,12 @@ test "the rows of one interface are gathered, and a repeated one counts once" {
 }
 
 test "a device is on one island" {
-  expect parse(["Nevis,r1,e0,10.0.0.1/30", "Saba,r1,e1,10.0.0.5/30"]) fails sheet.Invalid {
-    line: 3,
-    message: "r1 is on both Nevis and Saba",
-  }
+  expect parse_interfaces([
+    "Nevis,r1,e0,10.0.0.1/30", "Saba,r1,e1,10.0.0.5/30",
+  ]) fails sheet.Invalid { line: 3, message: "r1 is on both Nevis and Saba" }
 }
 
 test "an interface needs an island, a device and a name" {
   row = each(",r1,e0,10.0.0.1/30", "Nevis, ,e0,10.0.0.1/30", "Nevis,r1,,10.0.0.1/30")
-  expect parse([row]) fails sheet.Invalid { line: 2, .. }
+  expect parse_interfaces([row]) fails sheet.Invalid { line: 2, .. }
 }

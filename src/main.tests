@@ -1,5 +1,6 @@
 // The exit code and the options. The command's other tests are in command/, a file for each topic.
 import server/scenarios { run_command, write_file }
+import ./testing/inputs
 import ./testing/reports { Report }
 import ./testing/tool {
   expect_finding, expect_report, refusal, sound_links, sound_records, sound_report, with_tool,
@@ -8,7 +9,10 @@ import ./testing/tool {
 
 with scenarios
 
-const third_link: [Str] = ["Antigua,anu-r1,xe-2,fd00::/127", "St Kitts,skb-r1,xe-2,fd00::1/127"]
+const third_link: List<Text> = [
+  "Antigua,anu-r1,xe-2,fd00::/127",
+  "St Kitts,skb-r1,xe-2,fd00::1/127",
+]
 
 // The report has six sections for findings, and the other five have to be empty.
 fn expect_only_finding(expected: Str) {
@@ -117,8 +121,8 @@ test "--ignore refuses an empty name and a lone star" {
 
 test "every --ignore counts, and notes may have quotes and line breaks" {
   with_tool(() => {
-    rows: [Str] = [
-      "island,device,interface,address,notes",
+    rows: List<Text> = [
+      "{inputs.interfaces_header},notes",
       "Antigua,anu-r1,xe-0,10.20.0.0/31,\"Rack 4, shelf 2\nchecked, relabeled, sealed, signed\"",
       `St Kitts,skb-r1,xe-0,10.20.0.1/31,""""`,
       `Antigua,anu-r1,xe-1,10.20.0.5/30,""""`,

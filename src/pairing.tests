@@ -1,14 +1,14 @@
-import ./inventory { Inventory }
 import ./netip { Family }
+import ./testing/inputs { parse_interfaces }
 
 // Each argument has the addresses of an interface, which is on a device of its own.
 fn outcome(interfaces: [Str]) -> List<Text> {
-  var text = "island,device,interface,address\n"
+  var rows = List<Text>()
   for at, addresses in interfaces {
-    for address in addresses.words() { text.add("Nevis,r{at},e0,{address}\n") }
+    for address in addresses.words() { rows.push("Nevis,r{at},e0,{address}") }
   }
 
-  found = pair(Inventory.parse(text).interfaces)
+  found = pair(parse_interfaces(rows).interfaces)
   found.links.map(link => "{link.a}-{link.b} on {link.subnets.size}")
     + found.faults.map(fault => "{fault.interfaces} {fault.problems.map(p => show(p)).join(" ")}")
 }
@@ -109,10 +109,10 @@ fn model_links(settings: [Setting], a: Int, b: Int) -> Bool {
 }
 
 fn expect_model(generated: [Setting]) {
-  var settings = List<Setting>(), text = "island,device,interface,address\n"
+  var settings = List<Setting>(), rows = List<Text>()
   for each in generated.sorted_by(each => each.interface) {
     settings.push_unique(each)
-    text.add("Nevis,r{device_of(each.interface)},{each.interface},{each.written()}\n")
+    rows.push("Nevis,r{device_of(each.interface)},{each.interface},{each.written()}")
   }
 
   var expected = List<Text>()
@@ -122,7 +122,7 @@ fn expect_model(generated: [Setting]) {
     }
   }
 
-  interfaces = Inventory.parse(text).interfaces
+  interfaces = parse_interfaces(rows).interfaces
   found = pair(interfaces).links
   expect found.map(link => "{interfaces[link.a].name}-{interfaces[link.b].name}") == expected
 }
@@ -193,13 +193,12 @@ test "a pair is a link exactly when no other cell has an address in its subnet" 
   (first, length) = each((0, 31), (2, 31), (5, 30))
   [a, b] = good_pair(family, first, length) else panic("a pair has two ends")
   third = Setting { interface: 2, family, host, length }
-  text = """
-    island,device,interface,address
-    Nevis,r0,e0,{a.written()}
-    Nevis,r1,e0,{b.written()}
-    Nevis,r2,e0,{botched(botch, third.written().cut('/').0)}
-    """
-  faults = pair(Inventory.parse(text).interfaces).faults
+  rows: List<Text> = [
+    "Nevis,r0,e0,{a.written()}",
+    "Nevis,r1,e0,{b.written()}",
+    "Nevis,r2,e0,{botched(botch, third.written().cut('/').0)}",
+  ]
+  faults = pair(parse_interfaces(rows).interfaces).faults
   expect faults.map(fault => "{fault.interfaces}")
     == [if a.covers(third) { "[0, 1, 2]" } else { "[2]" }]
 }
@@ -220,13 +219,12 @@ test "a padded address is a third end exactly where its numbers, in decimal, put
   (offset, length) = each((0, 31), (2, 31), (1, 30))
   first = Int(last) / 4 * 4 + offset
   start = "10.{network[0]}.{network[1]}"
-  text = """
-    island,device,interface,address
-    Nevis,r0,e0,{start}.{first}/{length}
-    Nevis,r1,e0,{start}.{first + 1}/{length}
-    Nevis,r2,e0,{third}
-    """
+  rows: List<Text> = [
+    "Nevis,r0,e0,{start}.{first}/{length}",
+    "Nevis,r1,e0,{start}.{first + 1}/{length}",
+    "Nevis,r2,e0,{third}",
+  ]
   is_inside = length == 30 or first <= last <= first + 1
-  faults = pair(Inventory.parse(text).interfaces).faults
+  faults = pair(parse_interfaces(rows).interfaces).faults
   expect faults.map(fault => "{fault.interfaces}") == [if is_inside { "[0, 1, 2]" } else { "[2]" }]
 }

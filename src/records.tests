@@ -1,9 +1,7 @@
-fn parse_rows(rows: [Str]) -> List<Record> {
-  parse("link,a_device,a_interface,b_device,b_interface,segments,protects\n{rows.join("\n")}")
-}
+import ./testing/inputs { parse_records }
 
 test "a record has its segments, in one spelling, and the links that it protects" {
-  found = parse_rows([
+  found = parse_records([
     "spare,a,e1,b,e1, North 1 ;S2;s2; ,MAIN; other",
     "main,a,e0,b,e0,\"north  1, S3\ns2\",",
     "other,a,e0,c,e0,,",
@@ -30,12 +28,12 @@ test "records that contradict each other are refused" {
     (",a,e1,b,e1,S2,", "the link cell is empty"),
     ("spare,a,e1,b,,S2,", "the b_interface cell is empty"),
   )
-  expect parse_rows(["main,a,e0,b,e0,S1,", row]) fails sheet.Invalid { line: 3, message }
+  expect parse_records(["main,a,e0,b,e0,S1,", row]) fails sheet.Invalid { line: 3, message }
 }
 
 test "every kind of line break separates names" {
   gap = each("\n", "\r", "\r\n", "\u{b}", "\u{c}", "\u{85}", "\u{2028}", "\u{2029}")
-  found = parse_rows([
+  found = parse_records([
     "spare,a,e1,b,e1,\"S1{gap}\u{200b}{gap}S2\",\"main{gap}other\"",
     "main,a,e0,b,e0,,",
     "other,a,e2,b,e2,,",
@@ -78,9 +76,9 @@ test "a backup protects just the links that it names, unless a name is refused" 
   rows += parts.map(name => "{name},c,{name},d,{name},S1,")
   rows.push("spare,a,e9,b,e9,S2,\"{wanted.join(";")}\"")
   if links.find_where(link => link.0.is_separator) is some(at) {
-    expect parse_rows(rows.map(row => row[..])) fails sheet.Invalid { line: at + 2, .. }
+    expect parse_records(rows) fails sheet.Invalid { line: at + 2, .. }
   } else {
-    found = parse_rows(rows.map(row => row[..]))
+    found = parse_records(rows)
     expect found[found.size - 1].protects.map(at => found[at].name) == wanted
   }
 }
@@ -89,7 +87,7 @@ test "no link's name can have a character that protects splits on" {
   for code in 0..=0x10ffff {
     c = Char.of(u32(code)) else continue
     if listed("a{c}b").size > 1 {
-      expect parse_rows([
+      expect parse_records([
         "spare,a,e1,b,e1,S2,\"a{c}b\"",
         "\"a{c}b\",a,e0,b,e0,S1,",
       ]) fails sheet.Invalid { line: 3 + Int(c == '\n'), .. }
@@ -128,14 +126,14 @@ test "a route is read only if all that it lists are segments" (route: Route) {
 
   row = "main,a,e0,b,e0,{written.join("; ")},"
   if route.all(each => each.0) {
-    expect parse_rows([row])[0].segments.map(name => names.key(name))
+    expect parse_records([row])[0].segments.map(name => names.key(name))
       == Set.of(written.map(name => names.key(name))).keys()
   } else {
-    expect parse_rows([row]) fails sheet.Invalid { line: 2, .. }
+    expect parse_records([row]) fails sheet.Invalid { line: 2, .. }
   }
 }
 
 test "each stand-in is refused, even beside a real segment" {
   name = dressed(each(Dress.all), stand_ins[each(0..stand_ins.size)])
-  expect parse_rows(["main,a,e0,b,e0,S1; {name},"]) fails sheet.Invalid { line: 2, .. }
+  expect parse_records(["main,a,e0,b,e0,S1; {name},"]) fails sheet.Invalid { line: 2, .. }
 }

@@ -1,6 +1,6 @@
 // These tests draw the two files, and read the printed report as a user would.
 import random
-import ./inventory { Inventory }
+import ./testing/inputs { parse_interfaces, parse_records }
 
 type Few = Int where 0 <= it <= 3
 type Spelling = plain | capitals | no_break | zero_width
@@ -22,9 +22,7 @@ data Printed {
 }
 
 fn print_report(settings: [Text], drawings: [Text], hub: Text?) -> Printed {
-  equipment = Inventory.parse("island,device,interface,address\n{settings.join("\n")}")
-  header = "link,a_device,a_interface,b_device,b_interface,segments,protects"
-  found = Audit.of(equipment, records.parse("{header}\n{drawings.join("\n")}"), none, hub)
+  found = Audit.of(parse_interfaces(settings), parse_records(drawings), none, hub)
   plain = text(found).lower_ascii().replace("\u{a0}", " ").replace("\u{200b}", "")
   sections = plain.split_text("\n\n").map(each => each.lines()[1..].map(line => "{line}"))
   [documented, undocumented, faults, _stale, backups, stranded, breaks] =

@@ -1,19 +1,15 @@
 import ./pairing
+import ./testing/inputs { parse_interfaces, parse_records }
 
-const interfaces = """
-  island,device,interface,address
-  Nevis,nev,e0,10.0.0.0/31
-  Saba,sab,e0,10.0.0.1/31
-  Saba,sab,e1,10.0.0.2/31
-  Saba,sab2,e0,10.0.0.3/31
-  Nevis,nev,e1,10.0.0.4/31
-  """
-
-fn compare_with(rows: [Str]) -> Comparison {
-  equipment = Inventory.parse(interfaces)
-  header = "link,a_device,a_interface,b_device,b_interface,segments,protects"
-  all_records = records.parse("{header}\n{rows.join("\n")}")
-  compare(equipment, pairing.pair(equipment.interfaces).links, all_records, none)
+fn compare_with(rows: [Text]) -> Comparison {
+  equipment = parse_interfaces([
+    "Nevis,nev,e0,10.0.0.0/31",
+    "Saba,sab,e0,10.0.0.1/31",
+    "Saba,sab,e1,10.0.0.2/31",
+    "Saba,sab2,e0,10.0.0.3/31",
+    "Nevis,nev,e1,10.0.0.4/31",
+  ])
+  compare(equipment, pairing.pair(equipment.interfaces).links, parse_records(rows), none)
 }
 
 test "a record matches its link from either end, in any case" {

@@ -2,9 +2,8 @@
 import random
 import ./audit { Audit }
 import ./backups { Verdict }
-import ./inventory { Inventory }
-import ./records
 import ./report
+import ./testing/inputs { parse_interfaces, parse_list, parse_records }
 
 // Places below this number are islands, and the rest are junctions.
 const island_count = 4
@@ -60,20 +59,19 @@ fn named(word: Str, numbers: [Int]) -> Text { numbers.map(each => "{word} {each}
 
 // The hub is where the first leg starts. The list spells its names in capitals.
 fn Network.audit(self, has_list: Bool) -> Audit {
-  var settings = "island,device,interface,address\n", rows = "segment,a_end,b_end\n"
-  var drawings = "link,a_device,a_interface,b_device,b_interface,segments,protects\n"
-  for at, cable in @cables { rows.add("EAST {at},ISLE {cable.a},ISLE {cable.b}\n") }
+  var settings = List<Text>(), drawings = List<Text>(), rows = List<Text>()
+  for at, cable in @cables { rows.push("EAST {at},ISLE {cable.a},ISLE {cable.b}") }
   for at, leg in @legs {
-    settings.add("Isle {leg.a},a{at},e0,10.0.{at}.0/31\nIsle {leg.b},b{at},e0,10.0.{at}.1/31\n")
+    settings.push("Isle {leg.a},a{at},e0,10.0.{at}.0/31\nIsle {leg.b},b{at},e0,10.0.{at}.1/31")
     port = if leg.is_stale { "e9" } else { "e0" }
     protects = if leg.is_backup and at > 0 { "Leg {at - 1}" } else { "" }
     land = if leg.says_land { "Land; " } else { "" }
     route = "{land}{named("East", leg.route)}"
-    drawings.add("Leg {at},b{at},{port},a{at},e0,\"{route}\",{protects}\n")
+    drawings.push("Leg {at},b{at},{port},a{at},e0,\"{route}\",{protects}")
   }
 
-  list: SegmentList? = if has_list { SegmentList.parse(rows) } else { none }
-  Audit.of(Inventory.parse(settings), records.parse(drawings), list, "Isle {@legs[0].a}")
+  list: SegmentList? = if has_list { parse_list(rows) } else { none }
+  Audit.of(parse_interfaces(settings), parse_records(drawings), list, "Isle {@legs[0].a}")
 }
 
 // The lines below one of the report's headings.

@@ -75,7 +75,7 @@ test "a patch is no backup for a link between islands, and has no route unless i
       "Antigua,anu,e2,10.0.0.8/31",
       "Antigua,anu2,e0,10.0.0.9/31",
     ])
-    others: [Str] = ["Main,anu,e0,nev,e0,East,", "Other,anu,e1,nev,e1,West,"]
+    others: List<Text> = ["Main,anu,e0,nev,e0,East,", "Other,anu,e1,nev,e1,West,"]
     documented: List<Entry> = [
       ["Main over East", "anu e0 (Antigua) - nev e0 (Nevis) on 10.0.0.0/31"],
       ["Other over West", "anu e1 (Antigua) - nev e1 (Nevis) on 10.0.0.4/30"],

@@ -1,5 +1,6 @@
 // How the three files are read, and what makes one unusable.
 import server/scenarios { CommandResult, read_file, run_command, write_file }
+import /src/testing/inputs
 import /src/testing/reports { Report }
 import /src/testing/tool {
   expect_report, refusal, sound_links, sound_records, with_tool, write_interfaces, write_list,
@@ -51,7 +52,7 @@ test "joined exports are read as one, though each has its header" {
     ])
     write_records([
       "Main,anu,e0,nev,e0,East,",
-      "link,a_device,a_interface,b_device,b_interface,segments,protects",
+      inputs.records_header,
       "Other,anu,e1,nev,e1,West,Main",
     ])
     expect_report("in records", 0, Report {
@@ -128,8 +129,8 @@ fn swallowed(file: Str, line: Int) -> CommandResult {
 
 test "ditto marks in the notes don't swallow an interface" {
   with_tool(() => {
-    rows: [Str] = [
-      "island,device,interface,address,notes",
+    rows: List<Text> = [
+      "{inputs.interfaces_header},notes",
       "Antigua,anu-r1,xe-0,10.20.0.0/31,",
       "St Kitts,skb-r1,xe-0,10.20.0.1/31,",
       "Antigua,anu-r1,xe-1,10.20.0.5/30,checked",

@@ -99,7 +99,7 @@ test "a branch, a festoon and a spare cable are nothing to mend, but an empty ro
       "Guadeloupe,ptp-r1,e3,10.0.0.6/31",
       "Guadeloupe,ptp-r2,e3,10.0.0.7/31",
     ])
-    others: [Str] = [
+    others: List<Text> = [
       "Main,anu-r1,e0,ptp-r1,e0,East 2; Montserrat spur; East 1,",
       "Spare,ptp-r1,e1,anu-r1,e1,West,Main",
       "Coast,ptp-r2,e3,ptp-r1,e3,Festoon,",

@@ -2,30 +2,24 @@
 // three files there are named "in", "records" and "list".
 import server/scenarios { CommandResult, run_command, write_file }
 import /src/main
+import ./inputs
 import ./reports { Entry, Report }
 
 pub fn with_tool(scene: fn()) { scenarios.run(main.main, autostart: false, scene) }
 
-pub fn write_interfaces(rows: [Str]) {
-  write_file("in", "island,device,interface,address\n{rows.join("\n")}")
-}
-
-pub fn write_records(rows: [Str]) {
-  header = "link,a_device,a_interface,b_device,b_interface,segments,protects"
-  write_file("records", "{header}\n{rows.join("\n")}")
-}
-
-pub fn write_list(rows: [Str]) { write_file("list", "segment,a_end,b_end\n{rows.join("\n")}") }
+pub fn write_interfaces(rows: [Text]) { write_file("in", inputs.interfaces_file(rows)) }
+pub fn write_records(rows: [Text]) { write_file("records", inputs.records_file(rows)) }
+pub fn write_list(rows: [Text]) { write_file("list", inputs.list_file(rows)) }
 
 // A link from Antigua to St Kitts and its backup, with nothing to mend.
-pub const sound_links: [Str] = [
+pub const sound_links: List<Text> = [
   "Antigua,anu-r1,xe-0,10.20.0.0/31",
   "St Kitts,skb-r1,xe-0,10.20.0.1/31",
   "Antigua,anu-r1,xe-1,10.20.0.5/30",
   "St Kitts,skb-r1,xe-1,10.20.0.6/30",
 ]
 
-pub const sound_records: [Str] = [
+pub const sound_records: List<Text> = [
   "Main,anu-r1,xe-0,skb-r1,xe-0,North,",
   "Spare,anu-r1,xe-1,skb-r1,xe-1,South,Main",
 ]
