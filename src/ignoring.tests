@@ -2,6 +2,7 @@ import random
 import ./audit { Audit }
 import ./report
 import ./testing/inputs { parse_interfaces }
+import ./testing/reports { Report }
 
 // Each argument is an interface's name and its addresses. Each is on a device of its own.
 fn outcome(interfaces: [Str]) -> List<Text> {
@@ -99,26 +100,14 @@ fn draw(seed: u64) -> List<Row> {
   rows
 }
 
-// The entries below three of the report's headings, each with its details.
-data Printed { links: List<Text>, faults: List<Text>, ignored: List<Text> }
-
-fn print_report(rows: [Row], ignore: Patterns?) -> Printed {
+// There are no records, so every link is undocumented, and is printed on one line.
+fn print_report(rows: [Row], ignore: Patterns?) -> Report {
   var lines = rows.map(row => "Nevis,r{row.device},{row.name},10.0.0.{row.host}/{row.length}")
   lines.push("Nevis,last,e0,")  // A file with no interfaces left would be refused.
-  text = report.text(Audit.of(parse_interfaces(lines), [], none, none, ignore))
-  Printed {
-    links: entries(text, "Undocumented links"),
-    faults: entries(text, "Faults"),
-    ignored: entries(text, "Ignored interfaces"),
-  }
+  Report.parse(report.text(Audit.of(parse_interfaces(lines), [], none, none, ignore)))
 }
 
-fn entries(text: Str, heading: Str) -> List<Text> {
-  section = text.split_text("\n\n").first_where(each => each.starts_with(heading)) else return []
-  section.replace("\n    ", " | ").lines()[1..].map(line => "{line.trim()}")
-}
-
-fn print_ignoring(rows: [Row]) -> Printed { print_report(rows, Patterns.parse("lo0,mgmt*")) }
+fn print_ignoring(rows: [Row]) -> Report { print_report(rows, Patterns.parse("lo0,mgmt*")) }
 
 // Whether a printed link has an address on a small subnet that has more than two of the rows.
 fn is_guess(link: Str, rows: [Row]) -> Bool {
@@ -129,16 +118,17 @@ fn is_guess(link: Str, rows: [Row]) -> Bool {
 }
 
 fn expect_model(rows: [Row]) {
-  linked = print_report(rows, none).links.join("")
+  linked = print_report(rows, none).undocumented.map(link => link[0]).join("")
   places = Set.of(rows.filter(row => row.is_named()).map(row => row.place())).keys()
   ignored = places.filter(place => not linked.contains(place))
   deleted = print_report(rows.filter(row => not ignored.has(row.place())), none)
 
   found = print_ignoring(rows)
   expect found.ignored == ignored
-  expect found.links == deleted.links.filter(link => not is_guess(link, rows))
-  expect found.faults.filter(fault => not fault.contains("counting ignored")) == deleted.faults
-  expect found.links.size + found.faults.size == deleted.links.size + deleted.faults.size
+  expect found.undocumented == deleted.undocumented.filter(link => not is_guess(link[0], rows))
+  expect found.faults.filter(fault => not fault[0].contains("counting ignored")) == deleted.faults
+  expect found.undocumented.size + found.faults.size
+    == deleted.undocumented.size + deleted.faults.size
 }
 
 test "ignoring is like deleting the rows, but never pairs two of three ends" (seed: u64) {
@@ -148,10 +138,11 @@ test "ignoring is like deleting the rows, but never pairs two of three ends" (se
 test "each interface is printed once, and no link is lost" (seed: u64) {
   rows = draw(seed)
   found = print_ignoring(rows)
-  listed = (found.links + found.faults + found.ignored).join("\n")
+  ignored = try found.ignored
+  listed = ((found.undocumented + found.faults).join([]) + ignored).join("\n")
   for row in rows { expect listed.count(row.place()) == 1 }
-  for link in print_report(rows, none).links {
-    expect found.links.any(kept => kept.starts_with(link.cut_text(" on ").0))
+  for link in print_report(rows, none).undocumented {
+    expect found.undocumented.any(kept => kept[0].starts_with(link[0].cut_text(" on ").0))
   }
 }
 
@@ -161,8 +152,8 @@ test "the model holds of drawn files that gain a link, and of those that are den
     rows = draw(u64(seed))
     expect_model(rows)
     found = print_ignoring(rows)
-    gained += found.links.size - print_report(rows, none).links.size
-    denied += found.faults.count(fault => fault.contains("counting ignored"))
+    gained += found.undocumented.size - print_report(rows, none).undocumented.size
+    denied += found.faults.count(fault => fault[0].contains("counting ignored"))
   }
 
   expect gained > 0 and denied > 0

@@ -1,6 +1,7 @@
 // These tests draw the two files, and read the printed report as a user would.
 import random
 import ./testing/inputs { parse_interfaces, parse_records }
+import ./testing/reports { Entry, Report }
 
 type Few = Int where 0 <= it <= 3
 type Spelling = plain | capitals | no_break | zero_width
@@ -12,25 +13,19 @@ table spelled(spelling: Spelling, name: Str) -> Text {
   :zero_width | _ => name.replace(" ", "\u{200b} ")
 }
 
-// The lines below each of the report's headings, in the plain spelling.
-data Printed {
-  links: List<Text>,
-  faults: List<Text>,
-  backups: List<Text>,
-  stranded: List<Text>,
-  breaks: List<Text>,
-}
-
-fn print_report(settings: [Text], drawings: [Text], hub: Text?) -> Printed {
+// The report, with its names in the plain spelling.
+fn print_report(settings: [Text], drawings: [Text], hub: Text?) -> Report {
   found = Audit.of(parse_interfaces(settings), parse_records(drawings), none, hub)
-  plain = text(found).lower_ascii().replace("\u{a0}", " ").replace("\u{200b}", "")
-  sections = plain.split_text("\n\n").map(each => each.lines()[1..].map(line => "{line}"))
-  [documented, undocumented, faults, _stale, backups, stranded, breaks] =
-    sections else panic("a report has seven sections")
+  var plain = text(found).replace("\u{a0}", " ").replace("\u{200b}", "")
+  for word in ["isle", "router", "port", "east", "link"] {
+    plain = plain.replace(word.upper_ascii(), word)
+  }
 
   // The exit code agrees with what's printed.
-  expect found.is_clean() == sections[1..].all(lines => lines.is_empty())
-  Printed { links: documented + undocumented, faults, backups, stranded, breaks }
+  printed = Report.parse(plain)
+  expect found.is_clean()
+    == (printed == Report { hub: printed.hub, documented: printed.documented })
+  printed
 }
 
 data Port { device: Few, number: Few, spelling: Spelling }
@@ -79,7 +74,7 @@ test "each interface in the file is printed in exactly one link or fault" (setti
   }
 
   printed = print_report(rows, drawings.values(), none)
-  listed = (printed.links + printed.faults).join("\n")
+  listed = (printed.documented + printed.undocumented + printed.faults).join([]).join("\n")
   for each in places { expect listed.count(each) == 1 }
   expect listed.count("router") == places.size
 }
@@ -117,7 +112,7 @@ fn protected_by(at: Size, cables: [Cable]) -> List<Int> {
 }
 
 // The hub is where the first cable starts.
-fn print_cables(cables: [Cable]) -> Printed {
+fn print_cables(cables: [Cable]) -> Report {
   var rows = List<Text>(), drawings = List<Text>()
   for at, cable in cables {
     rows.push(spelled(cable.spelling, "isle {cable.a},a{at},e0,10.0.{at}.0/31"))
@@ -137,7 +132,7 @@ test "each segment that a backup shares with a link it protects is printed" (cab
       shared = Set.of(cable.segments).keys().filter(each => cables[other].segments.has(each))
       listed = shared.map(each => "east {each}").join(", ")
       if shared.size > 0 {
-        expected.push("  link {at}, for link {other}: both run over {listed}")
+        expected.push("link {at}, for link {other}: both run over {listed}")
       }
     }
   }
@@ -157,17 +152,11 @@ fn survivors(cables: [Cable], segment: Few) -> Set<Few> {
   joined
 }
 
-// The lines below one entry's summary.
-fn details_of(summary: Str, lines: [Text]) -> List<Text> {
-  at = lines.find("  {summary}") else return []
-  below = lines[at + 1..]
-  copy below[..below.find_where(line => not line.starts_with("    ")) else below.size]
-}
-
 test "each island that may not survive a break is printed, and no other" (cables: Cables) {
   printed = print_cables(cables)
   for segment in 0..4 {
-    warnings = (printed.stranded + details_of("east {segment}", printed.breaks)).join("\n")
+    loss = printed.breaks.first_where(entry => entry[0] == "east {segment}") else []
+    warnings = (printed.stranded + loss).join("\n")
     safe = survivors(cables, segment)
     for cable in cables {
       for island in [cable.a, cable.b] {
@@ -244,7 +233,7 @@ fn expect_model_reasons(legs: [Leg]) {
     drawings.push("leg {spare},b{spare},{port},a{spare},e0,\"{route}\",{protects}")
     for main in others {
       reason = model_reason(legs, spare, main) else continue
-      expected.push("  leg {spare}, for leg {main}: {reason}")
+      expected.push("leg {spare}, for leg {main}: {reason}")
     }
   }
 
@@ -297,16 +286,16 @@ test "a link is documented exactly when it names a segment, or land within one i
 
   segments = Set.of(words).keys().filter(word => word is :north | :land_end)
   ends = "a e0 (nevis) - b e0 ({far_island}) on 10.0.0.0/31"
-  expected: List<Text> = if segments != [] {
-    ["  main over {segments.map(word => "{written(word)}").join(", ")}", "    {ends}"]
+  expected: Entry = if segments != [] {
+    ["main over {segments.map(word => "{written(word)}").join(", ")}", ends]
   } else if far_island != "nevis" {
-    ["  {ends}", "    its record, main, has no segments"]
+    [ends, "its record, main, has no segments"]
   } else if words.all(word => word is :blank) {
-    ["  {ends}", "    its record, main, has no segments, and doesn't say \"land\""]
+    [ends, "its record, main, has no segments, and doesn't say \"land\""]
   } else {
-    ["  main over land", "    {ends}"]
+    ["main over land", ends]
   }
 
-  expect printed.links == expected
-  expect not printed.breaks.has("  land")
+  expect printed.documented + printed.undocumented == [expected]
+  expect not printed.breaks.any(entry => entry[0].lower_ascii() == "land")
 }

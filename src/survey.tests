@@ -4,6 +4,7 @@ import ./audit { Audit }
 import ./backups { Verdict }
 import ./report
 import ./testing/inputs { parse_interfaces, parse_list, parse_records }
+import ./testing/reports { Entry, Report }
 
 // Places below this number are islands, and the rest are junctions.
 const island_count = 4
@@ -74,13 +75,7 @@ fn Network.audit(self, has_list: Bool) -> Audit {
   Audit.of(parse_interfaces(settings), parse_records(drawings), list, "Isle {@legs[0].a}")
 }
 
-// The lines below one of the report's headings.
-fn printed(found: Audit, heading: Str) -> List<Text> {
-  text = report.text(found)
-  section = text.split_text("\n\n").first_where(each => each.starts_with(heading))
-    else panic("the report has every section")
-  section.lines()[1..].map(line => "{line}")
-}
+fn printed(found: Audit) -> Report { Report.parse(report.text(found)) }
 
 // The model: the places that these segments join to the start.
 fn Network.joined(self, start: Int, numbers: [Int]) -> Set<Int> {
@@ -119,36 +114,35 @@ test "a record is doubted exactly when the model says so, and for its reason" (s
   var expected = List<Text>()
   for at, leg in network.legs {
     reason = network.reason(leg) else continue
-    if not leg.is_stale { expected.push("    its record, Leg {at}, {reason}") }
+    if not leg.is_stale { expected.push("its record, Leg {at}, {reason}") }
   }
 
-  lines = printed(network.audit(has_list: true), "Undocumented links")
-  expect lines.filter(line => line.starts_with("    ")) == expected
+  entries = printed(network.audit(has_list: true)).undocumented
+  expect entries.flat_map(entry => copy entry[1..]) == expected
 }
 
 test "an island is isolated exactly when the list joins it only with the segment" (seed: u64) {
   network = draw(seed)
   hub = network.legs[0].a
   all = numbers_of(network.cables)
-  var islands = Set<Int>(), expected = List<Text>()
+  var islands = Set<Int>(), expected = List<Entry>()
   for leg in network.legs { islands.extend([leg.a, leg.b]) }
   for broken in all {
     left = network.joined(hub, all.filter(at => at != broken))
     lost = islands.keys().filter(each => network.joined(hub, all).has(each) and not left.has(each))
     if lost != [] {
-      expected += ["  EAST {broken}", "    isolates {named("Isle", lost)}"]
+      expected.push(["EAST {broken}", "isolates {named("Isle", lost)}"])
     }
   }
 
-  expect printed(network.audit(has_list: true), "Breaks that leave no cable") == expected
+  expect printed(network.audit(has_list: true)).isolations == expected
 }
 
 test "a segment is called unused exactly when no documented link runs over it" (seed: u64) {
   network = draw(seed)
   documented = network.legs.filter(leg => network.documents(leg))
   unused = numbers_of(network.cables).filter(at => not documented.any(leg => leg.route.has(at)))
-  expect printed(network.audit(has_list: true), "Segments with no documented link")
-    == unused.map(at => "  EAST {at}")
+  expect printed(network.audit(has_list: true)).unused == unused.map(at => "EAST {at}")
 }
 
 test "a doubted link is trusted no more than one with no record" (seed: u64) {
@@ -156,7 +150,7 @@ test "a doubted link is trusted no more than one with no record" (seed: u64) {
   legs = network.legs.map(leg => Leg { ..leg, is_stale: not network.documents(leg) })
   expected = Network { ..network, legs }.audit(has_list: false)
   found = network.audit(has_list: true)
-  expect printed(found, "Documented links") == printed(expected, "Documented links")
+  expect printed(found).documented == printed(expected).documented
   expect found.exposure == expected.exposure
   expect verdicts(found) == verdicts(expected)
 }

@@ -1,5 +1,5 @@
-// A printed report as a value, so that a test needs to write only the sections that have entries.
-// It shares no code with report.stet, which it checks.
+// A printed report as a value, which a test can read back, or write with just the sections that
+// have entries. It shares no code with report.stet, which it checks.
 
 // A summary, and then the details that are printed below it.
 pub type Entry = List<Text>
@@ -46,6 +46,47 @@ fn section(title: Str, entries: [Entry]) -> Text {
   "{title}: {entries.size}\n" + entries.map(entry => "  {entry.join("\n    ")}\n").join("")
 }
 
-fn brief_section(title: Str, summaries: [Text]) -> Text {
-  section(title, summaries.map(summary => List.filled(1, summary)))
+fn brief_section(title: Str, lines: [Text]) -> Text {
+  section(title, lines.map(line => List.filled(1, line)))
+}
+
+// Reads what the program printed. The test fails if any of it is out of place or left over.
+pub fn Report.parse(text: Str) -> Report {
+  (_, some(rest)) =
+    text.cut_text("\nIslands with no documented way to ") else panic("a report names its hub")
+  parsed = Report {
+    hub: rest.cut('\n').0.cut_last(':').0,
+    documented: entries(text, "Documented links") else [],
+    undocumented: entries(text, "Undocumented links") else [],
+    faults: entries(text, "Faults") else [],
+    stale: entries(text, "Stale records") else [],
+    backups: summaries(text, "Backups") else [],
+    stranded: summaries(text, "Islands") else [],
+    breaks: entries(text, "Breaks that cut") else [],
+    isolations: entries(text, "Breaks that leave"),
+    unused: summaries(text, "Segments"),
+    ignored: summaries(text, "Ignored"),
+  }
+
+  expect parsed.text() == text
+  parsed
+}
+
+// Returns none if no section begins with these words.
+fn entries(text: Str, beginning: Str) -> List<Entry>? {
+  found = try text.split_text("\n\n").first_where(each => each.starts_with(beginning))
+  var all = List<Entry>()
+  for line in found.lines()[1..] {
+    if line.strip_prefix("    ") is some(detail) {
+      all[all.size - 1].push(detail)
+    } else {
+      all.push([line.trim_prefix("  ")])
+    }
+  }
+
+  all
+}
+
+fn summaries(text: Str, beginning: Str) -> List<Text>? {
+  entries(text, beginning)?.map(entry => entry[0])
 }
