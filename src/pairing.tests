@@ -1,14 +1,19 @@
 import ./netip { Family }
 import ./testing/inputs { parse_interfaces }
 
-// Each argument has the addresses of an interface, which is on a device of its own.
-fn outcome(interfaces: [Str]) -> List<Text> {
+// Each argument is an interface's name and its addresses. Each is on a device of its own.
+pub fn on_own_devices(interfaces: [Text]) -> List<Interface> {
   var rows = List<Text>()
-  for at, addresses in interfaces {
-    for address in addresses.words() { rows.push("Nevis,r{at},e0,{address}") }
+  for at, interface in interfaces {
+    words = interface.words().list()
+    for address in words[1..] { rows.push("Nevis,r{at},{words[0]},{address}") }
   }
 
-  found = pair(parse_interfaces(rows).interfaces)
+  parse_interfaces(rows).interfaces
+}
+
+// Each link with how many subnets it has, and then each fault with its problems.
+pub fn outline(found: Pairing) -> List<Text> {
   found.links.map(link => "{link.a}-{link.b} on {link.subnets.size}")
     + found.faults.map(fault => "{fault.interfaces} {fault.problems.map(p => show(p)).join(" ")}")
 }
@@ -19,8 +24,13 @@ fn show(problem: Problem) -> Text {
     :flawed(flaw, _) => flaw.name
     :not_point_to_point => "not_point_to_point"
     :several_far_ends => "several_far_ends"
-    :ignored_third_end(_) => "ignored_third_end"
+    :ignored_third_end(subnet) => "third end on {subnet}"
   }
+}
+
+// Each argument has the addresses of an interface.
+fn outcome(interfaces: [Str]) -> List<Text> {
+  outline(pair(on_own_devices(interfaces.map(addresses => "e0 {addresses}"))))
 }
 
 test "links and faults, in the order of the file" {

@@ -1,4 +1,5 @@
-fn over(a: Size, b: Size, segments: Str) -> Span {
+// The segments have spaces between them.
+pub fn over(a: Size, b: Size, segments: Str) -> Span {
   Span { a, b, route: :over(segments.words().map(word => "{word}")) }
 }
 

@@ -1,8 +1,5 @@
 import random
-
-fn over(a: Size, b: Size, segments: Str) -> Span {
-  Span { a, b, route: :over(segments.words().map(word => "{word}")) }
-}
+import ./reach { over }
 
 // The second span is a backup for the first.
 const pair = Pair { backup: 1, primary: 0 }
