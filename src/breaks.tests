@@ -6,40 +6,43 @@ type Segment = s1 | s2 | s3
 type Segments = List<Segment> where it.size <= 3
 
 // A link, whose `segments` are none if it has no record.
-data Wire { a: Island, b: Island, segments: Segments? }
-type Wires = List<Wire> where it.size <= 9
+data DrawnLink { a: Island, b: Island, segments: Segments? }
+type DrawnLinks = List<DrawnLink> where it.size <= 9
 
 // Writes the two files for five islands, named 0 to 4, and takes them through every stage.
-fn assess_wires(wires: [Wire], hub_name: Text?) -> Exposure {
+fn assess_links(links: [DrawnLink], hub_name: Text?) -> Exposure {
   var settings = List<Text>(), drawings = List<Text>()
   for island in 0..5 {
     settings.push("{island},a{island},loopback,10.9.9.{island}/32")
   }
 
-  for at, wire in wires {
-    settings.push("{wire.a},a{wire.a},e{at},10.0.{at}.0/31")
-    settings.push("{wire.b},b{wire.b},e{at},10.0.{at}.1/31")
-    segments = wire.segments else continue
+  for at, link in links {
+    settings.push("{link.a},a{link.a},e{at},10.0.{at}.0/31")
+    settings.push("{link.b},b{link.b},e{at},10.0.{at}.1/31")
+    segments = link.segments else continue
     route = segments.map(segment => segment.name).join(";")
-    drawings.push("w{at},a{wire.a},e{at},b{wire.b},e{at},{route},")
+    drawings.push("w{at},a{link.a},e{at},b{link.b},e{at},{route},")
   }
 
   equipment = parse_interfaces(settings)
-  links = pairing.pair(equipment.interfaces).links
-  routed = routes.compare(equipment, links, parse_records(drawings), none).links
+  paired = pairing.pair(equipment.interfaces)
+  routed = routes.compare(equipment, paired.links, parse_records(drawings), none).links
   assess(equipment.interfaces, routed, hub_name)
 }
 
-fn Wire.is_documented(self) -> Bool { @segments is some(segments) and segments.size > 0 }
-fn Wire.runs_over(self, segment: Segment) -> Bool { @segments is some(all) and all.has(segment) }
+fn DrawnLink.is_documented(self) -> Bool { @segments is some(segments) and segments.size > 0 }
 
-// The model: the islands that these wires don't join to the hub.
-fn stranded(wires: [Wire], hub: Int) -> List<Text> {
+fn DrawnLink.runs_over(self, segment: Segment) -> Bool {
+  @segments is some(all) and all.has(segment)
+}
+
+// The model: the islands that these links don't join to the hub.
+fn stranded(links: [DrawnLink], hub: Int) -> List<Text> {
   var joined = Set.of([hub])
   for _ in 0..5 {
-    for wire in wires {
-      if joined.has(wire.a) { joined.add(wire.b) }
-      if joined.has(wire.b) { joined.add(wire.a) }
+    for link in links {
+      if joined.has(link.a) { joined.add(link.b) }
+      if joined.has(link.b) { joined.add(link.a) }
     }
   }
 
@@ -48,14 +51,14 @@ fn stranded(wires: [Wire], hub: Int) -> List<Text> {
 
 fn without(all: [Text], others: [Text]) -> List<Text> { all.filter(each => not others.has(each)) }
 
-test "the islands that are named match a plain model" (wires: Wires, hub: Island) {
-  unreachable = stranded(wires, hub)
-  undocumented = stranded(wires.filter(wire => wire.is_documented()), hub)
+test "the islands that are named match a plain model" (links: DrawnLinks, hub: Island) {
+  unreachable = stranded(links, hub)
+  undocumented = stranded(links.filter(link => link.is_documented()), hub)
   var breaks = List<Break>()
   for segment in Segment.all {
-    left = wires.filter(wire => not wire.runs_over(segment))
+    left = links.filter(link => not link.runs_over(segment))
     lost = stranded(left, hub)
-    maybe_lost = stranded(left.filter(wire => wire.is_documented()), hub)
+    maybe_lost = stranded(left.filter(link => link.is_documented()), hub)
     cut_off = without(lost, unreachable)
     at_risk = without(maybe_lost, lost + undocumented)
     if cut_off + at_risk != [] {
@@ -63,22 +66,22 @@ test "the islands that are named match a plain model" (wires: Wires, hub: Island
     }
   }
 
-  found = assess_wires(wires, "{hub}")
+  found = assess_links(links, "{hub}")
   expect found.unreachable == unreachable and found.unsure == without(undocumented, unreachable)
   expect found.breaks.sorted_by(each => each.segment[..]) == breaks
 }
 
-fn wire(a: Island, b: Island) -> Wire { Wire { a, b, segments: none } }
+fn unrecorded(a: Island, b: Island) -> DrawnLink { DrawnLink { a, b, segments: none } }
 
 test "the usual hub has the most neighbors, not the most links, and the first wins a tie" {
-  parallel = [wire(0, 1), wire(0, 1), wire(0, 1), wire(0, 0)]
-  expect assess_wires(parallel + [wire(2, 3), wire(3, 4)], none).hub == "3"
-  expect assess_wires([wire(4, 2)], none).hub == "2"
-  expect assess_wires([], none).hub == "0"
+  parallel = [unrecorded(0, 1), unrecorded(0, 1), unrecorded(0, 1), unrecorded(0, 0)]
+  expect assess_links(parallel + [unrecorded(2, 3), unrecorded(3, 4)], none).hub == "3"
+  expect assess_links([unrecorded(4, 2)], none).hub == "2"
+  expect assess_links([], none).hub == "0"
 }
 
 test "there has to be a hub" {
-  expect assess_wires([], "Atlantis") fails :unknown_island("Atlantis")
+  expect assess_links([], "Atlantis") fails :unknown_island("Atlantis")
   expect assess([], [], none) fails :no_islands
 }
 

@@ -1,9 +1,8 @@
 // These tests draw the two files, and read the printed report as a user would.
-import random
-import ./testing/inputs { parse_interfaces, parse_records }
+import ./testing/inputs { link_rows, parse_interfaces, parse_records }
 import ./testing/reports { Entry, Report }
 
-type Few = Int where 0 <= it <= 3
+pub type Few = Int where 0 <= it <= 3
 type Spelling = plain | capitals | no_break | zero_width
 
 table spelled(spelling: Spelling, name: Str) -> Text {
@@ -14,7 +13,7 @@ table spelled(spelling: Spelling, name: Str) -> Text {
 }
 
 // The report, with its names in the plain spelling.
-fn print_report(settings: [Text], drawings: [Text], hub: Text?) -> Report {
+pub fn print_report(settings: [Text], drawings: [Text], hub: Text?) -> Report {
   found = Audit.of(parse_interfaces(settings), parse_records(drawings), none, hub)
   var plain = text(found).replace("\u{a0}", " ").replace("\u{200b}", "")
   for word in ["isle", "router", "port", "east", "link"] {
@@ -79,7 +78,7 @@ test "each interface in the file is printed in exactly one link or fault" (setti
   expect listed.count("router") == places.size
 }
 
-type Segments = List<Few> where it.size <= 3
+pub type Segments = List<Few> where it.size <= 3
 
 table Separator   | written: Str {
   semicolon       | "; "
@@ -89,7 +88,7 @@ table Separator   | written: Str {
 }
 
 // A link and its record. It protects each other link whose position is true in `protects`.
-data Cable {
+data DrawnLink {
   a: Few,
   b: Few,
   segments: Segments,
@@ -98,38 +97,37 @@ data Cable {
   separator: Separator,
 }
 
-type Cables = List<Cable> where 1 <= it.size <= 7
+type DrawnLinks = List<DrawnLink> where 1 <= it.size <= 7
 
-fn Cable.cell(self, word: Str, numbers: [Int]) -> Text {
+fn DrawnLink.cell(self, word: Str, numbers: [Int]) -> Text {
   listed = numbers.map(number => spelled(@spelling, "{word} {number}"))
   "\"{listed.join(@separator.written)}\""
 }
 
-fn protected_by(at: Size, cables: [Cable]) -> List<Int> {
+fn protected_by(at: Size, links: [DrawnLink]) -> List<Int> {
   List
-    .filled_by(cables.size, other => Int(other))
-    .filter(other => other != at and cables[at].protects[other])
+    .filled_by(links.size, other => Int(other))
+    .filter(other => other != at and links[at].protects[other])
 }
 
-// The hub is where the first cable starts.
-fn print_cables(cables: [Cable]) -> Report {
+// The hub is where the first link starts.
+fn print_links(links: [DrawnLink]) -> Report {
   var rows = List<Text>(), drawings = List<Text>()
-  for at, cable in cables {
-    rows.push(spelled(cable.spelling, "isle {cable.a},a{at},e0,10.0.{at}.0/31"))
-    rows.push(spelled(cable.spelling, "isle {cable.b},b{at},e0,10.0.{at}.1/31"))
-    route = cable.cell("east", cable.segments.map(segment => Int(segment)))
-    protects = cable.cell("link", protected_by(at, cables))
+  for at, link in links {
+    rows += link_rows(at, "isle {link.a}", "isle {link.b}").map(row => spelled(link.spelling, row))
+    route = link.cell("east", link.segments.map(segment => Int(segment)))
+    protects = link.cell("link", protected_by(at, links))
     drawings.push("link {at},a{at},e0,b{at},e0,{route},{protects}")
   }
 
-  print_report(rows, drawings, "isle {cables[0].a}")
+  print_report(rows, drawings, "isle {links[0].a}")
 }
 
-test "each segment that a backup shares with a link it protects is printed" (cables: Cables) {
+test "each segment that a backup shares with a link it protects is printed" (links: DrawnLinks) {
   var expected = List<Text>()
-  for at, cable in cables {
-    for other in protected_by(at, cables) {
-      shared = Set.of(cable.segments).keys().filter(each => cables[other].segments.has(each))
+  for at, link in links {
+    for other in protected_by(at, links) {
+      shared = Set.of(link.segments).keys().filter(each => links[other].segments.has(each))
       listed = shared.map(each => "east {each}").join(", ")
       if shared.size > 0 {
         expected.push("link {at}, for link {other}: both run over {listed}")
@@ -137,127 +135,33 @@ test "each segment that a backup shares with a link it protects is printed" (cab
     }
   }
 
-  expect print_cables(cables).backups.filter(line => line.contains("both run over")) == expected
+  expect print_links(links).backups.filter(line => line.contains("both run over")) == expected
 }
 
 // The islands that are joined to the hub by links whose recorded routes avoid the segment.
-fn survivors(cables: [Cable], segment: Few) -> Set<Few> {
-  var joined = Set.of([cables[0].a])
-  for _ in cables {
-    for cable in cables.filter(each => each.segments.size > 0 and not each.segments.has(segment)) {
-      if joined.has(cable.a) or joined.has(cable.b) { joined.extend([cable.a, cable.b]) }
+fn survivors(links: [DrawnLink], segment: Few) -> Set<Few> {
+  var joined = Set.of([links[0].a])
+  for _ in links {
+    for link in links.filter(each => each.segments.size > 0 and not each.segments.has(segment)) {
+      if joined.has(link.a) or joined.has(link.b) { joined.extend([link.a, link.b]) }
     }
   }
 
   joined
 }
 
-test "each island that may not survive a break is printed, and no other" (cables: Cables) {
-  printed = print_cables(cables)
+test "each island that may not survive a break is printed, and no other" (links: DrawnLinks) {
+  printed = print_links(links)
   for segment in 0..4 {
     loss = printed.breaks.first_where(entry => entry[0] == "east {segment}") else []
     warnings = (printed.stranded + loss).join("\n")
-    safe = survivors(cables, segment)
-    for cable in cables {
-      for island in [cable.a, cable.b] {
+    safe = survivors(links, segment)
+    for link in links {
+      for island in [link.a, link.b] {
         expect warnings.contains("isle {island}") != safe.has(island)
       }
     }
   }
-}
-
-type Isle = Int where 0 <= it <= 6
-type Paper = right | stale | lost
-
-// A link and its record. It's a backup for every other link that has a record.
-data Leg { a: Isle, b: Isle, segments: Segments, says_land: Bool, paper: Paper }
-type Legs = List<Leg> where 1 <= it.size <= 10
-
-fn Leg.is_documented(self) -> Bool {
-  @paper is :right and (@segments.size > 0 or (@says_land and @a == @b))
-}
-
-// The model: every way from the last visited island to the goal, as the positions of its legs.
-fn all_ways(legs: [Leg], visited: [Isle], goal: Isle) -> List<List<Size>> {
-  here = visited[visited.size - 1]
-  if here == goal { return [[]] }
-  var found = List<List<Size>>()
-  for at, leg in legs {
-    next = if leg.a == here { leg.b } else { leg.a }
-    if leg.is_documented() and (leg.a == here or leg.b == here) and not visited.has(next) {
-      for rest in all_ways(legs, visited + [next], goal) { found.push(rest + [at]) }
-    }
-  }
-
-  found
-}
-
-fn named(segments: [Few]) -> Text { Set.of(segments).map(each => "east {each}").join(", ") }
-
-fn model_reason(legs: [Leg], spare: Size, main: Size) -> Text? {
-  shared = legs[spare].segments.filter(each => legs[main].segments.has(each))
-  if shared.size > 0 { return "both run over {named(shared)}" }
-  for at in [spare, main] {
-    if legs[at].paper is :stale { return "the equipment has no link leg {at}" }
-    if not legs[at].is_documented() { return "the route of leg {at} is unknown" }
-  }
-
-  (a, b) = (legs[main].a, legs[main].b)
-  if a == b { return none }
-  through = all_ways(legs, [a], b).filter(way => way.has(spare))
-  if through.is_empty() {
-    return "it's on no documented way between isle {a} and isle {b}"
-  }
-
-  on_all = legs[main].segments.filter(
-    each => through.all(way => way.any(at => legs[at].segments.has(each)))
-  )
-  if on_all.is_empty() { return none }
-  "every documented way through it runs over {named(on_all)}"
-}
-
-// The records, and the ends in each, are in the opposite order to the interfaces.
-fn expect_model_reasons(legs: [Leg]) {
-  var rows = List<Text>(), drawings = List<Text>(), expected = List<Text>()
-  for at, leg in legs {
-    rows += ["isle {leg.a},a{at},e0,10.0.{at}.0/31", "isle {leg.b},b{at},e0,10.0.{at}.1/31"]
-  }
-
-  recorded = List.filled_by(legs.size, at => at).filter(at => legs[at].paper is not :lost)
-  for spare in reverse recorded {
-    others = recorded.filter(at => at != spare)
-    port = if legs[spare].paper is :stale { "e9" } else { "e0" }
-    protects = others.map(at => "leg {at}").join(";")
-    land = if legs[spare].says_land { "; land" } else { "" }
-    route = named(legs[spare].segments) + land
-    drawings.push("leg {spare},b{spare},{port},a{spare},e0,\"{route}\",{protects}")
-    for main in others {
-      reason = model_reason(legs, spare, main) else continue
-      expected.push("leg {spare}, for leg {main}: {reason}")
-    }
-  }
-
-  expect print_report(rows, drawings, none).backups == expected
-}
-
-test "a backup is printed exactly when trying every way shows that it should be" (legs: Legs) {
-  expect_model_reasons(legs)
-}
-
-// Generated legs are seldom documented and distinct enough to make a long way.
-test "backups match the model in a mesh whose links are nearly all documented" (seed: u64) {
-  var rng = random.new(seed), legs = List<Leg>()
-  for _ in 0..7 + rng.below(6) {
-    legs.push(Leg {
-      a: rng.below(7),
-      b: rng.below(7),
-      segments: List.filled_by(1 + rng.below(2), _ => Few(rng.below(4))),
-      says_land: rng.below(4) == 0,
-      paper: if rng.below(12) == 0 { :lost } else { :right },
-    })
-  }
-
-  expect_model_reasons(legs)
 }
 
 // One of the names in a record's segments cell.

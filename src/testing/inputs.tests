@@ -14,3 +14,8 @@ pub fn list_file(rows: [Text]) -> Text { "{list_header}\n{rows.join("\n")}" }
 pub fn parse_interfaces(rows: [Text]) -> Inventory { Inventory.parse(interfaces_file(rows)) }
 pub fn parse_records(rows: [Text]) -> List<Record> { records.parse(records_file(rows)) }
 pub fn parse_list(rows: [Text]) -> SegmentList { SegmentList.parse(list_file(rows)) }
+
+// The two rows of a correctly set link. For number 3, its ends are a3 e0 and b3 e0.
+pub fn link_rows(number: Size, a_island: Str, b_island: Str) -> List<Text> {
+  ["{a_island},a{number},e0,10.0.{number}.0/31", "{b_island},b{number},e0,10.0.{number}.1/31"]
+}
