@@ -224,7 +224,7 @@ pub fn Audit.of(
 pub fn Audit.is_clean(self) -> Bool {
   @faults.is_empty()
     and @links.all(link => link.route is :over(_))
-    and @standings.all(standing => standing is :live(_, _))
+    and @standings.all(standing => standing is :live(_))
     and @backups.all(backup => backup.verdict is :separate)
     and @exposure.is_none()
     and (@survey?.isolations.is_empty() else true)

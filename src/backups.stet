@@ -36,6 +36,11 @@ pub spec fn warns_of(backups: [Backup], spare: Record, primary: Record) -> Bool 
   }
 }
 
+// Whether the equipment has the record's link, and its route is known.
+spec fn is_documented(standing: Standing, links: [RoutedLink]) -> Bool {
+  standing is :live(at) and at < links.size and links[at].route is :over(_)
+}
+
 spec fn joins(routed: RoutedLink, one: Text, other: Text, interfaces: [Interface]) -> Bool {
   a = reach.island_of(routed.link.a, interfaces)
   b = reach.island_of(routed.link.b, interfaces)
@@ -111,7 +116,9 @@ pub fn judge_all(
   claim if result.all(backup => backup.verdict is :separate) {
     every at, backup in all_records {
       every protected in backup.protects {
-        standings[at] is :live(_, :over(_)) and standings.get(protected) is some(:live(_, :over(_)))
+        is_documented(standings[at], links)
+          and standings.get(protected) is some(standing)
+          and is_documented(standing, links)
       }
     }
   }
@@ -122,8 +129,8 @@ pub fn judge_all(
     every protected in backup.protects {
       protected < all_records.size
         and (warns_of(result, backup, all_records[protected])
-          or (standings[at] is :live(spare, _)
-            and standings[protected] is :live(primary, _)
+          or (standings[at] is :live(spare)
+            and standings[protected] is :live(primary)
             and spare < links.size
             and primary < links.size
             and can_take_over(links[spare], links[primary], interfaces, links)))
@@ -136,7 +143,7 @@ pub fn judge_all(
   for at, backup in all_records {
     for protected in backup.protects {
       primary = all_records[protected]
-      var verdict = judge(backup, standings[at], primary, standings[protected])
+      var verdict = judge(backup, standings[at], primary, standings[protected], links)
       if verdict is :separate and pair_of(standings[at], standings[protected]) is some(pair) {
         verdict = judge_ways(pair, spans[pair.primary], gaps, islands)
         proof if verdict is :separate { holds_of_names(pair, islands, spans, interfaces, links) }
@@ -150,16 +157,16 @@ pub fn judge_all(
 }
 
 fn pair_of(its_standing: Standing, primary_standing: Standing) -> Pair? {
-  :live(backup, _) = its_standing else return none
-  :live(primary, _) = primary_standing else return none
+  :live(backup) = its_standing else return none
+  :live(primary) = primary_standing else return none
   Pair { backup, primary }
 }
 
 fn live_pairs(all_records: [Record], standings: [Standing]) -> List<Pair> {
   claim every at, backup in all_records {
     every protected in backup.protects {
-      if standings.get(at) is some(:live(spare, _))
-          and standings.get(protected) is some(:live(primary, _)) {
+      if standings.get(at) is some(:live(spare))
+          and standings.get(protected) is some(:live(primary)) {
         result.has(Pair { backup: spare, primary })
       }
     }
@@ -181,6 +188,7 @@ fn judge(
   its_standing: Standing,
   primary: Record,
   primary_standing: Standing,
+  links: [RoutedLink],
 ) -> Verdict {
   // Every segment that carries both links is exposed, and no other.
   claim every segment in backup.segments {
@@ -195,25 +203,22 @@ fn judge(
 
   // Nobody is told to rely on a link that isn't there, or whose route is unknown.
   claim if result is :separate {
-    its_standing is :live(_, :over(_)) and primary_standing is :live(_, :over(_))
+    is_documented(its_standing, links) and is_documented(primary_standing, links)
   }
 
   // There are no false alarms here. `judge_ways` may still find that the backup leads nowhere.
-  claim if its_standing is :live(_, :over(_)) and primary_standing is :live(_, :over(_)) {
+  claim if is_documented(its_standing, links) and is_documented(primary_standing, links) {
     result is :separate | :shared(_)
   }
 
   shared = backup.segments.filter(segment => primary.segments.has(segment))
   if not shared.is_empty() { return :shared(shared) }
-  doubt(backup, its_standing) else doubt(primary, primary_standing) else :separate
+  doubt(backup, its_standing, links) else doubt(primary, primary_standing, links) else :separate
 }
 
-fn doubt(record: Record, standing: Standing) -> Verdict? {
-  match standing {
-    :live(_, :over(_)) => none
-    :live(_, :unknown) => :no_route(record.name)
-    :stale(_, _) => :stale(record.name)
-  }
+fn doubt(record: Record, standing: Standing, links: [RoutedLink]) -> Verdict? {
+  :live(at) = standing else return :stale(record.name)
+  if links[at].route is :over(_) { none } else { :no_route(record.name) }
 }
 
 fn judge_ways(pair: Pair, primary: Span, gaps: Gaps, islands: [Text]) -> Verdict {

@@ -7,7 +7,10 @@ import ./testing/inputs { link_rows, parse_records }
 fn judge_on_land(rows: [Text], standings: [Standing]) -> List<Backup> {
   interfaces = ["a", "b"].map(device => Interface { island: "Nevis", device, name: "e0" })
   link = Link { a: 0, b: 1, subnets: [] }
-  links = [RoutedLink { link, record_name: "main", route: :over([]) }]
+  links = [
+    RoutedLink { link, record_name: "main", route: :over([]) },
+    RoutedLink { link, record_name: "main", route: :unknown },
+  ]
   judge_all(parse_records(rows), standings, interfaces, links)
 }
 
@@ -18,7 +21,8 @@ fn verdict(spare: Str, main: Str, standings: [Standing]) -> Verdict {
   backup.verdict
 }
 
-const live: Standing = :live(0, :over([]))
+const live: Standing = :live(0)
+const unrouted: Standing = :live(1)
 const gone: Standing = :stale(:missing, :in_fault)
 
 test "links on different segments are separate" {
@@ -33,8 +37,8 @@ test "a shared segment is found anywhere in the routes, however it's spelled" {
 test "a backup isn't trusted unless both links are there and have routes" {
   expect verdict("S1", "S2", [gone, live]) == :stale("spare")
   expect verdict("S1", "S2", [live, gone]) == :stale("main")
-  expect verdict("", "S2", [:live(0, :unknown), live]) == :no_route("spare")
-  expect verdict("S1", "", [live, :live(0, :unknown)]) == :no_route("main")
+  expect verdict("", "S2", [unrouted, live]) == :no_route("spare")
+  expect verdict("S1", "", [live, unrouted]) == :no_route("main")
 }
 
 test "every backup is judged against every link that it protects" {

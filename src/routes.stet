@@ -19,7 +19,7 @@ pub data RoutedLink {
 pub type Use = missing | ignored | in_fault | linked_to(Size)
 
 // A record is stale if the equipment has no link between its two ends. `link` is its position.
-pub type Standing = live(link: Size, route: Route) | stale(a: Use, b: Use)
+pub type Standing = live(link: Size) | stale(a: Use, b: Use)
 
 // `standings` has an item for each record, in order.
 pub data Comparison { links: List<RoutedLink>, standings: List<Standing> }
@@ -91,12 +91,9 @@ pub spec fn is_standing_of(
   record: Record,
   links: [Link],
   equipment: Inventory,
-  list: SegmentList?,
 ) -> Bool {
   match standing {
-    :live(at, route) => at < links.size
-      and describes(record, links[at], equipment)
-      and is_recorded(route, record, links[at], equipment, list)
+    :live(at) => at < links.size and describes(record, links[at], equipment)
     :stale(_, _) => every link in links { not describes(record, link, equipment) }
   }
 }
@@ -117,7 +114,16 @@ pub fn compare(
   claim every routed in result.links { is_routed_by(routed, all_records, equipment, list) }
   claim every routed in result.links { routed.mismatch is none or routed.route is :unknown }
   claim every at, record in all_records {
-    is_standing_of(result.standings[at], record, links, equipment, list)
+    is_standing_of(result.standings[at], record, links, equipment)
+  }
+
+  // So a live record's route can be read from its link.
+  claim if have_different_ends(all_records, equipment) {
+    every at, record in all_records {
+      if result.standings[at] is :live(link) {
+        is_recorded(result.links[link].route, record, links[link], equipment, list)
+      }
+    }
   }
 
   var routed = links.map(link => RoutedLink { link, record_name: none, route: :unknown })
@@ -128,7 +134,7 @@ pub fn compare(
     invariant every at, each in routed { each.link == links[at] }
     invariant every each in routed { is_routed_by(each, all_records[..next], equipment, list) }
     invariant every at in 0..next {
-      is_standing_of(standings[at], all_records[at], links, equipment, list)
+      is_standing_of(standings[at], all_records[at], links, equipment)
     }
 
     a = use_of(record.a, equipment, links, link_at, ignored)
@@ -146,7 +152,7 @@ pub fn compare(
         :unknown
       }
 
-      standings.push(:live(position, found.route))
+      standings.push(:live(position))
     } else {
       standings.push(:stale(a, b))
     }
@@ -221,7 +227,7 @@ pub proof fn list_only_removes_routes(
   claim if compare(equipment, links, all_records, list, ignored) returns checked {
     if compare(equipment, links, all_records, none, ignored) returns believed {
       if checked.links.all(routed => routed.route is :over(_))
-          and checked.standings.all(standing => standing is :live(_, _)) {
+          and checked.standings.all(standing => standing is :live(_)) {
         checked.links == believed.links and checked.standings == believed.standings
       }
     }

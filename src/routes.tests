@@ -15,7 +15,7 @@ fn compare_with(rows: [Text]) -> Comparison {
 test "a record matches its link from either end, in any case" {
   ends = each("nev,e0,sab,e0", "SAB,E0,Nev,e0")
   found = compare_with(["main,{ends},S1;S2,"])
-  expect found.standings == [:live(0, :over(["S1", "S2"]))]
+  expect found.standings == [:live(0)]
   expect found.links[0].record_name == "main" and found.links[0].route == :over(["S1", "S2"])
   expect found.links[1].record_name is none and found.links[1].route == :unknown
 }
