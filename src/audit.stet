@@ -41,7 +41,7 @@ spec fn is_known_to_survive(
 ) -> Bool {
   is_well_set(routed.link, equipment.interfaces, ignored)
     and routes.is_routed_by(routed, records, equipment, list)
-    and reach.is_spared(routed.route, segment)
+    and reach.is_spared(routed.route(), segment)
 }
 
 // Whether a record of the link names a segment, or says that it's on land within one island.
@@ -57,10 +57,13 @@ spec fn has_written_route(link: Link, equipment: Inventory, records: [Record]) -
 // Whether the link's route, if it has one, is over land or else over listed segments that join its
 // islands.
 spec fn is_carried(routed: RoutedLink, list: SegmentList, interfaces: [Interface]) -> Bool {
-  :over(route) = routed.route else return true
+  route = routed.route() else return true
   a = reach.island_of(routed.link.a, interfaces)
   b = reach.island_of(routed.link.b, interfaces)
-  if route.is_empty() { a == b } else { list.bears_out(route, a, b) }
+  match route {
+    :land => a == b
+    :over(segments) => list.bears_out(segments, a, b)
+  }
 }
 
 // Whether the equipment has both links, and a way through the backup survives each of the primary's
@@ -141,7 +144,7 @@ pub fn Audit.of(
   // No link is called documented on the strength of an empty cell.
   claim if succeeds {
     every routed in result.links {
-      routed.route is :unknown or has_written_route(routed.link, equipment, records)
+      not routed.is_documented() or has_written_route(routed.link, equipment, records)
     }
   }
 
@@ -196,7 +199,7 @@ pub fn Audit.of(
   claim if succeeds and result.is_clean() {
     result.faults.is_empty()
       and (every routed in result.links {
-        routed.route is :over(_)
+        routed.is_documented()
           and any record in records { routes.describes(record, routed.link, equipment) }
       })
       and every record in records {
@@ -223,7 +226,7 @@ pub fn Audit.of(
 // Whether there's nothing to mend. A spare cable doesn't count, and nor does an ignored interface.
 pub fn Audit.is_clean(self) -> Bool {
   @faults.is_empty()
-    and @links.all(link => link.route is :over(_))
+    and @links.all(link => link.is_documented())
     and @standings.all(standing => standing is :live(_))
     and @backups.all(backup => backup.verdict is :separate)
     and @exposure.is_none()

@@ -38,7 +38,7 @@ pub spec fn warns_of(backups: [Backup], spare: Record, primary: Record) -> Bool 
 
 // Whether the equipment has the record's link, and its route is known.
 spec fn is_documented(standing: Standing, links: [RoutedLink]) -> Bool {
-  standing is :live(at) and at < links.size and links[at].route is :over(_)
+  standing is :live(at) and at < links.size and links[at].is_documented()
 }
 
 spec fn joins(routed: RoutedLink, one: Text, other: Text, interfaces: [Interface]) -> Bool {
@@ -59,7 +59,7 @@ spec fn has_way_round(
   links: [RoutedLink],
 ) -> Bool {
   opaque
-  reach.is_spared(spare.route, segment) and any way: Visits {
+  reach.is_spared(spare.route(), segment) and any way: Visits {
     reach.are_distinct(way.islands)
       and way.islands.first() == reach.island_of(primary.link.a, interfaces)
       and way.islands.last() == reach.island_of(primary.link.b, interfaces)
@@ -68,7 +68,7 @@ spec fn has_way_round(
       })
       and every at in 1..way.islands.size {
         any routed in links {
-          reach.is_spared(routed.route, segment)
+          reach.is_spared(routed.route(), segment)
             and joins(routed, way.islands[at - 1], way.islands[at], interfaces)
         }
       }
@@ -85,7 +85,7 @@ pub spec fn can_take_over(
   opaque
   reach.island_of(primary.link.a, interfaces) == reach.island_of(primary.link.b, interfaces)
     or every segment: Text {
-      if reach.is_lost(primary.route, segment) {
+      if reach.is_lost(primary.route(), segment) {
         has_way_round(segment, spare, primary, interfaces, links)
       }
     }
@@ -218,13 +218,13 @@ fn judge(
 
 fn doubt(record: Record, standing: Standing, links: [RoutedLink]) -> Verdict? {
   :live(at) = standing else return :stale(record.name)
-  if links[at].route is :over(_) { none } else { :no_route(record.name) }
+  if links[at].is_documented() { none } else { :no_route(record.name) }
 }
 
 fn judge_ways(pair: Pair, primary: Span, gaps: Gaps, islands: [Text]) -> Verdict {
   if primary.a == primary.b { return :separate }
   if gaps.no_way.has(pair) { return :no_way(islands[primary.a], islands[primary.b]) }
   unavoidable = gaps.unavoidable.get(pair) else return :separate
-  :over(segments) = primary.route else panic("a link with a segment has a route")
+  some(:over(segments)) = primary.route else panic("a link with a segment has a route")
   :unavoidable(segments.filter(segment => unavoidable.has(segment)))
 }

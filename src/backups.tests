@@ -8,8 +8,8 @@ fn judge_on_land(rows: [Text], standings: [Standing]) -> List<Backup> {
   interfaces = ["a", "b"].map(device => Interface { island: "Nevis", device, name: "e0" })
   link = Link { a: 0, b: 1, subnets: [] }
   links = [
-    RoutedLink { link, record_name: "main", route: :over([]) },
-    RoutedLink { link, record_name: "main", route: :unknown },
+    RoutedLink { link, status: :documented("main", :land) },
+    RoutedLink { link, status: :unrouted("main", :land_not_said) },
   ]
   judge_all(parse_records(rows), standings, interfaces, links)
 }

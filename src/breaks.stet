@@ -47,7 +47,7 @@ pub spec fn Exposure.names_every_cut(
 ) -> Bool {
   every group: Set<Text> {
     if not group.has(@hub) and every routed in links {
-      reach.is_lost(routed.route, segment) or not leaves(routed, group, interfaces)
+      reach.is_lost(routed.route(), segment) or not leaves(routed, group, interfaces)
     } {
       every each in interfaces {
         if group.has(each.island) { @says_cut_off(each.island, segment) }
@@ -65,7 +65,7 @@ pub spec fn Exposure.names_every_doubt(
 ) -> Bool {
   every group: Set<Text> {
     if not group.has(@hub) and every routed in links {
-      not (reach.is_spared(routed.route, segment) and leaves(routed, group, interfaces))
+      not (reach.is_spared(routed.route(), segment) and leaves(routed, group, interfaces))
     } {
       every each in interfaces {
         if group.has(each.island) { @warns_of(each.island, segment) }
@@ -84,8 +84,8 @@ spec fn Exposure.has_no_false_alarm(
   not @warns_of(@hub, segment) and every routed in links {
     a = reach.island_of(routed.link.a, interfaces)
     b = reach.island_of(routed.link.b, interfaces)
-    (not reach.is_spared(routed.route, segment) or @warns_of(a, segment) == @warns_of(b, segment))
-      and (reach.is_lost(routed.route, segment)
+    (not reach.is_spared(routed.route(), segment) or @warns_of(a, segment) == @warns_of(b, segment))
+      and (reach.is_lost(routed.route(), segment)
         or @says_cut_off(a, segment) == @says_cut_off(b, segment))
   }
 }

@@ -77,9 +77,7 @@ pub spec fn SegmentList.bears_out(self, route: [Text], start: Str, goal: Str) ->
 
 // The first thing that's wrong with a route between two islands, which may be the same.
 pub fn SegmentList.mismatch(self, route: [Text], start: Str, goal: Str) -> Mismatch? {
-  claim (result is none) == (route.is_empty() or @bears_out(route, start, goal))
-
-  if route.is_empty() { return none }  // It's over land or unknown, whatever the list has.
+  claim (result is none) == @bears_out(route, start, goal)
 
   var listed = List<Segment>(), unlisted = List<Text>()
   for next, name in route {

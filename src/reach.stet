@@ -3,8 +3,8 @@ import graph
 import ./inventory { Interface }
 import ./routes { Route, RoutedLink }
 
-// A link, seen as joining two islands.
-pub data Span { a: Size, b: Size, route: Route }
+// A link, seen as joining two islands. Its route is none if it's unknown.
+pub data Span { a: Size, b: Size, route: Route? }
 
 pub type Reach =
   | safe    // Documented links lead to the hub.
@@ -12,13 +12,17 @@ pub type Reach =
   | cut_off
 
 // Whether the records rule out the loss of a link that has this route.
-pub spec fn is_spared(route: Route, broken: Text?) -> Bool {
-  route is :over(segments) and every segment in segments { broken != segment }
+pub spec fn is_spared(route: Route?, broken: Text?) -> Bool {
+  match route {
+    some(:land) => true
+    some(:over(segments)) => every segment in segments { broken != segment }
+    none => false
+  }
 }
 
 // Whether the records say that a link that has this route is lost.
-pub spec fn is_lost(route: Route, broken: Text?) -> Bool {
-  route is :over(segments) and any segment in segments { broken == segment }
+pub spec fn is_lost(route: Route?, broken: Text?) -> Bool {
+  route is some(:over(segments)) and any segment in segments { broken == segment }
 }
 
 // Whether the link has just one end among these islands.
@@ -86,8 +90,8 @@ pub fn works(span: Span, broken: Text?, unknown_works: Bool) -> Bool {
   claim result
     == if unknown_works { not is_lost(span.route, broken) } else { is_spared(span.route, broken) }
 
-  :over(segments) = span.route else return unknown_works
-  not (broken is some(segment) and segments.has(segment))
+  route = span.route else return unknown_works
+  not (route is :over(segments) and broken is some(segment) and segments.has(segment))
 }
 
 // Gives two islands the same label if working links lead from one to the other.
@@ -150,7 +154,7 @@ pub spec fn is_numbering(
   spans.size == links.size
     and (every each in interfaces { islands.has(each.island) })
     and every at, span in spans {
-      span.route == links[at].route
+      span.route == links[at].route()
         and span.a < islands.size
         and islands[span.a] == island_of(links[at].link.a, interfaces)
         and span.b < islands.size
@@ -180,7 +184,7 @@ pub fn number_islands(interfaces: [Interface], links: [RoutedLink]) -> (List<Tex
   spans = links.map(routed => Span {
     a: numbers.get(interfaces[routed.link.a].island) else panic("every island has a number"),
     b: numbers.get(interfaces[routed.link.b].island) else panic("every island has a number"),
-    route: routed.route,
+    route: routed.route(),
   })
 
   (numbers.keys(), spans)
@@ -188,14 +192,14 @@ pub fn number_islands(interfaces: [Interface], links: [RoutedLink]) -> (List<Tex
 
 pub fn segments_of(spans: [Span]) -> Set<Text> {
   claim every span in spans {
-    if span.route is :over(segments) {
+    if span.route is some(:over(segments)) {
       every segment in segments { result.has(segment) }
     }
   }
 
   var found = Set<Text>()
   for span in spans {
-    if span.route is :over(segments) { found.extend(segments) }
+    if span.route is some(:over(segments)) { found.extend(segments) }
   }
 
   found

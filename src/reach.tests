@@ -3,7 +3,7 @@ pub fn over(a: Size, b: Size, segments: Str) -> Span {
   Span { a, b, route: :over(segments.words().map(word => "{word}")) }
 }
 
-fn unknown(a: Size, b: Size) -> Span { Span { a, b, route: :unknown } }
+fn unknown(a: Size, b: Size) -> Span { Span { a, b, route: none } }
 
 test "two links on one segment don't protect each other against its loss" {
   spans = [over(0, 1, "S1 S2"), over(1, 0, "S2 S3")]

@@ -6,7 +6,7 @@ import ./breaks { Break, Exposure }
 import ./inventory { Interface }
 import ./pairing { Fault, Link, Problem }
 import ./records { Terminal }
-import ./routes { RoutedLink, Use }
+import ./routes { Objection, Use }
 import ./survey { Isolation }
 
 // An entry's details are printed below it.
@@ -69,32 +69,36 @@ fn link_ends(link: Link, interfaces: [Interface]) -> Text {
 
 fn documented_links(found: Audit) -> List<Entry> {
   found.links.filter_map(routed => {
-    :over(segments) = routed.route else return none
-    name = routed.record_name else panic("a route comes from a record")
-    carriers = if segments.is_empty() { "land" } else { segments.join(", ") }
+    :documented(name, route) = routed.status else return none
+    carriers: Text = match route {
+      :land => "land"
+      :over(segments) => segments.join(", ")
+    }
+
     Entry { summary: "{name} over {carriers}", details: [link_ends(routed.link, found.interfaces)] }
   })
 }
 
 fn undocumented_links(found: Audit) -> List<Entry> {
-  found.links.filter(routed => routed.route is :unknown).map(routed => {
+  found.links.filter(routed => not routed.is_documented()).map(routed => {
     var entry = Entry { summary: link_ends(routed.link, found.interfaces) }
-    if routed.record_name is some(name) {
-      entry.details.push("its record, {name}, {describe_record(routed, found.interfaces)}")
+    if routed.status is :unrouted(name, objection) {
+      reason = describe_objection(objection, routed.link, found.interfaces)
+      entry.details.push("its record, {name}, {reason}")
     }
 
     entry
   })
 }
 
-fn describe_record(routed: RoutedLink, interfaces: [Interface]) -> Text {
-  (a, b) = (interfaces[routed.link.a].island, interfaces[routed.link.b].island)
-  mismatch = routed.mismatch
-    else return if a == b { "has no segments, and doesn't say \"land\"" } else { "has no segments" }
-  match mismatch {
-    :unlisted(segments) => "names segments that aren't listed: {segments.join(", ")}"
-    :does_not_lead => "doesn't lead from {a} to {b}"
-    :stray(segments) => "has stray segments: {segments.join(", ")}"
+fn describe_objection(objection: Objection, link: Link, interfaces: [Interface]) -> Text {
+  match objection {
+    :no_segments => "has no segments"
+    :land_not_said => "has no segments, and doesn't say \"land\""
+    :mismatch(:unlisted(segments)) => "names segments that aren't listed: {segments.join(", ")}"
+    :mismatch(:does_not_lead) =>
+      "doesn't lead from {interfaces[link.a].island} to {interfaces[link.b].island}"
+    :mismatch(:stray(segments)) => "has stray segments: {segments.join(", ")}"
   }
 }
 

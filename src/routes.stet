@@ -5,14 +5,30 @@ import ./inventory { Inventory }
 import ./pairing { Link }
 import ./records { Record, Terminal }
 
-// The segments that carry a link. Only a link within one island can have none.
-pub type Route = over(List<Text>) | unknown
+pub type Carriers = List<Text> where it.size > 0
 
-pub data RoutedLink {
-  link: Link,
-  record_name: Text?,
-  route: Route,
-  mismatch: Mismatch? = none,  // why the route is unknown, though the record has segments
+// What carries a link. Only a link within one island can run over land.
+pub type Route = land | over(segments: Carriers)
+
+// Why a record doesn't give its link a route.
+pub type Objection =
+  | no_segments    // The link is between two islands, so `land` wouldn't do.
+  | land_not_said  // The link is within one island, and its record has no segments either.
+  | mismatch(Mismatch)
+
+// Whether a link is documented, and if not, why.
+pub type Status =
+  | documented(record_name: Text, Route)
+  | unrouted(record_name: Text, Objection)
+  | unrecorded
+
+pub data RoutedLink { link: Link, status: Status }
+
+pub fn RoutedLink.is_documented(self) -> Bool { @status is :documented(_, _) }
+
+// Returns none if the route is unknown.
+pub fn RoutedLink.route(self) -> Route? {
+  if @status is :documented(_, route) { route } else { none }
 }
 
 // What the equipment says about an interface that a record names.
@@ -40,30 +56,32 @@ pub spec fn is_allowed(
 ) -> Bool {
   given = list else return true
   interfaces = equipment.interfaces
-  segments.is_empty()
-    or (link.a < interfaces.size
-      and link.b < interfaces.size
-      and given.bears_out(segments, interfaces[link.a].island, interfaces[link.b].island))
+  link.a < interfaces.size
+    and link.b < interfaces.size
+    and given.bears_out(segments, interfaces[link.a].island, interfaces[link.b].island)
 }
 
-// Whether this is the route that the record gives the link.
+// Whether this is the status that the record gives the link.
 pub spec fn is_recorded(
-  route: Route,
+  status: Status,
   record: Record,
   link: Link,
   equipment: Inventory,
   list: SegmentList?,
 ) -> Bool {
   interfaces = equipment.interfaces
-  is_on_land = record.says_land
+  is_on_land = record.segments.is_empty()
+    and record.says_land
     and link.a < interfaces.size
     and link.b < interfaces.size
     and interfaces[link.a].island == interfaces[link.b].island
-  is_known =
-    (record.segments.size > 0 or is_on_land) and is_allowed(record.segments, link, equipment, list)
-  match route {
-    :over(segments) => segments == record.segments and is_known
-    :unknown => not is_known
+  is_on_segments = record.segments.size > 0 and is_allowed(record.segments, link, equipment, list)
+  match status {
+    :documented(name, :land) => name == record.name and is_on_land
+    :documented(name, :over(segments)) =>
+      name == record.name and is_on_segments and segments == record.segments
+    :unrouted(name, _) => name == record.name and not is_on_land and not is_on_segments
+    :unrecorded => false
   }
 }
 
@@ -74,14 +92,13 @@ pub spec fn is_routed_by(
   equipment: Inventory,
   list: SegmentList?,
 ) -> Bool {
-  match routed.record_name {
-    some(name) => any record in all_records {
-      record.name == name
-        and describes(record, routed.link, equipment)
-        and is_recorded(routed.route, record, routed.link, equipment, list)
+  if routed.status is :unrecorded {
+    every record in all_records { not describes(record, routed.link, equipment) }
+  } else {
+    any record in all_records {
+      describes(record, routed.link, equipment)
+        and is_recorded(routed.status, record, routed.link, equipment, list)
     }
-    none => routed.route is :unknown
-      and every record in all_records { not describes(record, routed.link, equipment) }
   }
 }
 
@@ -112,7 +129,6 @@ pub fn compare(
   claim every at, routed in result.links { routed.link == links[at] }
 
   claim every routed in result.links { is_routed_by(routed, all_records, equipment, list) }
-  claim every routed in result.links { routed.mismatch is none or routed.route is :unknown }
   claim every at, record in all_records {
     is_standing_of(result.standings[at], record, links, equipment)
   }
@@ -121,12 +137,12 @@ pub fn compare(
   claim if have_different_ends(all_records, equipment) {
     every at, record in all_records {
       if result.standings[at] is :live(link) {
-        is_recorded(result.links[link].route, record, links[link], equipment, list)
+        is_recorded(result.links[link].status, record, links[link], equipment, list)
       }
     }
   }
 
-  var routed = links.map(link => RoutedLink { link, record_name: none, route: :unknown })
+  var routed = links.map(link => RoutedLink { link, status: :unrecorded })
   link_at = positions_by_interface(links)
   var standings = List<Standing>()
   for next, record in all_records {
@@ -141,17 +157,7 @@ pub fn compare(
     b = use_of(record.b, equipment, links, link_at, ignored)
     if a is :linked_to(far_end) and equipment.find(record.b.device, record.b.interface) == far_end {
       position = link_at.get(far_end) else panic("a far end is in a link")
-      edit found = routed[position]
-      islands =
-        (equipment.interfaces[found.link.a].island, equipment.interfaces[found.link.b].island)
-      found.record_name = record.name
-      found.mismatch = list?.mismatch(record.segments, islands.0, islands.1)
-      found.route = if found.mismatch is none {
-        route_of(record, crosses_sea: islands.0 != islands.1)
-      } else {
-        :unknown
-      }
-
+      routed[position].status = status_of(links[position], record, equipment, list)
       standings.push(:live(position))
     } else {
       standings.push(:stale(a, b))
@@ -159,6 +165,29 @@ pub fn compare(
   }
 
   Comparison { links: routed, standings }
+}
+
+// Decides whether a record of both of the link's ends documents it.
+fn status_of(link: Link, record: Record, equipment: Inventory, list: SegmentList?) -> Status {
+  claim is_recorded(result, record, link, equipment, list)
+
+  // Only a link that's said to be on land, and can be, looks safe from every break.
+  claim if result is :documented(_, :land) {
+    record.says_land and equipment.interfaces[link.a].island == equipment.interfaces[link.b].island
+  }
+
+  a = equipment.interfaces[link.a].island
+  b = equipment.interfaces[link.b].island
+  if record.segments.is_empty() {
+    if a != b { return :unrouted(record.name, :no_segments) }
+    if not record.says_land { return :unrouted(record.name, :land_not_said) }
+    return :documented(record.name, :land)
+  }
+
+  match list?.mismatch(record.segments, a, b) {
+    some(mismatch) => :unrouted(record.name, :mismatch(mismatch))
+    none => :documented(record.name, :over(record.segments))
+  }
 }
 
 fn positions_by_interface(links: [Link]) -> Map<Size, Size> {
@@ -194,16 +223,6 @@ fn use_of(
   :linked_to(if link.a == at { link.b } else { link.a })
 }
 
-fn route_of(record: Record, crosses_sea: Bool) -> Route {
-  // Only a link that's said to be on land, and can be, looks safe from every break.
-  claim if result is :over(carriers) {
-    carriers == record.segments and (carriers.size > 0 or (record.says_land and not crosses_sea))
-  }
-
-  is_on_land = record.says_land and not crosses_sea
-  if record.segments.is_empty() and not is_on_land { :unknown } else { :over(record.segments) }
-}
-
 // `records.parse` refuses two records with the same ends.
 pub spec fn have_different_ends(all_records: [Record], equipment: Inventory) -> Bool {
   every link: Link {
@@ -226,7 +245,7 @@ pub proof fn list_only_removes_routes(
   require pairing.share_no_interface(links), have_different_ends(all_records, equipment)
   claim if compare(equipment, links, all_records, list, ignored) returns checked {
     if compare(equipment, links, all_records, none, ignored) returns believed {
-      if checked.links.all(routed => routed.route is :over(_))
+      if checked.links.all(routed => routed.is_documented())
           and checked.standings.all(standing => standing is :live(_)) {
         checked.links == believed.links and checked.standings == believed.standings
       }

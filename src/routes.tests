@@ -16,18 +16,20 @@ test "a record matches its link from either end, in any case" {
   ends = each("nev,e0,sab,e0", "SAB,E0,Nev,e0")
   found = compare_with(["main,{ends},S1;S2,"])
   expect found.standings == [:live(0)]
-  expect found.links[0].record_name == "main" and found.links[0].route == :over(["S1", "S2"])
-  expect found.links[1].record_name is none and found.links[1].route == :unknown
+  expect found.links[0].status == :documented("main", :over(["S1", "S2"]))
+  expect found.links[1].status == :unrecorded
 }
 
 test "a record of land documents only a link within an island" {
   found = compare_with(["sea,nev,e0,sab,e0,land,", "patch,sab,e1,sab2,e0,land,"])
-  expect found.links.map(link => link.route) == [:unknown, :over([])]
+  expect found.links.map(link => link.status)
+    == [:unrouted("sea", :no_segments), :documented("patch", :land)]
 }
 
 test "a record that names nothing documents no link" {
   found = compare_with(["sea,nev,e0,sab,e0,,", "patch,sab,e1,sab2,e0,,"])
-  expect found.links.map(link => link.route) == [:unknown, :unknown]
+  expect found.links.map(link => link.status)
+    == [:unrouted("sea", :no_segments), :unrouted("patch", :land_not_said)]
 }
 
 test "a stale record says what became of its ends, and gives no link its route" {
@@ -38,5 +40,5 @@ test "a stale record says what became of its ends, and gives no link its route" 
     :stale(:in_fault, :missing),
     :stale(:linked_to(1), :linked_to(1)),
   ]
-  expect found.links.all(link => link.route == :unknown)
+  expect found.links.all(link => link.status == :unrecorded)
 }

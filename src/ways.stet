@@ -99,7 +99,7 @@ pub fn find_gaps(island_count: Size, spans: [Span], pairs: [Pair]) -> Gaps {
 
 // The usual backup joins the same islands over other segments, and needs no search for each break.
 fn is_enough_alone(backup: Span, primary: Span) -> Bool {
-  :over(segments) = primary.route else return false
+  some(:over(segments)) = primary.route else return false
   ((backup.a, backup.b) == (primary.a, primary.b) or (backup.a, backup.b) == (primary.b, primary.a))
     and segments.all(segment => reach.works(backup, segment, unknown_works: false))
 }
@@ -144,7 +144,7 @@ fn stranded_by(
   blocks = Blocks.of(island_count, spans, segment)
   var stranded = List<Pair>()
   for primary, pairs in by_primary {
-    if spans[primary].route is :over(segments) and segments.has(segment) {
+    if spans[primary].route is some(:over(segments)) and segments.has(segment) {
       stranded += pairs.filter(pair => not blocks.has_way(pair))
     }
   }

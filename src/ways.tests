@@ -56,7 +56,7 @@ test "blocks agree with trying every path, in every network of five islands" {
     }
 
     // Every two islands also have a link to protect, whose unknown route keeps it off the paths.
-    all_spans = spans + possible.map(span => Span { ..span, route: :unknown })
+    all_spans = spans + possible.map(span => Span { ..span, route: none })
     blocks = Blocks.of(5, all_spans, none)
     for number, primary in possible {
       expected = on_paths(spans, [primary.a], primary.b) else Set()

@@ -60,7 +60,7 @@ proof fn way_has_names(
 
   prove every at in 1..way.islands.size {
     any routed in links {
-      reach.is_spared(routed.route, segment)
+      reach.is_spared(routed.route(), segment)
         and joins(routed, way.islands[at - 1], way.islands[at], interfaces)
     }
   }

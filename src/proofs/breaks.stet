@@ -153,7 +153,7 @@ proof fn holds_of_names(
 
   prove every group: Set<Text> {
     if not group.has(exposure.hub) and every routed in links {
-      reach.is_lost(routed.route, segment) or not leaves(routed, group, interfaces)
+      reach.is_lost(routed.route(), segment) or not leaves(routed, group, interfaces)
     } {
       every at, island in islands {
         if group.has(island) { reaches[at] is :cut_off }
@@ -173,7 +173,7 @@ proof fn holds_of_names(
 
   prove every group: Set<Text> {
     if not group.has(exposure.hub) and every routed in links {
-      not (reach.is_spared(routed.route, segment) and leaves(routed, group, interfaces))
+      not (reach.is_spared(routed.route(), segment) and leaves(routed, group, interfaces))
     } {
       every at, island in islands {
         if group.has(island) { reaches[at] is not :safe }
