@@ -16,18 +16,12 @@ pub data Audit {
   records: List<Record>,
   links: List<RoutedLink>,
   faults: List<Fault>,
+  ignored: Set<Size>,
   standings: List<Standing>,  // one for each record
   backups: List<Backup>,
   exposure: Exposure,
-  survey: Survey?,      // if there's a list of segments
-  ignored: Set<Size>?,  // if there are names to ignore
-}
-
-spec fn is_well_set(link: Link, interfaces: [Interface], ignored: Set<Size>?) -> Bool {
-  match ignored {
-    some(left_out) => ignoring.are_well_set_without(left_out, interfaces, link.a, link.b)
-    none => pairing.should_be_linked(interfaces, link.a, link.b)
-  }
+  survey: Survey?,    // if there's a list of segments
+  is_ignoring: Bool,  // There are names to ignore, though they may match nothing.
 }
 
 // Whether the equipment has the link, and a record of it gives a route that avoids the segment.
@@ -37,9 +31,9 @@ spec fn is_known_to_survive(
   equipment: Inventory,
   records: [Record],
   list: SegmentList?,
-  ignored: Set<Size>?,
+  ignored: Set<Size>,
 ) -> Bool {
-  is_well_set(routed.link, equipment.interfaces, ignored)
+  ignoring.are_well_set_without(ignored, equipment.interfaces, routed.link.a, routed.link.b)
     and routes.is_routed_by(routed, records, equipment, list)
     and reach.is_spared(routed.route(), segment)
 }
@@ -88,18 +82,25 @@ pub fn Audit.of(
   records: [Record],
   list: SegmentList?,
   hub_name: Text?,
-  ignore: Patterns? = none,
+  ignore: Patterns?,
 ) -> Audit {
   // The findings leave out no interface and no link, so none can be hidden from `is_clean`.
   claim if succeeds {
     every at in 0..equipment.interfaces.size {
       pairing.appearances(result.links.map(routed => routed.link), result.faults, at)
-          + Int(result.ignored is some(left_out) and left_out.has(at))
+          + Int(result.ignored.has(at))
         == 1
     }
   }
 
-  claim if succeeds { (result.ignored is none) == (ignore is none) }
+  claim if succeeds { result.is_ignoring == (ignore is not none) }
+
+  // With no names to ignore, nothing is, and every link is correctly set as it stands.
+  claim if succeeds and ignore is none {
+    result.ignored.is_empty() and every routed in result.links {
+      pairing.should_be_linked(equipment.interfaces, routed.link.a, routed.link.b)
+    }
+  }
 
   // Ignoring never takes a link out.
   claim if succeeds {
@@ -115,8 +116,9 @@ pub fn Audit.of(
   // No link is made up, or guessed from three ends, even if one of them is ignored.
   claim if succeeds {
     every routed in result.links {
-      is_well_set(routed.link, equipment.interfaces, result.ignored)
-        and pairing.has_no_third_end(routed.link, equipment.interfaces)
+      link = routed.link
+      ignoring.are_well_set_without(result.ignored, equipment.interfaces, link.a, link.b)
+        and pairing.has_no_third_end(link, equipment.interfaces)
     }
   }
 
@@ -207,19 +209,20 @@ pub fn Audit.of(
       }
   }
 
-  (paired, ignored) = ignoring.pair(equipment.interfaces, ignore)
-  compared = routes.compare(equipment, paired.links, records, list, ignored)
+  paired = ignoring.pair(equipment.interfaces, ignore)
+  compared = routes.compare(equipment, paired, records, list)
   exposure = breaks.assess(equipment.interfaces, compared.links, hub_name)
   Audit {
     interfaces: equipment.interfaces,
     records,
     links: compared.links,
     faults: paired.faults,
+    ignored: paired.ignored,
     standings: compared.standings,
     backups: backups.judge_all(records, compared.standings, equipment.interfaces, compared.links),
     exposure,
     survey: list.map(given => Survey.of(given, equipment.interfaces, compared.links, exposure.hub)),
-    ignored: if ignore is none { none } else { ignored },
+    is_ignoring: ignore is not none,
   }
 }
 
@@ -248,6 +251,6 @@ pub proof fn list_never_makes_clean(
     }
   }
 
-  (paired, ignored) = ignoring.pair(equipment.interfaces, ignore)
-  routes.list_only_removes_routes(equipment, paired.links, records, list, ignored)
+  paired = ignoring.pair(equipment.interfaces, ignore)
+  routes.list_only_removes_routes(equipment, paired, records, list)
 }

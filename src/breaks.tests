@@ -26,7 +26,7 @@ fn assess_links(links: [DrawnLink], hub_name: Text?) -> Exposure {
 
   equipment = parse_interfaces(settings)
   paired = pairing.pair(equipment.interfaces)
-  routed = routes.compare(equipment, paired.links, parse_records(drawings), none).links
+  routed = routes.compare(equipment, paired, parse_records(drawings), none).links
   assess(equipment.interfaces, routed, hub_name)
 }
 

@@ -50,28 +50,29 @@ spec fn has_far_end(at: Int, interfaces: [Interface]) -> Bool {
   }
 }
 
-// Returns the links and the faults, and the positions of the ignored interfaces, in order.
-pub fn pair(interfaces: [Interface], ignore: Patterns?) -> (Pairing, Set<Size>) {
+// An interface is ignored if its name matches, unless it's in a link with nothing ignored.
+pub fn pair(interfaces: [Interface], ignore: Patterns?) -> Pairing {
   claim every at in 0..interfaces.size {
-    pairing.appearances(result.0.links, result.0.faults, at) + Int(result.1.has(at)) == 1
+    pairing.appearances(result.links, result.faults, at) + Int(result.ignored.has(at)) == 1
   }
 
   claim every at, interface in interfaces {
-    result.1.has(at)
+    result.ignored.has(at)
       == (ignore is some(given)
         and given.matches(interface.name)
         and not has_far_end(at, interfaces))
   }
 
-  claim has_every_link(result.0.links, interfaces)
-  claim every link in result.0.links { is_sound(link, interfaces, result.1) }
-  claim pairing.share_no_interface(result.0.links)
-  claim if ignore is none { result.0 == pairing.pair(interfaces) and result.1.is_empty() }
+  claim has_every_link(result.links, interfaces)
+  claim every link in result.links { is_sound(link, interfaces, result.ignored) }
+  claim pairing.share_no_interface(result.links)
+  claim if ignore is none {
+    result == pairing.pair(interfaces) and result.ignored.is_empty()
+  }
 
   whole = pairing.pair(interfaces)
-  unwanted = ignore else return (whole, Set())
-  ignored = choose(interfaces, whole.links, unwanted)
-  (pair_the_rest(interfaces, ignored), ignored)
+  unwanted = ignore else return whole
+  pair_the_rest(interfaces, choose(interfaces, whole.links, unwanted))
 }
 
 fn choose(interfaces: [Interface], links: [Link], unwanted: Patterns) -> Set<Size> {
@@ -95,7 +96,9 @@ fn choose(interfaces: [Interface], links: [Link], unwanted: Patterns) -> Set<Siz
   ignored
 }
 
+// Pairs the interfaces as if the ignored ones' rows were deleted, except as third ends.
 fn pair_the_rest(interfaces: [Interface], ignored: Set<Size>) -> Pairing {
+  claim identical(result.ignored, ignored)
   claim every at in 0..interfaces.size {
     pairing.appearances(result.links, result.faults, at) == Int(not ignored.has(at))
   }
@@ -116,7 +119,8 @@ fn pair_the_rest(interfaces: [Interface], ignored: Set<Size>) -> Pairing {
   rest = pairing.pair(left)
   prove every link in rest.links { not ignored.has(link.a) and not ignored.has(link.b) }
   prove every at in ignored { pairing.appearances(rest.links, [], at) == 0 }
-  refuse_guesses(rest.links, without_ignored(rest.faults, ignored), interfaces)
+  faults = without_faults_of_cleared(rest.faults, ignored)
+  Pairing { ..refuse_guesses(rest.links, faults, interfaces), ignored }
 }
 
 // Makes a fault of each link that has a third end among all of the interfaces.
@@ -163,7 +167,7 @@ fn refuse_guesses(proposed: [Link], take faults: List<Fault>, interfaces: [Inter
   }
 
   faults.sort_by(fault => fault.interfaces[0])
-  Pairing { links, faults }
+  Pairing { links, faults, ignored: Set() }
 }
 
 // An ignored interface loses its addresses but keeps its place, so that no position changes.
@@ -180,7 +184,9 @@ fn cleared(interfaces: [Interface], ignored: Set<Size>) -> List<Interface> {
   })
 }
 
-fn without_ignored(faults: [Fault], ignored: Set<Size>) -> List<Fault> {
+// `pairing.pair` makes a fault of each interface that `cleared` has left with no address. Those are
+// taken out here, or they'd be reported as well as ignored.
+fn without_faults_of_cleared(faults: [Fault], ignored: Set<Size>) -> List<Fault> {
   claim every at: Size {
     pairing.appearances([], result, at)
       == if ignored.has(at) { 0 } else { pairing.appearances([], faults, at) }

@@ -5,8 +5,8 @@ import ./testing/inputs { parse_interfaces }
 import ./testing/reports { Report }
 
 fn ignoring_lo(interfaces: [Text]) -> List<Text> {
-  (found, ignored) = pair(pairing.on_own_devices(interfaces), Patterns.parse("lo"))
-  pairing.outline(found) + ["ignored {ignored.keys()}"]
+  found = pair(pairing.on_own_devices(interfaces), Patterns.parse("lo"))
+  pairing.outline(found) + ["ignored {found.ignored.keys()}"]
 }
 
 test "an interface that matches is ignored, unless it's in a link" {

@@ -20,7 +20,10 @@ pub type Problem =
   | ignored_third_end(subnet: Text)
 
 pub data Fault { interfaces: List<Size>, problems: List<Problem> }
-pub data Pairing { links: List<Link>, faults: List<Fault> }
+
+// Each interface is in just one of the three. `ignored` has positions, in order, and only
+// `ignoring.pair` puts any there.
+pub data Pairing { links: List<Link>, faults: List<Fault>, ignored: Set<Size> }
 
 // How many times the links and the faults mention an interface.
 pub spec fn appearances(links: [Link], faults: [Fault], at: Int) -> Int {
@@ -118,6 +121,7 @@ pub spec fn should_be_linked(interfaces: [Interface], a: Int, b: Int) -> Bool {
 // Links and faults come in the order of their first interfaces.
 pub fn pair(interfaces: [Interface]) -> Pairing {
   claim every at in 0..interfaces.size { appearances(result.links, result.faults, at) == 1 }
+  claim result.ignored.is_empty()
   claim share_no_interface(result.links)
   claim every link in result.links { has_no_third_end(link, interfaces) }
   claim every link in result.links { has_matching_masks(link) }
@@ -173,7 +177,7 @@ pub fn pair(interfaces: [Interface]) -> Pairing {
     }
   }
 
-  Pairing { links, faults }
+  Pairing { links, faults, ignored: Set() }
 }
 
 type Verdict = link(Link) | fault(List<Problem>)

@@ -41,8 +41,8 @@ pub fn text(found: Audit) -> Text {
     ]
   }
 
-  if found.ignored is some(ignored) {
-    entries = ignored.map(at => Entry { summary: place(found.interfaces[at]) })
+  if found.is_ignoring {
+    entries = found.ignored.map(at => Entry { summary: place(found.interfaces[at]) })
     sections.push(section("Ignored interfaces", entries))
   }
 

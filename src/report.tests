@@ -14,7 +14,7 @@ table spelled(spelling: Spelling, name: Str) -> Text {
 
 // The report, with its names in the plain spelling.
 pub fn print_report(settings: [Text], drawings: [Text], hub: Text?) -> Report {
-  found = Audit.of(parse_interfaces(settings), parse_records(drawings), none, hub)
+  found = Audit.of(parse_interfaces(settings), parse_records(drawings), none, hub, none)
   var plain = text(found).replace("\u{a0}", " ").replace("\u{200b}", "")
   for word in ["isle", "router", "port", "east", "link"] {
     plain = plain.replace(word.upper_ascii(), word)

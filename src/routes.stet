@@ -2,7 +2,7 @@
 // it names both of its ends, so a link that has been moved doesn't inherit its old route.
 import ./cables { Mismatch, SegmentList }
 import ./inventory { Inventory }
-import ./pairing { Link }
+import ./pairing { Link, Pairing }
 import ./records { Record, Terminal }
 
 pub type Carriers = List<Text> where it.size > 0
@@ -117,31 +117,31 @@ pub spec fn is_standing_of(
 
 pub fn compare(
   equipment: Inventory,
-  links: [Link],
+  paired: Pairing,
   all_records: [Record],
   list: SegmentList?,
-  ignored: Set<Size> = Set(),
 ) -> Comparison {
-  proved require pairing.share_no_interface(links)
+  proved require pairing.share_no_interface(paired.links)
 
   // No link is lost, and a record never adds one.
-  claim result.links.size == links.size and result.standings.size == all_records.size
-  claim every at, routed in result.links { routed.link == links[at] }
+  claim result.links.size == paired.links.size and result.standings.size == all_records.size
+  claim every at, routed in result.links { routed.link == paired.links[at] }
 
   claim every routed in result.links { is_routed_by(routed, all_records, equipment, list) }
   claim every at, record in all_records {
-    is_standing_of(result.standings[at], record, links, equipment)
+    is_standing_of(result.standings[at], record, paired.links, equipment)
   }
 
   // So a live record's route can be read from its link.
   claim if have_different_ends(all_records, equipment) {
     every at, record in all_records {
       if result.standings[at] is :live(link) {
-        is_recorded(result.links[link].status, record, links[link], equipment, list)
+        is_recorded(result.links[link].status, record, paired.links[link], equipment, list)
       }
     }
   }
 
+  links = paired.links
   var routed = links.map(link => RoutedLink { link, status: :unrecorded })
   link_at = positions_by_interface(links)
   var standings = List<Standing>()
@@ -153,8 +153,8 @@ pub fn compare(
       is_standing_of(standings[at], all_records[at], links, equipment)
     }
 
-    a = use_of(record.a, equipment, links, link_at, ignored)
-    b = use_of(record.b, equipment, links, link_at, ignored)
+    a = use_of(record.a, equipment, paired, link_at)
+    b = use_of(record.b, equipment, paired, link_at)
     if a is :linked_to(far_end) and equipment.find(record.b.device, record.b.interface) == far_end {
       position = link_at.get(far_end) else panic("a far end is in a link")
       routed[position].status = status_of(links[position], record, equipment, list)
@@ -213,13 +213,12 @@ fn positions_by_interface(links: [Link]) -> Map<Size, Size> {
 fn use_of(
   terminal: Terminal,
   equipment: Inventory,
-  links: [Link],
+  paired: Pairing,
   link_at: Map<Size, Size>,
-  ignored: Set<Size>,
 ) -> Use {
   at = equipment.find(terminal.device, terminal.interface) else return :missing
-  position = link_at.get(at) else return if ignored.has(at) { :ignored } else { :in_fault }
-  link = links[position]
+  position = link_at.get(at) else return if paired.ignored.has(at) { :ignored } else { :in_fault }
+  link = paired.links[position]
   :linked_to(if link.a == at { link.b } else { link.a })
 }
 
@@ -237,14 +236,13 @@ pub spec fn have_different_ends(all_records: [Record], equipment: Inventory) -> 
 // If every link has a route in spite of the list, then the list has changed nothing.
 pub proof fn list_only_removes_routes(
   equipment: Inventory,
-  links: [Link],
+  paired: Pairing,
   all_records: [Record],
   list: SegmentList,
-  ignored: Set<Size>,
 ) {
-  require pairing.share_no_interface(links), have_different_ends(all_records, equipment)
-  claim if compare(equipment, links, all_records, list, ignored) returns checked {
-    if compare(equipment, links, all_records, none, ignored) returns believed {
+  require pairing.share_no_interface(paired.links), have_different_ends(all_records, equipment)
+  claim if compare(equipment, paired, all_records, list) returns checked {
+    if compare(equipment, paired, all_records, none) returns believed {
       if checked.links.all(routed => routed.is_documented())
           and checked.standings.all(standing => standing is :live(_)) {
         checked.links == believed.links and checked.standings == believed.standings

@@ -9,7 +9,7 @@ fn compare_with(rows: [Text]) -> Comparison {
     "Saba,sab2,e0,10.0.0.3/31",
     "Nevis,nev,e1,10.0.0.4/31",
   ])
-  compare(equipment, pairing.pair(equipment.interfaces).links, parse_records(rows), none)
+  compare(equipment, pairing.pair(equipment.interfaces), parse_records(rows), none)
 }
 
 test "a record matches its link from either end, in any case" {

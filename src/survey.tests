@@ -80,7 +80,7 @@ fn Network.audit(self, has_list: Bool) -> Audit {
   }
 
   list: SegmentList? = if has_list { parse_list(rows) } else { none }
-  Audit.of(parse_interfaces(settings), parse_records(drawings), list, "Isle {@links[0].a}")
+  Audit.of(parse_interfaces(settings), parse_records(drawings), list, "Isle {@links[0].a}", none)
 }
 
 fn printed(found: Audit) -> Report { Report.parse(report.text(found)) }
