@@ -184,27 +184,57 @@ fn Blocks.of(island_count: Size, spans: [Span], broken: Text?) -> Blocks {
     if forest[a].root != forest[b].root { panic("the ends of a hop are in one tree") }
     proof one_root_meets(forest, a, b)
 
-    // Once both sides of the ring are in one block, so is the rest of it. Each step before that is
-    // beside a link whose block is about to double at least, so n islands take some n log n of them
-    // in all, however many rings there are.
-    ring = links_between(forest, a, b, (one, other) => {
-      invariant merges_only_alike(sets, forest, spans, broken)
-
-      sets.find(one) == sets.find(other)
-    })
-
+    children = children_to_merge(forest, a, b, edit sets)
     first = deeper(forest, a, b)
-    prove every island in ring {
+    prove every island in children {
       are_alike(a, b, island, above(forest, island), spans, broken)
     } by {
       tree_path_passes(forest, a, b, island, spans, broken)
       ring_is_alike(a, b, island, above(forest, island), spans, broken)
     }
 
-    for island in ring { _ = sets.union(first, island) }
+    for island in children { _ = sets.union(first, island) }
   }
 
   Blocks { spans, broken, forest, labels: sets.labels(island_count) }
+}
+
+// A hop from `start` to `goal` makes a ring with the tree's path between them, so that path's links
+// belong in one set. This climbs the path from both ends, and returns enough of its children to
+// merge them all. It merges none itself, since it has to see the sets as earlier rings left them.
+fn children_to_merge(
+  forest: [Node],
+  start: Size,
+  goal: Size,
+  edit sets: graph.UnionFind,
+) -> List<Size> {
+  proved require is_forest(forest)
+  claim every child in result { is_between(forest, start, goal, child) }
+  claim start == goal or result.first() == lower(forest, start, goal)
+  claim every island: Size {
+    sets.smallest_in_set(island) == (old sets).smallest_in_set(island)
+  }
+
+  var a = start, b = goal, children = List<Size>()
+  while a != b {
+    invariant is_climbing(forest, start, goal, a, b, children)
+    invariant if children.is_empty() {
+      a == start and b == goal
+    } else {
+      children[0] == lower(forest, start, goal)
+    }
+
+    // If the links above the two ends are in one set, so is the whole path between the ends. One
+    // more child then stands for all of it, and the climb can stop.
+    //
+    // That keeps large rings quick. Every other step has found two sets to merge, which at least
+    // doubles the smaller. So n islands take about n log n of those, however many rings there are.
+    is_rest_merged = sets.find(a) == sets.find(b)
+    children.push(climb(forest, edit a, edit b))
+    if is_rest_merged { break }
+  }
+
+  children
 }
 
 // The protected link only says where the way begins and ends, so it needn't survive.
@@ -223,7 +253,7 @@ fn Blocks.has_way(self, pair: Pair) -> Bool {
 
   // The backup is on a ring with the link from the deeper of its islands, or is that link.
   block = @labels[deeper(@forest, backup.a, backup.b)]
-  path = links_between(@forest, primary.a, primary.b, (_, _) => false)
+  path = children_between(@forest, primary.a, primary.b)
   prove every island in path {
     can_pass(primary.a, primary.b, island, above(@forest, island), @spans, @broken)
   } by {
@@ -282,38 +312,33 @@ fn deeper(forest: [Node], a: Size, b: Size) -> Size {
   if forest[a].depth >= forest[b].depth { a } else { b }
 }
 
-// The path between two islands of one tree, as each island whose link to its parent is on that
-// path. It's climbed from both ends, and takes just one more link once `is_far_enough` holds of the
-// two.
-fn links_between(
-  forest: [Node],
-  start: Size,
-  goal: Size,
-  is_far_enough: fn(Size, Size) -> Bool,
-) -> List<Size> {
+// One step along the tree's path between two islands. It moves the deeper end up to its parent, and
+// returns the child that it left.
+fn climb(forest: [Node], edit a: Size, edit b: Size) -> Size {
+  proved require is_forest(forest), a != b
+  claim result == lower(forest, old a, old b)
+  claim every island: Size {
+    if island == result or is_between(forest, a, b, island) {
+      is_between(forest, old a, old b, island)
+    }
+  }
+
+  child = deeper(forest, a, b)
+  parent = forest[child].parent else panic("the islands are in one tree")
+  if child == a { a = parent } else { b = parent }
+  child
+}
+
+// The islands whose links to their parents make up the path between two islands of one tree.
+fn children_between(forest: [Node], start: Size, goal: Size) -> List<Size> {
   proved require is_forest(forest)
   claim every child in result { is_between(forest, start, goal, child) }
-  claim start == goal or result.first() == lower(forest, start, goal)
 
   var a = start, b = goal, children = List<Size>()
   while a != b {
-    invariant every island: Size {
-      if children.has(island) or is_between(forest, a, b, island) {
-        is_between(forest, start, goal, island)
-      }
-    }
+    invariant is_climbing(forest, start, goal, a, b, children)
 
-    invariant if children.is_empty() {
-      a == start and b == goal
-    } else {
-      children[0] == lower(forest, start, goal)
-    }
-
-    child = deeper(forest, a, b)
-    parent = forest[child].parent else panic("the islands are in one tree")
-    children.push(child)
-    if is_far_enough(a, b) { break }
-    if child == a { a = parent } else { b = parent }
+    children.push(climb(forest, edit a, edit b))
   }
 
   children

@@ -245,6 +245,22 @@ spec fn is_between(forest: [Node], a: Int, b: Int, island: Int) -> Bool {
   }
 }
 
+// Whether the children so far, and the path that's left from `a` to `b`, are on the whole path.
+spec fn is_climbing(
+  forest: [Node],
+  start: Int,
+  goal: Int,
+  a: Int,
+  b: Int,
+  children: [Size],
+) -> Bool {
+  every island: Size {
+    if children.has(island) or is_between(forest, a, b, island) {
+      is_between(forest, start, goal, island)
+    }
+  }
+}
+
 spec fn tree_path(forest: [Node], a: Int, b: Int) -> [Int] {
   decreases depth(forest, a) + depth(forest, b)
 
