@@ -1,5 +1,6 @@
 // Judges each link that the records call a backup against the link that it's meant to protect.
 import ./inventory { Interface }
+import ./paths
 import ./reach { Span }
 import ./records { Record }
 import ./routes { RoutedLink, Standing }

@@ -17,11 +17,11 @@ proof fn holds_of_names(
   spec spare = spans[pair.backup]
   spec primary = spans[pair.primary]
   prove every segment: Text {
-    every way: ways.Way {
-      if ways.is_path(way.islands, spans, segment)
+    every way: paths.Way {
+      if paths.is_path(way.islands, spans, segment)
           and way.islands.first() == primary.a
           and way.islands.last() == primary.b
-          and ways.has_hop(way.islands, spare.a, spare.b)
+          and paths.has_hop(way.islands, spare.a, spare.b)
           and reach.is_spared(spare.route, segment) {
         has_way_round(segment, links[pair.backup], links[pair.primary], interfaces, links)
       }
@@ -42,13 +42,13 @@ proof fn way_has_names(
 ) {
   require reach.is_numbering(islands, spans, interfaces, links), reach.are_distinct(islands)
   require pair.backup < spans.size, pair.primary < spans.size
-  require ways.is_path(path, spans, segment), reach.is_spared(spans[pair.backup].route, segment)
+  require paths.is_path(path, spans, segment), reach.is_spared(spans[pair.backup].route, segment)
   require path.first() == spans[pair.primary].a, path.last() == spans[pair.primary].b
-  require ways.has_hop(path, spans[pair.backup].a, spans[pair.backup].b)
+  require paths.has_hop(path, spans[pair.backup].a, spans[pair.backup].b)
   claim has_way_round(segment, links[pair.backup], links[pair.primary], interfaces, links)
 
   spec way = Visits { islands: path.map(at => islands.get(at) else "") }
-  prove every at in 1..path.size { ways.are_joined(path[at - 1], path[at], spans, segment) }
+  prove every at in 1..path.size { paths.are_joined(path[at - 1], path[at], spans, segment) }
   prove every at in 0..path.size {
     0 <= path[at] < islands.size and way.islands[at] == islands[path[at]]
   }
