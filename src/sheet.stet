@@ -31,35 +31,62 @@ pub fn rows(text: Str, columns: [Str]) -> List<Row> {
 fn read_rows(text: Str, columns: [Str]) -> List<Row> {
   (unmarked, marked_lines) = without_marks(text)
   var reader = csv.reader(unmarked, ',')
-  headings: List<Text> = if reader.next() { reader.row.map(cell => names.key(cell)) } else { [] }
-  refuse_swallowed_row(reader, headings.size)
-  positions = columns.map(column => position_of(column, headings, reader.line))
-
+  header = read_header(edit reader, columns)
   var found = List<Row>()
   while reader.next() {
-    refuse_swallowed_row(reader, headings.size)
-    is_header = has_every_heading(reader.row, columns)
-    if marked_lines.has(reader.line) and not is_header {
-      fail csv.ParseError { line: reader.line, kind: :bare_quote }
+    kind = kind_of(reader.row, columns)
+    refuse_swallowed_row(reader, header.column_count)
+    refuse_stray_mark(reader.line, kind, marked_lines)
+    match kind {
+      :blank => {}
+      :headings => header.check_repeat(reader)
+      :values => found.push(header.read_row(reader))
     }
-
-    // A spreadsheet saves a blank row as a line of commas.
-    if reader.row.all(cell => names.trim(cell).is_empty()) { continue }
-    if reader.row.size != headings.size {
-      fail csv.ParseError { line: reader.line, kind: :wrong_cell_count }
-    }
-
-    if is_header {
-      if positions.all(at => is_heading(reader.row[at], headings[at])) { continue }
-      fail Invalid { line: reader.line, message: "the headings are repeated, but in other columns" }
-    }
-
-    var cells = Map<Text, Text>()
-    for at, column in columns { cells[column] = names.trim(reader.row[positions[at]]) }
-    found.push(Row { line: reader.line, cells })
   }
 
   found
+}
+
+// `positions` says where each of the wanted columns is.
+data Header { column_count: Size, positions: List<(Text, Size)> }
+
+fn read_header(edit reader: csv.Reader, columns: [Str]) -> Header {
+  headings: List<Text> = if reader.next() { reader.row.map(cell => names.key(cell)) } else { [] }
+  refuse_swallowed_row(reader, headings.size)
+  Header {
+    column_count: headings.size,
+    positions: columns.map(column => ("{column}", position_of(column, headings, reader.line))),
+  }
+}
+
+fn Header.read_row(self, reader: csv.Reader) -> Row {
+  @check_cell_count(reader)
+  var cells = Map<Text, Text>()
+  for (column, at) in @positions { cells[column] = names.trim(reader.row[at]) }
+  Row { line: reader.line, cells }
+}
+
+fn Header.check_repeat(self, reader: csv.Reader) {
+  @check_cell_count(reader)
+  if not @positions.all(((column, at)) => is_heading(reader.row[at], column)) {
+    fail Invalid { line: reader.line, message: "the headings are repeated, but in other columns" }
+  }
+}
+
+fn Header.check_cell_count(self, reader: csv.Reader) {
+  if reader.row.size != @column_count {
+    fail csv.ParseError { line: reader.line, kind: :wrong_cell_count }
+  }
+}
+
+type RowKind =
+  | blank     // A spreadsheet saves one as a line of commas.
+  | headings  // It has every wanted heading, in any columns.
+  | values
+
+fn kind_of(row: [Text], columns: [Str]) -> RowKind {
+  if row.all(cell => names.trim(cell).is_empty()) { return :blank }
+  if columns.all(column => row.any(cell => is_heading(cell, column))) { :headings } else { :values }
 }
 
 // Two ditto marks are valid CSV for one cell, which holds all that's between them.
@@ -85,8 +112,12 @@ fn without_marks(text: Str) -> (Text, Set<Int>) {
   (lines.join("\n"), marked_lines)
 }
 
-fn has_every_heading(row: [Text], columns: [Str]) -> Bool {
-  columns.all(column => row.any(cell => is_heading(cell, column)))
+// Only a header begins an export, but `without_marks` can't tell which rows are headers. So any
+// other row gets the error that csv would have given it, had its mark been left before the quote.
+fn refuse_stray_mark(line: Size, kind: RowKind, marked_lines: Set<Int>) {
+  if marked_lines.has(line) and kind is not :headings {
+    fail csv.ParseError { line, kind: :bare_quote }
+  }
 }
 
 fn is_heading(cell: Str, column: Str) -> Bool {
