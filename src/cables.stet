@@ -1,7 +1,6 @@
 // The list of the real segments. Each runs between two *places*, which are islands or junctions.
 import graph
 import ./names
-import ./records
 import ./sheet { Row }
 
 part proofs/cables
@@ -23,8 +22,8 @@ pub fn SegmentList.parse(text: Str) -> SegmentList {
   var segments = List<Segment>(), positions = Map<Text, Size>(), first_lines = List<Int>()
   for row in sheet.rows(text, ["segment", "a_end", "b_end"]) {
     name = real_name(row, "segment")
-    records.refuse_separators(row, name)
-    if records.is_land(name) {
+    row.refuse_separators(name)
+    if names.is_land(name) {
       fail row.invalid("\"{name}\" means a route over land, so no segment can have that name")
     }
 
@@ -48,7 +47,7 @@ pub fn SegmentList.parse(text: Str) -> SegmentList {
 // If "TBD" were taken for a junction, all the segments with an unknown end would meet there.
 fn real_name(row: Row, column: Str) -> Text {
   name = row.required(column)
-  if records.is_stand_in(name) {
+  if names.is_stand_in(name) {
     fail row.invalid("the {column} cell has \"{name}\", which isn't a name")
   }
 

@@ -67,3 +67,10 @@ test "no ligature makes another name" {
     expect ["ae", "oe", "ij", "ff", "fi", "fl", "ffi", "ffl", "st"].has(key("{c}"))
   }
 }
+
+test "every form of a comma or a semicolon in Unicode separates names" {
+  for code in 0..=0x10ffff {
+    c = Char.of(u32(code)) else continue
+    if unicode.nfkd("{c}")[..] is "," | ";" { expect split("S1{c}S2") == ["S1", "S2"] }
+  }
+}

@@ -1,5 +1,4 @@
 // The operator's records: the links on the drawings, and the segments that carry each.
-import unicode
 import ./inventory
 import ./names { Names }
 import ./sheet { Row }
@@ -42,16 +41,20 @@ pub fn parse(text: Str) -> List<Record> {
     if first_line != row.line { fail row.invalid("line {first_line} has the same two ends") }
 
     var segments = Set<Text>(), says_land = false, protects = Set<Size>()
-    for name in listed(row.cell("segments")) {
-      if is_stand_in(name) {
+    for name in names.split(row.cell("segments")) {
+      if names.is_stand_in(name) {
         advice = "If a route isn't fully known, leave its cell empty"
         fail row.invalid("\"{name}\" isn't a segment. {advice}")
       }
 
-      if is_land(name) { says_land = true } else { segments.add(segment_names.spelling(name)) }
+      if names.is_land(name) {
+        says_land = true
+      } else {
+        segments.add(segment_names.spelling(name))
+      }
     }
 
-    for name in listed(row.cell("protects")) {
+    for name in names.split(row.cell("protects")) {
       protected = positions.get(names.key(name)) else fail row.invalid("no link is named {name}")
       if protected == at { fail row.invalid("{name} can't protect itself") }
       protects.add(protected)
@@ -75,7 +78,7 @@ fn positions_by_name(rows: [Row]) -> Map<Text, Size> {
   var positions = Map<Text, Size>()
   for at, row in rows {
     name = row.required("link")
-    refuse_separators(row, name)
+    row.refuse_separators(name)
     first = positions.get_or_insert(names.key(name), at)
     if first != at {
       fail row.invalid("line {rows[first].line} is also named {name}")
@@ -83,48 +86,4 @@ fn positions_by_name(rows: [Row]) -> Map<Text, Size> {
   }
 
   positions
-}
-
-// The word for a route that no cable carries. It's never a segment, so it's never shared or broken.
-pub fn is_land(name: Str) -> Bool { names.key(name) == "land" }
-
-// These are written as keys, with no full stops and no punctuation at either end.
-const stand_in_words: [Str] = [
-  "unknown", "not known", "unsure", "tbd", "tba", "tbc", "todo", "pending", "none", "n/a", "na",
-  "inconnu", "desconocido", "onbekend",
-  "null", "nan", "ref", "value",  // from a database, or a spreadsheet's #REF! and #VALUE!
-]
-
-// Whether the name only says that a segment isn't known. If it were taken for a segment, its link
-// would seem to survive the break of every real one.
-pub fn is_stand_in(name: Str) -> Bool {
-  key = names.key(name).replace(".", "")
-  word = unicode.trim_where(key, c => not unicode.is_letter(c) and not unicode.is_digit(c))
-  word.is_empty() or key.has('?') or stand_in_words.has(word)
-}
-
-// The names in a cell such as "S1; S2".
-fn listed(cell: Str) -> List<Text> {
-  var found = List<Text>()
-  for part in unicode.split_where(cell, is_separator) {
-    name = names.trim(part)
-    if not name.is_empty() { found.push(name) }
-  }
-
-  found
-}
-
-// `listed` would split such a name, and its parts might name something else.
-pub fn refuse_separators(row: Row, name: Str) {
-  if name.chars.any(c => is_separator(c)) {
-    fail row.invalid("\"{name}\" has a separator, so no record could name it")
-  }
-}
-
-// Every kind counts, or two segments would be read as one that no other link uses.
-fn is_separator(c: Char) -> Bool {
-  is_semicolon = c is ';' | '\u{37e}' | '\u{fe14}' | '\u{fe54}' | '\u{ff1b}'
-  is_comma = c is ',' | '\u{fe10}' | '\u{fe50}' | '\u{ff0c}'
-  is_line_break = c is '\n' | '\u{b}' | '\u{c}' | '\r' | '\u{85}' | '\u{2028}' | '\u{2029}'
-  is_semicolon or is_comma or is_line_break
 }

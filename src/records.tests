@@ -41,13 +41,6 @@ test "every kind of line break separates names" {
   expect found[0].segments == ["S1", "S2"] and found[0].protects == [1, 2]
 }
 
-test "every form of a comma or a semicolon in Unicode separates names" {
-  for code in 0..=0x10ffff {
-    c = Char.of(u32(code)) else continue
-    if unicode.nfkd("{c}")[..] is "," | ";" { expect listed("S1{c}S2") == ["S1", "S2"] }
-  }
-}
-
 // What's between the two words of a link's name.
 table Joint  | written: Str | is_separator: Bool {
   space      | " "          | false
@@ -86,7 +79,7 @@ test "a backup protects just the links that it names, unless a name is refused" 
 test "no link's name can have a character that protects splits on" {
   for code in 0..=0x10ffff {
     c = Char.of(u32(code)) else continue
-    if listed("a{c}b").size > 1 {
+    if names.split("a{c}b").size > 1 {
       expect parse_records([
         "spare,a,e1,b,e1,S2,\"a{c}b\"",
         "\"a{c}b\",a,e0,b,e0,S1,",

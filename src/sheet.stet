@@ -17,6 +17,13 @@ pub fn Row.required(self, column: Str) -> Str {
   @cell(column)
 }
 
+// A record's cell would split such a name, and its parts might name something else.
+pub fn Row.refuse_separators(self, name: Str) {
+  if names.has_separator(name) {
+    fail @invalid("\"{name}\" has a separator, so no record could name it")
+  }
+}
+
 pub fn Row.invalid(self, message: Str) -> Invalid { Invalid { line: @line, message } }
 
 // The file must have each of `columns` once, in any order. Its other columns are ignored. It may be
