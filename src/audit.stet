@@ -231,7 +231,7 @@ pub fn Audit.is_clean(self) -> Bool {
   @faults.is_empty()
     and @links.all(link => link.is_documented())
     and @standings.all(standing => standing is :live(_))
-    and @backups.all(backup => backup.verdict is :separate)
+    and @backups.all(backup => backup.verdict is :reliable)
     and @exposure.is_none()
     and (@survey?.isolations.is_empty() else true)
 }

@@ -9,7 +9,7 @@ import ./ways { Gaps, Pair }
 part proofs/backups
 
 pub type Verdict =
-  | separate  // Both links are on the equipment, and the backup can take over after any one break.
+  | reliable  // Both links are on the equipment, and the backup can take over after any one break.
   | shared(segments: List<Text>)
   | stale(name: Text)
   | no_route(name: Text)
@@ -33,7 +33,7 @@ pub spec fn warns_of(backups: [Backup], spare: Record, primary: Record) -> Bool 
   any backup in backups {
     backup.name == spare.name
       and backup.protects == primary.name
-      and backup.verdict is not :separate
+      and backup.verdict is not :reliable
   }
 }
 
@@ -114,7 +114,7 @@ pub fn judge_all(
   }
 
   // If they all pass, every backup and all that it protects are there, with known routes.
-  claim if result.all(backup => backup.verdict is :separate) {
+  claim if result.all(backup => backup.verdict is :reliable) {
     every at, backup in all_records {
       every protected in backup.protects {
         is_documented(standings[at], links)
@@ -145,9 +145,9 @@ pub fn judge_all(
     for protected in backup.protects {
       primary = all_records[protected]
       var verdict = judge(backup, standings[at], primary, standings[protected], links)
-      if verdict is :separate and pair_of(standings[at], standings[protected]) is some(pair) {
+      if verdict is :reliable and pair_of(standings[at], standings[protected]) is some(pair) {
         verdict = judge_ways(pair, spans[pair.primary], gaps, islands)
-        proof if verdict is :separate { holds_of_names(pair, islands, spans, interfaces, links) }
+        proof if verdict is :reliable { holds_of_names(pair, islands, spans, interfaces, links) }
       }
 
       backups.push(Backup { name: backup.name, protects: primary.name, verdict })
@@ -203,18 +203,18 @@ fn judge(
   }
 
   // Nobody is told to rely on a link that isn't there, or whose route is unknown.
-  claim if result is :separate {
+  claim if result is :reliable {
     is_documented(its_standing, links) and is_documented(primary_standing, links)
   }
 
   // There are no false alarms here. `judge_ways` may still find that the backup leads nowhere.
   claim if is_documented(its_standing, links) and is_documented(primary_standing, links) {
-    result is :separate | :shared(_)
+    result is :reliable | :shared(_)
   }
 
   shared = backup.segments.filter(segment => primary.segments.has(segment))
   if not shared.is_empty() { return :shared(shared) }
-  doubt(backup, its_standing, links) else doubt(primary, primary_standing, links) else :separate
+  doubt(backup, its_standing, links) else doubt(primary, primary_standing, links) else :reliable
 }
 
 fn doubt(record: Record, standing: Standing, links: [RoutedLink]) -> Verdict? {
@@ -223,9 +223,9 @@ fn doubt(record: Record, standing: Standing, links: [RoutedLink]) -> Verdict? {
 }
 
 fn judge_ways(pair: Pair, primary: Span, gaps: Gaps, islands: [Text]) -> Verdict {
-  if primary.a == primary.b { return :separate }
+  if primary.a == primary.b { return :reliable }
   if gaps.no_way.has(pair) { return :no_way(islands[primary.a], islands[primary.b]) }
-  unavoidable = gaps.unavoidable.get(pair) else return :separate
+  unavoidable = gaps.unavoidable.get(pair) else return :reliable
   some(:over(segments)) = primary.route else panic("a link with a segment has a route")
   :unavoidable(segments.filter(segment => unavoidable.has(segment)))
 }

@@ -25,8 +25,8 @@ const live: Standing = :live(0)
 const unrouted: Standing = :live(1)
 const gone: Standing = :stale(:missing, :in_fault)
 
-test "links on different segments are separate" {
-  expect verdict("S1;S2", "S3;S12", [live, live]) == :separate
+test "a backup on other segments is reliable" {
+  expect verdict("S1;S2", "S3;S12", [live, live]) == :reliable
 }
 
 test "a shared segment is found anywhere in the routes, however it's spelled" {
@@ -49,8 +49,8 @@ test "every backup is judged against every link that it protects" {
     "old,a,e3,b,e3,S4,",
   ]
   expect judge_on_land(rows, [live, live, live, gone]) == [
-    Backup { name: "north", protects: "spare", verdict: :separate },
-    Backup { name: "spare", protects: "north", verdict: :separate },
+    Backup { name: "north", protects: "spare", verdict: :reliable },
+    Backup { name: "spare", protects: "north", verdict: :reliable },
     Backup { name: "spare", protects: "south", verdict: :shared(["S3"]) },
     Backup { name: "spare", protects: "old", verdict: :stale("old") },
   ]

@@ -148,7 +148,7 @@ fn describe_use(terminal: Terminal, use: Use, interfaces: [Interface]) -> Text {
 
 fn backup_entry(backup: Backup) -> Entry? {
   reason = match backup.verdict {
-    :separate => return none
+    :reliable => return none
     :shared(segments) => "both run over {segments.join(", ")}"
     :stale(name) => "the equipment has no link {name}"
     :no_route(name) => "the route of {name} is unknown"

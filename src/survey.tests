@@ -178,7 +178,7 @@ test "a list never makes a reported backup pass, or a network with findings clea
   expect before.is_clean() or not after.is_clean()
   expect before.backups.size == after.backups.size
   for at, backup in before.backups {
-    expect backup.verdict is :separate or after.backups[at].verdict is not :separate
+    expect backup.verdict is :reliable or after.backups[at].verdict is not :reliable
     if backup.verdict is :shared(_) { expect after.backups[at] == backup }
   }
 }
@@ -191,5 +191,5 @@ test "the drawn networks have every kind of finding, and some have none" {
   }
 
   expect audits.any(found => found.is_clean())
-  expect audits.any(found => verdicts(found).has(:separate))
+  expect audits.any(found => verdicts(found).has(:reliable))
 }
