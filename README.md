@@ -117,7 +117,7 @@ The second never affects the exit code. For the example, they are:
 ## Ignoring loopbacks and LAN ports
 A loopback or a management port is a fault, since it has no far end. `--ignore` leaves them out by name:
 
-    out/cablelinks --ignore 'lo0,mgmt*' interfaces.csv records.csv
+    out/cablelinks --ignore 'lo0,mgmt*' example/all_interfaces.csv example/records.csv
 
 The names have commas between, apply on every device, and are compared as other names are. One that
 ends in `*` matches each interface whose name begins with the rest. Any other star is an ordinary

@@ -1,5 +1,5 @@
 #!/bin/sh
-# Runs the built program, $PROGRAM, on the example network. It starts in an empty folder.
+# Runs the built program, $PROGRAM, on README.md's examples. It starts in an empty folder.
 set -eu
 example=$(dirname "$0")/../example
 
@@ -31,6 +31,18 @@ Breaks that leave no cable to Antigua: 3
 
 Segments with no documented link: 1
   South
+END
+diff expected out
+
+expect_exit 1 --hub Guadeloupe "$example/interfaces.csv" "$example/records.csv" > out
+sed 's/ Antigua: / Guadeloupe: /' "$example/report.txt" | diff - out
+
+expect_exit 1 --ignore 'lo0,mgmt*' "$example/all_interfaces.csv" "$example/records.csv" > out
+cat "$example/report.txt" - > expected <<END
+
+Ignored interfaces: 2
+  anu-r1 lo0 (Antigua)
+  anu-r1 mgmt0 (Antigua)
 END
 diff expected out
 
