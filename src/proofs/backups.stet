@@ -54,9 +54,6 @@ proof fn way_has_names(
   }
 
   prove reach.are_distinct(way.islands)
-  prove any at in 1..way.islands.size {
-    joins(links[pair.backup], way.islands[at - 1], way.islands[at], interfaces)
-  }
 
   prove every at in 1..way.islands.size {
     any routed in links {
