@@ -24,10 +24,20 @@ pub type Status =
 
 pub data RoutedLink { link: Link, status: Status }
 
-pub fn RoutedLink.is_documented(self) -> Bool { @status is :documented(_, _) }
+pub fn RoutedLink.is_documented(self) -> Bool {
+  claim result == (@route() is not none)
+
+  @status is :documented(_, _)
+}
 
 // Returns none if the route is unknown.
 pub fn RoutedLink.route(self) -> Route? {
+  // Other claims read routes through this, so they wouldn't notice a slip in it.
+  claim match @status {
+    :documented(_, route) => result == route
+    :unrouted(_, _) | :unrecorded => result is none
+  }
+
   if @status is :documented(_, route) { route } else { none }
 }
 
