@@ -69,6 +69,8 @@ Refused, with exit code 2:
 - A needed column that's missing or repeated.
 - Broken CSV, which includes a row that isn't blank and has too many or too few cells, and a byte order
   mark before the opening quote of a row that isn't a header.
+- Even a header, if it may have swallowed a row. For that check, lines end at line feeds, as they do for
+  line numbers.
 - An empty name or a device on two islands, even in a row that `--ignore` matches.
 - A file with no interfaces, or a `--hub` that no interface is on.
 - Two records with the same name, or a `protects` that names no record, or its own.

@@ -201,9 +201,9 @@ then as if its rows had been deleted, with three exceptions:
   option shows all three.
 
 ## Limits
-The program takes the files at their word. These mistakes can go unreported, even with exit code 0:
+The program takes the files at their word. These mistakes can go unreported:
 - With no list, a misspelled or look-alike name is a segment of its own, and so is `S2/S1`, `same as L1`
-  or `over land`. Any of them can hide a shared cable.
+  or `over land`. Any of them can hide a shared cable, even in a run that exits with 0.
 - `--ignore` hides a broken link that has no record, if both of its ends match.
 - A link within one island can be "protected" from another island, since nothing checks that its backup
   could carry its traffic.
