@@ -143,17 +143,18 @@ test "a third end spoils a pair even if it's padded with zeros" {
       "Saba,sab,e1,010.000.000.010/31",
     ])
     write_records(["Main,anu,e0,nev,e0,East,", "Other,anu,e1,nev,e1,West,"])
+    unreadable = "isn't an address and a mask length"
     expect_report("in records", 1, Report {
       hub: "Antigua",
       faults: [
         [
-          "\"10.0.0.06/30\" isn't an address and a mask length; more than two ends on 10.0.0.4/30",
+          "\"10.0.0.06/30\" {unreadable}; more than two ends on 10.0.0.4/30",
           "anu e1 (Antigua) 10.0.0.5/30",
           "nev e1 (Nevis) 10.0.0.6/30",
           "sab e0 (Saba) 10.0.0.6",
         ],
         [
-          "\"010.000.000.010/31\" isn't an address and a mask length; an end with an unknown mask on 10.0.0.10/31",
+          "\"010.000.000.010/31\" {unreadable}; an end with an unknown mask on 10.0.0.10/31",
           "anu e2 (Antigua) 10.0.0.11/31",
           "sab e1 (Saba) 10.0.0.10",
         ],
